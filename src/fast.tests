@@ -1,0 +1,57 @@
+import random
+import ./counter { Ticks }
+import ./packer { RawSample, RawSamples, pack }
+
+// Values are compared by their bits, since a NaN doesn't equal itself and -0 equals 0.
+fn outcome(unpacker: fn() -> List<Sample> fails Rejection) -> Text {
+  samples = unpacker() catch rejection { return "{rejection}" }
+  "{samples.map(sample => (sample.time, sample.sensor, sample.value.bits()))}"
+}
+
+fn expect_agreement(frame: Frame, earliest: Time = 0) {
+  expect outcome(() => unpack(frame, earliest)) == outcome(() => plain.unpack(frame, earliest))
+}
+
+test "agrees on any bytes" (frame: Frame, earliest: Time) { expect_agreement(frame, earliest) }
+
+test "agrees on packed frames" (reading: Ticks, packed: RawSamples, earliest: Time) {
+  expect unpack(pack(reading, packed), earliest).size == packed.size
+  expect_agreement(pack(reading, packed), earliest)
+}
+
+fn random_frame(count: Int) -> Frame {
+  var rng = random.new(count)
+  pack(
+    rng.below(4096),
+    List.filled_by(count, _ => {
+      RawSample {
+        sensor: Sensor.all[rng.below(8)],
+        delta: rng.below(4096),
+        field: i32.wrap(rng.next()),
+      }
+    }),
+  )
+}
+
+test "agrees on every cut of a frame" {
+  var cut = random_frame(each(1..12))
+  while cut.payload.pop() is not none {
+    expect unpack(cut, 0) fails :short
+    expect_agreement(cut)
+  }
+}
+
+test "agrees on every flipped bit of a frame and its padding" {
+  var padded = random_frame(each(0..12))
+  padded.payload.grow_by(each(0, 1, 10), 0)
+  for position in 0..8 * padded.payload.size {
+    var flipped = copy padded
+    flipped.payload[position / 8] ^= u8(1) << (position % 8)
+    expect_agreement(flipped)
+  }
+}
+
+test "agrees on the fullest frame, at the latest time" {
+  expect unpack(random_frame(4095), 1 << 62).size == 4095
+  expect_agreement(random_frame(4095), 1 << 62)
+}
