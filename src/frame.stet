@@ -36,6 +36,6 @@ pub data Sample { time: Int, sensor: Sensor, value: F32 }
 
 // Why an unpacker rejects a frame.
 pub table Rejection | message: Str {
-  short             | "its bits run short"
-  bad_padding       | "its padding isn't zero"
+  short             | "the frame's bits run short"
+  bad_padding       | "the frame's padding isn't zero"
 }

@@ -19,7 +19,7 @@ const max_payload_size = 0xffff
 
 // Why some bytes aren't an intact frame.
 pub table Damage | message: Str {
-  no_marker      | "they don't begin with a frame's marker"
+  no_marker      | "no frame starts there"
   cut_off        | "the frame runs past the end of the session"
   bad_checksum   | "the frame's checksum is wrong"
 }
