@@ -4,17 +4,26 @@ import system
 import ./frame { Sample }
 import ./recording { Piece }
 import ./session { Session }
+import ./synthetic
 
 // Unpacks the sessions that a sensor hub records.
 type Command =
   | unpack(session: cli.File, UnpackOptions)  // print a session's samples as CSV
+  | generate(GenerateOptions)                 // write a made-up session
 
 data UnpackOptions {
   plain: Bool,  // use the bit-by-bit unpacker
 }
 
+data GenerateOptions {
+  out: cli.File,          // where to write it
+  frames: Size = 10_000,  // how many frames, of about 1.8 KB each
+  seed: Int = 1,          // the same seed gives the same session
+}
+
 Command is cli.Cli
 UnpackOptions is cli.Cli
+GenerateOptions is cli.Cli { out as "-o --out FILE" }
 
 // How a command ended. A later row is worse than an earlier one.
 table Outcome | exit_code: u8 {
@@ -69,9 +78,19 @@ fn print_samples(file: cli.File, options: UnpackOptions) -> Outcome {
   outcome
 }
 
+fn generate(options: GenerateOptions) -> Outcome {
+  var hub = synthetic.Hub.new(options.seed)
+  io.save_or_print(options.out.path(), add => {
+    for _ in 0..options.frames { add(recording.encode(hub.next_frame())) }
+  })
+
+  :clean
+}
+
 fn run(command: Command) -> Outcome {
   match command {
     :unpack(file, options) => print_samples(file, options)
+    :generate(options) => generate(options)
   }
 }
 

@@ -1,5 +1,5 @@
 // These tests run the real main on a simulated machine.
-import server/scenarios { CommandResult, run_command, write_file }
+import server/scenarios { CommandResult, read_file_bytes, run_command, write_file }
 import ./frame { Frame }
 import ./packer { RawSample, pack }
 
@@ -83,6 +83,19 @@ test "unpack prints a 16-bit float that isn't a finite number" with scenarios {
     write_file("odd", recording.encode(pack(0, odd)))
     expect run_command("unpack odd").stdout
       == "time,sensor,value\n1,humidity,Infinity\n2,humidity,-Infinity\n3,humidity,NaN\n"
+  })
+}
+
+test "generate writes a clean session, which depends only on its seed" with scenarios {
+  with_sessions(() => {
+    for arguments in ["-o a --seed 5", "-o b --seed 5", "-o c --seed 6"] {
+      expect run_command("generate --frames 3 {arguments}") == CommandResult {}
+    }
+
+    expect read_file_bytes("a") == read_file_bytes("b")
+    expect read_file_bytes("a") != read_file_bytes("c")
+    expect run_command("unpack a") == run_command("unpack a --plain")
+    expect run_command("unpack a").exit_code == 0
   })
 }
 
