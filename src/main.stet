@@ -2,7 +2,7 @@ import cli
 import io
 import system
 import ./frame { Sample }
-import ./recording { Piece }
+import ./recording
 import ./session { Session }
 import ./synthetic
 
@@ -34,11 +34,6 @@ table Outcome | exit_code: u8 {
 
 fn complain(message: Str) { Log.line("hubbench: {system.unquoted_line(message)}") }
 
-fn report_rejected(file: cli.File, piece: Piece, reason: Str) {
-  size = piece.size.with_noun("byte", "bytes")
-  complain("{file.text()}: rejected {size} at offset {piece.offset}: {reason}")
-}
-
 fn csv_rows(samples: [Sample]) -> Text {
   var rows = ""
   for sample in samples {
@@ -48,31 +43,19 @@ fn csv_rows(samples: [Sample]) -> Text {
   rows
 }
 
-// Returns none if the piece is rejected, after saying why.
-fn samples_in(file: cli.File, piece: Piece, edit session: Session) -> List<Sample>? {
-  match piece.content {
-    :intact(frame) => session.unpack(frame) catch rejection {
-      report_rejected(file, piece, rejection.message)
-      return none
-    }
-    :damaged(damage) => {
-      report_rejected(file, piece, damage.message)
-      none
-    }
-  }
-}
-
 fn print_samples(file: cli.File, options: UnpackOptions) -> Outcome {
   var input = io.reader(file.path()), outcome = Outcome.clean
   var session = Session.new(if options.plain { :plain } else { :fast })
   io.with_stdout(add => {
     add("time,sensor,value\n")
-    while recording.next_piece(edit input) is some(piece) {
-      match samples_in(file, piece, edit session) {
-        some(samples) => add(csv_rows(samples))
-        none => outcome = :damaged
-      }
-    }
+    recording.each_frame(
+      edit input,
+      frame => add(csv_rows(session.unpack(frame))),
+      loss => {
+        complain("{file.text()}: {loss}")
+        outcome = :damaged
+      },
+    )
   })
 
   outcome

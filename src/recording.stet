@@ -8,7 +8,7 @@
 //   12 bits  the counter's reading
 import crc
 import io
-import ./frame { Frame, count_bits }
+import ./frame { Frame, Rejection, count_bits }
 
 const marker: [u8] = "HUB1"
 const checksum_at = 4
@@ -18,15 +18,24 @@ pub const header_size = 13
 const max_payload_size = 0xffff
 
 // Why some bytes aren't an intact frame.
-pub table Damage | message: Str {
-  no_marker      | "no frame starts there"
-  cut_off        | "the frame runs past the end of the session"
-  bad_checksum   | "the frame's checksum is wrong"
+table Damage   | message: Str {
+  no_marker    | "no frame starts there"
+  cut_off      | "the frame runs past the end of the session"
+  bad_checksum | "the frame's checksum is wrong"
 }
 
 // An intact frame, or damaged bytes that reach to the next marker.
-pub data Piece { offset: Size, size: Size, content: Content }
-pub type Content = intact(Frame) | damaged(Damage)
+data Piece { offset: Size, size: Size, content: Content }
+type Content = intact(Frame) | damaged(Damage)
+
+// Some bytes that gave no samples.
+pub data Loss { offset: Size, size: Size, reason: Str }
+
+Loss is Shown {
+  fn text(self) -> Text {
+    "rejected {@size.with_noun("byte", "bytes")} at offset {@offset}: {@reason}"
+  }
+}
 
 pub fn encode(frame: Frame) -> List<u8> {
   require frame.payload.size <= max_payload_size
@@ -58,8 +67,25 @@ fn decode(bytes: [u8]) -> Frame fails Damage {
   }
 }
 
+// Passes each intact frame to `unpack`, and reports both damaged bytes and the frames that it
+// rejects.
+pub fn each_frame<E>(
+  edit input: io.Reader,
+  unpack: fn(Frame) fails Rejection | E,
+  report: fn(Loss),
+) {
+  while next_piece(edit input) is some(Piece { offset, size, content }) {
+    match content {
+      :intact(frame) => unpack(frame) catch Rejection(rejection) {
+        report(Loss { offset, size, reason: rejection.message })
+      }
+      :damaged(damage) => report(Loss { offset, size, reason: damage.message })
+    }
+  }
+}
+
 // Returns none at the end of the session. The pieces cover every byte, with no overlap.
-pub fn next_piece(edit input: io.Reader) -> Piece? {
+fn next_piece(edit input: io.Reader) -> Piece? {
   if input.fill(header_size + max_payload_size) == 0 { return none }
 
   offset = input.position()
