@@ -6,7 +6,13 @@ type Answer = accepted(List<Sample>) | rejected(Rejection)
 
 pub data Disagreement { plain: Text, fast: Text }
 
-pub type Pair { pub readonly plain: Session, fast: Session }
+Disagreement is Shown {
+  fn text(self) -> Text {
+    "the plain one gave {@plain}, and the table-driven one {@fast}"
+  }
+}
+
+pub unique type Pair { pub readonly plain: Session, fast: Session }
 
 pub fn Pair.new() -> Pair {
   Pair { plain: Session.new(:plain), fast: Session.new(:fast) }

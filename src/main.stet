@@ -1,15 +1,20 @@
 import cli
 import io
 import system
+import ./agreement { Disagreement, Pair }
+import ./bench
 import ./frame { Sample }
 import ./recording
 import ./session { Session }
 import ./synthetic
 
-// Unpacks the sessions that a sensor hub records.
+// Unpacks a sensor hub's sessions, and benchmarks the table-driven unpacker against the plain one.
 type Command =
+  | bench(sessions: Sessions)                 // check that both unpackers agree, and time them
   | unpack(session: cli.File, UnpackOptions)  // print a session's samples as CSV
   | generate(GenerateOptions)                 // write a made-up session
+
+type Sessions = List<cli.File> where it.size > 0
 
 data UnpackOptions {
   plain: Bool,  // use the bit-by-bit unpacker
@@ -25,14 +30,53 @@ Command is cli.Cli
 UnpackOptions is cli.Cli
 GenerateOptions is cli.Cli { out as "-o --out FILE" }
 
-// How a command ended. A later row is worse than an earlier one.
+// How a command ended. A higher code is worse.
 table Outcome | exit_code: u8 {
   clean       | 0
   damaged     | 1
   io_failed   | 2
+  disagreed   | 3
 }
 
 fn complain(message: Str) { Log.line("hubbench: {system.unquoted_line(message)}") }
+
+fn report_failure(e: io.Error) -> Outcome {
+  complain(e.unquoted())
+  :io_failed
+}
+
+fn bench_session(file: cli.File) -> Outcome {
+  var input = io.reader(file.path())
+  agreed = bench.compare(
+    edit input,
+    Pair.new(),
+    loss => complain("{file.text()}: {loss}"),
+  ) catch Disagreement(found) {
+    place = "in the frame that ends at offset {input.position()}"
+    complain("{file.text()}: the unpackers disagree {place}: {found}")
+    return :disagreed
+  }
+
+  Console.print("{file.text()}: the unpackers agree on every frame")
+  Console.print(agreed.summary())
+  if agreed.timings() is some(timings) {
+    Console.print("\nEach call unpacks one frame.\n{timings}")
+  }
+
+  if agreed.is_clean() { :clean } else { :damaged }
+}
+
+// Carries on after a session that fails, and returns the worst outcome.
+fn bench_sessions(files: Sessions) -> Outcome {
+  var worst = Outcome.clean
+  for i, file in files {
+    if i > 0 { Console.print("") }
+    outcome = bench_session(file) catch e { report_failure(e) }
+    if outcome.exit_code > worst.exit_code { worst = outcome }
+  }
+
+  worst
+}
 
 fn csv_rows(samples: [Sample]) -> Text {
   var rows = ""
@@ -72,6 +116,7 @@ fn generate(options: GenerateOptions) -> Outcome {
 
 fn run(command: Command) -> Outcome {
   match command {
+    :bench(files) => bench_sessions(files)
     :unpack(file, options) => print_samples(file, options)
     :generate(options) => generate(options)
   }
@@ -79,10 +124,6 @@ fn run(command: Command) -> Outcome {
 
 fn main() -> u8 {
   command = cli.read<Command>("hubbench") catch e { return cli.report(e) }
-  outcome = run(command) catch e {
-    complain(e.unquoted())
-    Outcome.io_failed
-  }
-
+  outcome = run(command) catch e { report_failure(e) }
   outcome.exit_code
 }

@@ -86,6 +86,47 @@ test "unpack prints a 16-bit float that isn't a finite number" with scenarios {
   })
 }
 
+fn summary(name: Str, rejections: Int) -> Text {
+  """
+    {name}: the unpackers agree on every frame
+    frames accepted  2
+    rejections       {rejections}
+    samples          6
+    counter wraps    4
+    frames timed     2
+
+    """
+}
+
+test "bench sums up a session, and then times both unpackers" with scenarios {
+  with_sessions(() => {
+    result = run_command("bench good")
+    expect result.exit_code == 0 and result.stderr == ""
+    expect result.stdout.starts_with(summary("good", rejections: 0))
+    expect result.stdout.contains("\nplain ") and result.stdout.contains("\ntable ")
+  })
+}
+
+test "bench has nothing to time in an empty session" with scenarios {
+  with_sessions(() => {
+    result = run_command("bench empty")
+    expect result.exit_code == 0 and result.stdout.ends_with("frames timed     0\n")
+  })
+}
+
+test "bench starts each session afresh, and exits with the worst outcome" with scenarios {
+  with_sessions(() => {
+    result = run_command("bench damaged good")
+    expect result.exit_code == 1 and result.stderr == damage_report
+    expect result.stdout.starts_with(summary("damaged", rejections: 5))
+    expect result.stdout.contains(summary("good", rejections: 0))
+
+    after_missing = run_command("bench x damaged")
+    expect after_missing.exit_code == 2
+    expect after_missing.stderr == "hubbench: x: no such file or folder\n" + damage_report
+  })
+}
+
 test "generate writes a clean session, which depends only on its seed" with scenarios {
   with_sessions(() => {
     for arguments in ["-o a --seed 5", "-o b --seed 5", "-o c --seed 6"] {
@@ -104,6 +145,7 @@ test "a missing file or a wrong command line exits with 2" with scenarios {
     expect run_command("unpack x")
       == CommandResult { exit_code: 2, stderr: "hubbench: x: no such file or folder\n" }
     expect run_command("unpack").exit_code == 2
+    expect run_command("bench").exit_code == 2
     expect run_command("--help").stdout.contains("usage")
   })
 }

@@ -24,3 +24,21 @@ expect_text err 'rejected 13 bytes at offset 0'
 
 expect_exit 2 "$PROGRAM" unpack missing
 expect_text err 'no such file or folder'
+
+# This session has about 100 MB, so it's far larger than any buffer.
+expect_exit 0 "$PROGRAM" generate --frames 55000 --out large
+expect_exit 0 "$PROGRAM" bench large
+expect_text out 'the unpackers agree on every frame'
+expect_text out 'frames accepted  55,000'
+grep -q '^table .*x faster' out || { echo "the table-driven unpacker isn't faster: $(cat out)"; exit 1; }
+
+# Cutting 100 bytes out of the middle of a frame loses that frame, and the timestamps still rise.
+expect_exit 0 "$PROGRAM" generate --frames 500 --out whole
+{ head -c 400000 whole; tail -c +400101 whole; } > cut
+expect_exit 1 "$PROGRAM" bench cut
+expect_text out 'frames accepted  499'
+expect_exit 1 "$PROGRAM" unpack cut --plain
+mv out plain.csv
+expect_exit 1 "$PROGRAM" unpack cut
+cmp out plain.csv
+awk -F, 'NR > 2 && $1 <= last { print "line " NR " is out of order"; exit 1 } { last = $1 + 0 }' out
