@@ -1,13 +1,34 @@
 // The reference unpacker. It reads one bit at a time, and is written to be obvious.
 import half { F16 }
+import cursor/low_bits { bit_at, number_at }
 import ./counter { Time }
 import ./frame { Frame, Rejection, Sample, Sensor, Width, tag_bits }
+import ./model
 
 // Unpacks a frame that began no earlier than `earliest`.
 pub fn unpack(frame: Frame, earliest: Time) -> List<Sample> fails Rejection {
+  claim never panics
+  claim terminates
+  claim if model.is_short(frame.payload, frame.count) {
+    fails :short
+  } else if not model.is_zero_from(frame.payload, model.bits_used(frame.payload, frame.count)) {
+    fails :bad_padding
+  } else {
+    succeeds
+      and result.size == frame.count
+      and model.are_samples(result, frame.payload, counter.time_of_reading(frame.reading, earliest))
+  }
+
   var samples = List<Sample>(), position: Size = 0
   var time = counter.time_of_reading(frame.reading, earliest)
-  for _ in 0..frame.count {
+  spec start_time = time
+  for n in 0..frame.count {
+    invariant position == model.bits_used(frame.payload, n) and position <= 8 * frame.payload.size
+    invariant samples.size == n and model.are_samples(samples, frame.payload, start_time)
+    invariant time == if n == 0 { start_time } else { samples[n - 1].time }
+    invariant time <= start_time + 4096 * n
+
+    proof model.bits_used_grows(frame.payload, n + 1, frame.count)
     sensor = Sensor.all[read_field(frame.payload, edit position, tag_bits)]
     time += counter.elapsed(read_field(frame.payload, edit position, counter.bits))
     value = decode(sensor, read_field(frame.payload, edit position, sensor.width))
@@ -19,15 +40,30 @@ pub fn unpack(frame: Frame, earliest: Time) -> List<Sample> fails Rejection {
 }
 
 fn read_field(payload: [u8], edit position: Size, width: Width) -> Int fails Rejection {
+  claim if old position + width > 8 * payload.size {
+    fails :short
+  } else {
+    succeeds
+      and result == number_at(payload, old position, width)
+      and position == old position + width
+  }
+
   if position + width > 8 * payload.size { fail Rejection.short }
 
   var field = 0
-  for i in reverse 0..width { field = 2 * field + bit(payload, position + i) }
+  for i in reverse 0..width {
+    invariant field == number_at(payload, position + i, width - i)
+
+    field = 2 * field + bit(payload, position + i)
+  }
+
   position += width
   field
 }
 
 fn is_zero_from(payload: [u8], start: Size) -> Bool {
+  claim result == model.is_zero_from(payload, start)
+
   for position in start..8 * payload.size {
     if bit(payload, position) != 0 { return false }
   }
@@ -37,12 +73,14 @@ fn is_zero_from(payload: [u8], start: Size) -> Bool {
 
 fn bit(payload: [u8], position: Int) -> Int {
   require 0 <= position < 8 * payload.size
+  claim result == bit_at(payload, position)
 
   Int(payload[position / 8] >> (position % 8)) % 2
 }
 
 fn decode(sensor: Sensor, field: Int) -> F32 {
   require 0 <= field < 1 << sensor.width
+  claim identical(result, model.value_of(sensor, field))
 
   match sensor.encoding {
     :unsigned => F32(field)

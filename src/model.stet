@@ -1,0 +1,65 @@
+// What a payload means, in terms that only claims use. Bits past its end count as zeros.
+import half { F16 }
+import cursor/low_bits { bit_at, number_at }
+import ./frame { Sample, Sensor }
+
+pub spec fn sensor_at(payload: [u8], position: Int) -> Sensor {
+  Sensor.all[number_at(payload, position, 3)]
+}
+
+// How many bits the first `n` samples take, which is also where the next one starts.
+pub spec fn bits_used(payload: [u8], n: Int) -> Int {
+  decreases n
+  claim result >= 0
+
+  if n <= 0 { return 0 }
+  start = bits_used(payload, n - 1)
+  start + 3 + 12 + sensor_at(payload, start).width
+}
+
+// The time that sample `n` adds: its delta, or a whole turn of the counter if that's 0.
+pub spec fn gap(payload: [u8], n: Int) -> Int {
+  claim 1 <= result <= 4096
+
+  delta = number_at(payload, bits_used(payload, n) + 3, 12)
+  if delta == 0 { 4096 } else { delta }
+}
+
+pub spec fn value_of(sensor: Sensor, field: Int) -> F32 {
+  require 0 <= field < pow2(sensor.width)
+
+  match sensor.encoding {
+    :unsigned => F32(field)
+    :twos_complement => F32(field - field / pow2(sensor.width - 1) * pow2(sensor.width))
+    :half_float => F16.from_bits(u16(field)).to_f32()
+  }
+}
+
+// Whether `sample` is the payload's sample `n`, where the one before it came at `previous_time`.
+pub spec fn is_sample(sample: Sample, payload: [u8], n: Int, previous_time: Int) -> Bool {
+  start = bits_used(payload, n)
+  sensor = sensor_at(payload, start)
+  sample.sensor == sensor
+    and sample.time == previous_time + gap(payload, n)
+    and identical(sample.value, value_of(sensor, number_at(payload, start + 15, sensor.width)))
+}
+
+// Whether these are the payload's first samples, in a frame that began at `start_time`.
+pub spec fn are_samples(samples: [Sample], payload: [u8], start_time: Int) -> Bool {
+  every n in 0..samples.size {
+    is_sample(samples[n], payload, n, if n == 0 { start_time } else { samples[n - 1].time })
+  }
+}
+
+pub spec fn is_short(payload: [u8], count: Int) -> Bool {
+  bits_used(payload, count) > 8 * payload.size
+}
+
+pub spec fn is_zero_from(payload: [u8], start: Int) -> Bool {
+  every position in start..8 * payload.size { bit_at(payload, position) == 0 }
+}
+
+pub proof fn bits_used_grows(payload: [u8], m: Int, n: Int) {
+  require m <= n
+  claim bits_used(payload, m) <= bits_used(payload, n)
+}
