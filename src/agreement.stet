@@ -33,6 +33,8 @@ fn answer_of(edit session: Session, frame: Frame) -> Answer {
 }
 
 fn require_same(plain: Answer, fast: Answer) fails Disagreement {
+  claim succeeds == identical(plain, fast)
+
   if plain is :accepted(expected) and fast is :accepted(actual) and expected.size == actual.size {
     for i, sample in expected {
       if not is_same(sample, actual[i]) {

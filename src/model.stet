@@ -17,12 +17,26 @@ pub spec fn bits_used(payload: [u8], n: Int) -> Int {
   start + 3 + 12 + sensor_at(payload, start).width
 }
 
+pub spec fn delta(payload: [u8], n: Int) -> Int {
+  number_at(payload, bits_used(payload, n) + 3, 12)
+}
+
+// What the hub's counter showed after `n` samples, in a frame that began at `reading`.
+pub spec fn counter_after(payload: [u8], reading: Int, n: Int) -> Int {
+  decreases n
+
+  if n <= 0 {
+    reading
+  } else {
+    (counter_after(payload, reading, n - 1) + delta(payload, n - 1)) % 4096
+  }
+}
+
 // The time that sample `n` adds: its delta, or a whole turn of the counter if that's 0.
 pub spec fn gap(payload: [u8], n: Int) -> Int {
   claim 1 <= result <= 4096
 
-  delta = number_at(payload, bits_used(payload, n) + 3, 12)
-  if delta == 0 { 4096 } else { delta }
+  if delta(payload, n) == 0 { 4096 } else { delta(payload, n) }
 }
 
 pub spec fn value_of(sensor: Sensor, field: Int) -> F32 {
