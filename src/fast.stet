@@ -47,7 +47,11 @@ pub simd fn unpack(frame: Frame, earliest: Time) -> List<Sample> fails Rejection
   samples.reserve(frame.count)
   for n in 0..frame.count {
     invariant position == model.bits_used(payload, n) and tag == number_at(payload, position, 3)
+
+    // A sample has at most 34 bits and adds at most one turn, so neither sum can overflow.
     invariant position <= 34 * n and 0 <= time <= (1 << 62) + 4096 * (n + 1)
+
+    // Until the bits run short, this loop is in step with the plain one.
     invariant if position <= 8 * payload.size {
       position == plain.unpack.after(n).position
         and time == plain.unpack.after(n).time
@@ -123,7 +127,6 @@ proof fn word_has_fields(word: u64, payload: [u8], position: Int) {
   claim (word >> 15) & low_bits.low_mask(width) == number_at(payload, position + 15, width)
   claim (word >> (15 + width)) & 7 == number_at(payload, position + 15 + width, 3)
 
-  low_bits.buffer_has_fewer_bits(word, payload, position, 64 - (position & 7), 57)
   field_of_word(word, payload, position, 3, 12)
   field_of_word(word, payload, position, 15, width)
   field_of_word(word, payload, position, 15 + width, 3)
@@ -133,7 +136,6 @@ proof fn field_of_word(word: u64, payload: [u8], position: Int, offset: Int, wid
   require is_buffer_at(word, payload, position, 57), 0 <= offset, 0 <= width, offset + width <= 57
   claim (word >> offset) & low_bits.low_mask(width) == number_at(payload, position + offset, width)
 
-  low_bits.shift_keeps_buffer(word, payload, position, 57, offset)
   low_bits.buffer_has_number(word >> offset, payload, position + offset, 57 - offset, width)
 }
 

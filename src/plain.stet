@@ -23,10 +23,10 @@ pub fn unpack(frame: Frame, earliest: Time) -> List<Sample> fails Rejection {
   var time = counter.time_of_reading(frame.reading, earliest)
   spec start_time = time
   for n in 0..frame.count {
-    invariant position == model.bits_used(frame.payload, n) and position <= 8 * frame.payload.size
+    // The samples so far are the model's first n, and the position and the time are the last one's.
     invariant samples.size == n and model.are_samples(samples, frame.payload, start_time)
+    invariant position == model.bits_used(frame.payload, n) and position <= 8 * frame.payload.size
     invariant time == if n == 0 { start_time } else { samples[n - 1].time }
-    invariant time <= start_time + 4096 * n
 
     proof model.bits_used_grows(frame.payload, n + 1, frame.count)
     sensor = Sensor.all[read_field(frame.payload, edit position, tag_bits)]
