@@ -12,3 +12,12 @@
 4. A frame whose bits run short, or whose padding isn't zero, gives me nothing and doesn't move the clock. Any other intact frame is accepted.
 5. Damage never crashes the tool, never goes unreported, and never costs me an intact frame.
 6. I'm never shown timings for a session on which the two unpackers disagree.
+
+## Other rules
+- Each file is a session of its own, and its clock starts again. An empty file is a clean session.
+- A frame may have no samples. Its reading still moves the clock, so a hub that's quiet for a turn or more has to send empty frames, less than a turn apart, or those turns go uncounted.
+- After bytes that aren't an intact frame, reading resumes at the next marker, and all that was skipped counts as one rejection.
+- Values are printed as they were recorded, with no scaling. A 16-bit float that isn't finite is a sample like any other, and prints as `NaN`, `Infinity` or `-Infinity`.
+- With several sessions, `bench` carries on after one that fails, and exits with the highest code. It stops reading a session at its first disagreement.
+- `generate` replaces its output file, whole or not at all.
+- If `bench` can't write its report, it exits with 101. A closed pipe ends any command with 141.
