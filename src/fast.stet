@@ -1,6 +1,5 @@
 // The table-driven unpacker. It reads each sample with one 64-bit load, and looks up how to decode
 // it by its tag, so no branch depends on which sensor comes next.
-import arrays
 import half { F16 }
 import cursor/low_bits { bit_at, is_buffer_at, number_at }
 import ./counter { Time }
@@ -14,7 +13,7 @@ const value_offset = tag_bits + counter.bits
 // How to decode one sensor's values. `sign_bit` is 0 unless they're in two's complement.
 data Decoder { mask: u32, sign_bit: u32, sensor: Sensor, is_half: Bool }
 
-const decoders = arrays.map(Sensor.all, sensor => decoder_for(sensor))
+const decoders = list_decoders()
 
 // Each tag has a byte here, with the size of its samples in bits. A sample can't be found until the
 // size of the one before is known, so keeping this table in a register saves a sixth of the time.
@@ -27,6 +26,12 @@ fn decoder_for(sensor: Sensor) -> Decoder {
     sensor,
     is_half: sensor.encoding is :half_float,
   }
+}
+
+fn list_decoders() -> [Decoder; 1 << tag_bits] {
+  var by_tag = [decoder_for(Sensor.all[0]); 1 << tag_bits]
+  for tag, sensor in Sensor.all { by_tag[tag] = decoder_for(sensor) }
+  by_tag
 }
 
 fn pack_sample_sizes() -> u64 {
