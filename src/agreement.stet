@@ -1,8 +1,8 @@
 // Runs both unpackers on a session side by side, each with its own clock.
-import ./frame { Frame, Rejection, Sample }
+import ./frame { Frame, Rejection, Sample, Samples }
 import ./session { Session }
 
-type Answer = accepted(List<Sample>) | rejected(Rejection)
+type Answer = accepted(Samples) | rejected(Rejection)
 
 pub data Disagreement { plain: Text, fast: Text }
 
@@ -19,7 +19,7 @@ pub fn Pair.new() -> Pair {
 }
 
 // Gives the answer that both unpackers gave, whether that's samples or a rejection.
-pub fn Pair.unpack(edit self, frame: Frame) -> List<Sample> fails Rejection | Disagreement {
+pub fn Pair.unpack(edit self, frame: Frame) -> Samples fails Rejection | Disagreement {
   plain = answer_of(edit @plain, frame)
   require_same(plain, answer_of(edit @fast, frame))
   match take plain {
@@ -33,17 +33,34 @@ fn answer_of(edit session: Session, frame: Frame) -> Answer {
 }
 
 fn require_same(plain: Answer, fast: Answer) fails Disagreement {
-  claim succeeds == identical(plain, fast)
+  tested claim succeeds == identical(plain, fast)
 
-  if plain is :accepted(expected) and fast is :accepted(actual) and expected.size == actual.size {
-    for i, sample in expected {
-      if not is_same(sample, actual[i]) {
-        fail Disagreement { plain: describe_sample(sample), fast: describe_sample(actual[i]) }
+  if plain is :accepted(expected) and fast is :accepted(actual) {
+    if are_same(expected, actual) { return }
+    if expected.count() == actual.count() {
+      for n in 0..expected.count() {
+        (ours, theirs) = (expected.at(n), actual.at(n))
+        if not is_same(ours, theirs) {
+          fail Disagreement { plain: describe_sample(ours), fast: describe_sample(theirs) }
+        }
       }
     }
-  } else if plain != fast {
-    fail Disagreement { plain: describe(plain), fast: describe(fast) }
+  } else if plain == fast {
+    return
   }
+
+  fail Disagreement { plain: describe(plain), fast: describe(fast) }
+}
+
+simd fn are_same(a: Samples, b: Samples) -> Bool {
+  if a.start != b.start or a.count() != b.count() { return false }
+
+  var differences = u32(0)
+  for n in 0..a.count() {
+    differences |= (a.ticks[n] ^ b.ticks[n]) | (a.values[n].bits() ^ b.values[n].bits())
+  }
+
+  differences == 0 and a.tags == b.tags
 }
 
 // Values are compared by their bits, since a NaN doesn't equal itself and -0 equals 0.
@@ -53,7 +70,8 @@ fn is_same(a: Sample, b: Sample) -> Bool {
 
 fn describe(answer: Answer) -> Text {
   match answer {
-    :accepted(samples) => samples.size.with_noun("sample", "samples")
+    :accepted(samples) =>
+      "{samples.count().with_noun("sample", "samples")} from time {samples.start}"
     :rejected(rejection) => "a rejection ({rejection.message})"
   }
 }

@@ -2,24 +2,34 @@ import ./packer { RawSample, pack }
 
 const light = Sample { time: 5, sensor: :light, value: 0.0 }
 
+fn accepted(samples: [Sample], start: Int = 0) -> Answer {
+  :accepted(Samples {
+    start,
+    ticks: samples.map(sample => u32(sample.time - start)),
+    tags: samples.map(sample => u8(Int(sample.sensor))),
+    values: samples.map(sample => sample.value),
+  })
+}
+
 fn one_sample() -> Frame { pack(7, [RawSample { sensor: :light, delta: 1, field: 9 }]) }
 
 test "an answer agrees with itself" (answer: Answer) { require_same(answer, answer) }
 
 test "a NaN agrees with a NaN" {
-  answer = Answer.accepted([Sample { ..light, value: F32.from_bits(0x7fc0_0000) }])
+  answer = accepted([Sample { ..light, value: F32.from_bits(0x7fc0_0000) }])
   require_same(answer, answer)
 }
 
 test "any difference is a disagreement" {
   answers: List<Answer> = [
-    :accepted([]),
-    :accepted([light]),
-    :accepted([light, light]),
-    :accepted([light, Sample { ..light, time: 6 }]),
-    :accepted([light, Sample { ..light, sensor: :battery }]),
-    :accepted([light, Sample { ..light, value: 1.0 }]),
-    :accepted([light, Sample { ..light, value: -0.0 }]),
+    accepted([]),
+    accepted([], start: 1),
+    accepted([light]),
+    accepted([light, light]),
+    accepted([light, Sample { ..light, time: 6 }]),
+    accepted([light, Sample { ..light, sensor: :battery }]),
+    accepted([light, Sample { ..light, value: 1.0 }]),
+    accepted([light, Sample { ..light, value: -0.0 }]),
     :rejected(:short),
     :rejected(:bad_padding),
   ]
@@ -33,7 +43,7 @@ test "any difference is a disagreement" {
 
 test "a pair passes on what both unpackers say" {
   var pair = Pair.new()
-  expect pair.unpack(one_sample()) == [Sample { time: 8, sensor: :light, value: 9.0 }]
+  expect pair.unpack(one_sample()).list() == [Sample { time: 8, sensor: :light, value: 9.0 }]
   expect pair.unpack(Frame { ..one_sample(), count: 2 }) fails Rejection.short
 }
 

@@ -25,7 +25,7 @@ pub fn compare(edit input: io.Reader, take pair: Pair, report: fn(Loss)) -> Agre
     edit input,
     frame => {
       earliest = pair.plain.time
-      samples += pair.unpack(frame).size
+      samples += pair.unpack(frame).count()
       frames += 1
 
       // This is reservoir sampling, which gives every frame the same chance of being kept.

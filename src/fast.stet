@@ -1,110 +1,144 @@
-// The table-driven unpacker. It reads each sample with one 64-bit load, and looks up how to decode
-// it by its tag, so no branch depends on which sensor comes next.
+// The table-driven unpacker. It first finds each sample with a 64-bit load, and then decodes a row
+// of them at a time. Both passes look up what they need by the tag, so no branch depends on which
+// sensor comes next.
 import half { F16 }
-import cursor/low_bits { bit_at, is_buffer_at, number_at }
+import cursor/low_bits { bit_at }
 import ./counter { Time }
-import ./frame { Frame, Rejection, Sample, Sensor, tag_bits }
+import ./frame { Frame, Rejection, Samples, Sensor, Tag, tag_bits }
 import ./model
 import ./plain
 
-const tag_mask: u64 = (1 << tag_bits) - 1
+const tag_mask = (1 << tag_bits) - 1
 const value_offset = tag_bits + counter.bits
+const lanes = 16
 
-// How to decode one sensor's values. `sign_bit` is 0 unless they're in two's complement.
-data Decoder { mask: u32, sign_bit: u32, sensor: Sensor, is_half: Bool }
+// How to decode each tag's values. A sign bit is 0 unless they're in two's complement.
+const value_masks = by_tag(sensor => (1 << sensor.width) - 1)
 
-const decoders = list_decoders()
+const sign_bits =
+  by_tag(sensor => if sensor.encoding is :twos_complement { 1 << (sensor.width - 1) } else { 0 })
 
-// Each tag has a byte here, with the size of its samples in bits. A sample can't be found until the
-// size of the one before is known, so keeping this table in a register saves a sixth of the time.
-const sample_sizes = pack_sample_sizes()
+const half_flags = by_tag(sensor => Int(sensor.encoding is :half_float))
 
-fn decoder_for(sensor: Sensor) -> Decoder {
-  Decoder {
-    mask: (u32(1) << sensor.width) - 1,
-    sign_bit: if sensor.encoding is :twos_complement { u32(1) << (sensor.width - 1) } else { 0 },
-    sensor,
-    is_half: sensor.encoding is :half_float,
-  }
+// The size in bits of the smallest sample. The largest has 12 more.
+const least_size = value_offset + Sensor.battery.width
+
+// Each tag has a byte here, with the bits that its samples take beyond `least_size`. A sample can't
+// be found until the size of the one before is known, so this table has to fit in a register.
+const extra_sizes = pack_extra_sizes()
+
+fn by_tag(column: fn(Sensor) -> Int) -> [u32; 1 << tag_bits] {
+  var entries = [u32(0); 1 << tag_bits]
+  for tag, sensor in Sensor.all { entries[tag] = u32(column(sensor)) }
+  entries
 }
 
-fn list_decoders() -> [Decoder; 1 << tag_bits] {
-  var by_tag = [decoder_for(Sensor.all[0]); 1 << tag_bits]
-  for tag, sensor in Sensor.all { by_tag[tag] = decoder_for(sensor) }
-  by_tag
-}
-
-fn pack_sample_sizes() -> u64 {
+fn pack_extra_sizes() -> u64 {
   var sizes = u64(0)
-  for tag, sensor in Sensor.all { sizes |= u64(value_offset + sensor.width) << (8 * tag) }
+  for tag, sensor in Sensor.all {
+    sizes |= u64(value_offset + sensor.width - least_size) << (8 * tag)
+  }
+
   sizes
 }
 
 // Unpacks a frame that began no earlier than `earliest`.
-pub simd fn unpack(frame: Frame, earliest: Time) -> List<Sample> fails Rejection {
-  claim same as plain.unpack
+pub simd fn unpack(frame: Frame, earliest: Time) -> Samples fails Rejection {
+  tested claim same as plain.unpack
 
-  payload = frame.payload[..]
-  var samples = List<Sample>(), position = 0
-  var time = counter.time_of_reading(frame.reading, earliest)
-  var tag = low_bits.peek_at(payload, 0) & tag_mask
-  proof low_bits.buffer_has_number(low_bits.peek_at(payload, 0), payload, 0, 64, 3)
-  samples.reserve(frame.count)
-  for n in 0..frame.count {
-    invariant position == model.bits_used(payload, n) and tag == number_at(payload, position, 3)
-
-    // A sample has at most 34 bits and adds at most one turn, so neither sum can overflow.
-    invariant position <= 34 * n and 0 <= time <= (1 << 62) + 4096 * (n + 1)
-
-    // Until the bits run short, this loop is in step with the plain one.
-    invariant if position <= 8 * payload.size {
-      position == plain.unpack.after(n).position
-        and time == plain.unpack.after(n).time
-        and identical(samples, plain.unpack.after(n).samples)
-    }
-
-    word = low_bits.peek_at(payload, position)
-    proof word_has_fields(word, payload, position)
-    time += elapsed(word)
-    samples.push(Sample { time, sensor: decoders[tag].sensor, value: decode(tag, word) })
-
-    // The word has the next tag too, so the next size doesn't have to wait for the next load.
-    size = sample_size(tag)
-    tag = (word >> size) & tag_mask
-    position += size
-  }
+  // The lists are filled out to whole rows, and cut back afterward.
+  rows = frame.count.ceil_div(lanes)
+  var words = List.filled(rows * lanes, u64(0))
+  end = find_samples(frame.payload, edit words[..frame.count])
 
   // A load past the end gives zeros, so one test here covers every sample.
-  if position > 8 * payload.size { fail Rejection.short }
-  if not is_zero_from(payload, position) { fail Rejection.bad_padding }
-  samples
+  if end > 8 * frame.payload.size { fail Rejection.short }
+  if not is_zero_from(frame.payload, end) { fail Rejection.bad_padding }
+
+  var ticks = List.filled(words.size, u32(0)), tags = List<Tag>.filled(words.size, 0)
+  var values = List.filled(words.size, F32(0)), so_far = u32(0)
+  for row in 0..rows {
+    invariant so_far <= 4096 * lanes * row
+
+    at = row * lanes
+    var heads = [u32(0); lanes], fields = [u32(0); lanes]
+    for k in 0..lanes { heads[k] = u32.wrap(words[at + k]) }
+    for k in 0..lanes { fields[k] = u32.wrap(words[at + k] >> value_offset) }
+    sums = running_ticks(heads)
+    for k in 0..lanes { ticks[at + k] = so_far + sums[k] }
+    for k in 0..lanes { tags[at + k] = u8(heads[k] & tag_mask) }
+    for k in 0..lanes { values[at + k] = decode(heads[k] & tag_mask, fields[k]) }
+    so_far += sums[lanes - 1]
+  }
+
+  ticks.truncate(frame.count)
+  tags.truncate(frame.count)
+  values.truncate(frame.count)
+  Samples { start: counter.time_of_reading(frame.reading, earliest), ticks, tags, values }
 }
 
-inline fn sample_size(tag: u64) -> Int {
+// Sets each word to the bits from the start of a sample on, and returns where the last one ends.
+inline fn find_samples(payload: [u8], edit words: [u64]) -> Int {
+  require words.size < 1 << frame.count_bits
+
+  // A load is slow next to the rest, so each pass also loads the tag of the sample after next. That
+  // gives the load two more passes to arrive in. `extra` and `next_extra` are the sizes in hand.
+  first = low_bits.peek_at(payload, 0)
+  var extra = extra_size(first <<% 3)
+  var next_extra = extra_size(first >> (least_size - 3 + extra))
+  var position = 0, n = 0
+  while n < words.size and position >> 3 <= payload.size - 13 {
+    invariant 0 <= position <= 37 * n and 0 <= extra <= 15 and 0 <= next_extra <= 15
+
+    (byte, bit) = (position >> 3, position & 7)
+    words[n] = payload.load_le64(byte) >> bit
+    ahead = payload.load_le64(byte + 5) >> (bit + 2 * least_size - 40 - 3 + extra) >> next_extra
+    position += least_size + extra
+    (extra, next_extra) = (next_extra, extra_size(ahead))
+    n += 1
+  }
+
+  // Those loads would run past the end for the last few samples.
+  for edit word in words[n..] {
+    word = low_bits.peek_at(payload, position)
+    position += least_size + extra_size(word <<% 3)
+  }
+
+  position
+}
+
+// The tag is in bits 3 to 5, where it's already the position of its byte in the table.
+inline fn extra_size(bits: u64) -> Int { Int((extra_sizes >> (bits & (tag_mask << 3))) & 15) }
+
+// Returns the ticks from the sample before a row to each of the row's samples.
+inline fn running_ticks(heads: [u32; lanes]) -> [u32; lanes] {
+  // Subtracting 1 before the mask and adding it back afterward turns a delta of 0 into a whole
+  // turn.
+  var gaps = [u32(0); lanes]
+  for k in 0..lanes {
+    gaps[k] = (((heads[k] >> tag_bits) -% 1) & (counter.turn - 1)) + 1
+  }
+
+  add_earlier(add_earlier(add_earlier(add_earlier(gaps, 1), 2), 4), 8)
+}
+
+// Adds to each lane the one that's `distance` before it.
+inline fn add_earlier(row: [u32; lanes], distance: Int) -> [u32; lanes] {
+  var sums = [u32(0); lanes]
+  for k in 0..lanes {
+    sums[k] = row[k] + (if k >= distance { row[k - distance] } else { 0 })
+  }
+
+  sums
+}
+
+inline fn decode(tag: u32, bits: u32) -> F32 {
   require tag <= tag_mask
-  claim result == 15 + Sensor.all[tag].width
 
-  Int((sample_sizes >> (8 * tag)) & 63)
-}
-
-// Subtracting 1 before the mask and adding it back afterward turns a delta of 0 into a whole turn.
-inline fn elapsed(word: u64) -> Int {
-  claim result == counter.elapsed(Int((word >> 3) & 4095))
-
-  Int(((word >> tag_bits) -% 1) & (counter.turn - 1)) + 1
-}
-
-// Decodes the value both ways and picks one by an index, since a branch would be mispredicted.
-inline fn decode(tag: u64, word: u64) -> F32 {
-  require tag <= tag_mask
-  spec sensor = Sensor.all[tag]
-  claim identical(result, model.value_of(sensor, (word >> 15) & low_bits.low_mask(sensor.width)))
-
-  decoder = decoders[tag]
-  field = u32.wrap(word >> value_offset) & decoder.mask
-  as_integer = F32(Int(field ^ decoder.sign_bit) - Int(decoder.sign_bit))
+  field = bits & value_masks[tag]
+  as_integer = F32(i32.wrap((field ^ sign_bits[tag]) -% sign_bits[tag]))
   as_half = F16.from_bits(u16.wrap(field)).to_f32()
-  [as_integer, as_half][Int(decoder.is_half)]
+  if half_flags[tag] != 0 { as_half } else { as_integer }
 }
 
 fn is_zero_from(payload: [u8], start: Int) -> Bool {
@@ -121,27 +155,6 @@ fn is_zero_from(payload: [u8], start: Int) -> Bool {
   }
 
   payload[start / 8] >> (start % 8) == 0 and payload[start / 8 + 1..].all(byte => byte == 0)
-}
-
-// A load has at least 57 valid bits, which cover any sample and the tag after it.
-proof fn word_has_fields(word: u64, payload: [u8], position: Int) {
-  require position >= 0, is_buffer_at(word, payload, position, 64 - (position & 7))
-
-  spec width = model.sensor_at(payload, position).width
-  claim (word >> 3) & 4095 == number_at(payload, position + 3, 12)
-  claim (word >> 15) & low_bits.low_mask(width) == number_at(payload, position + 15, width)
-  claim (word >> (15 + width)) & 7 == number_at(payload, position + 15 + width, 3)
-
-  field_of_word(word, payload, position, 3, 12)
-  field_of_word(word, payload, position, 15, width)
-  field_of_word(word, payload, position, 15 + width, 3)
-}
-
-proof fn field_of_word(word: u64, payload: [u8], position: Int, offset: Int, width: Int) {
-  require is_buffer_at(word, payload, position, 57), 0 <= offset, 0 <= width, offset + width <= 57
-  claim (word >> offset) & low_bits.low_mask(width) == number_at(payload, position + offset, width)
-
-  low_bits.buffer_has_number(word >> offset, payload, position + offset, 57 - offset, width)
 }
 
 // If the rest of a byte isn't zero, one of the payload's bits is set there.

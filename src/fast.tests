@@ -3,9 +3,9 @@ import ./counter { Ticks }
 import ./packer { RawSample, RawSamples, pack }
 
 // Values are compared by their bits, since a NaN doesn't equal itself and -0 equals 0.
-fn outcome(unpacker: fn() -> List<Sample> fails Rejection) -> Text {
+fn outcome(unpacker: fn() -> Samples fails Rejection) -> Text {
   samples = unpacker() catch rejection { return "{rejection}" }
-  "{samples.map(sample => (sample.time, sample.sensor, sample.value.bits()))}"
+  "{samples.start} {samples.list().map(sample => (sample.time, sample.sensor, sample.value.bits()))}"
 }
 
 fn expect_agreement(frame: Frame, earliest: Time = 0) {
@@ -15,7 +15,7 @@ fn expect_agreement(frame: Frame, earliest: Time = 0) {
 test "agrees on any bytes" (frame: Frame, earliest: Time) { expect_agreement(frame, earliest) }
 
 test "agrees on packed frames" (reading: Ticks, packed: RawSamples, earliest: Time) {
-  expect unpack(pack(reading, packed), earliest).size == packed.size
+  expect unpack(pack(reading, packed), earliest).count() == packed.size
   expect_agreement(pack(reading, packed), earliest)
 }
 
@@ -32,6 +32,20 @@ fn random_frame(count: Int) -> Frame {
     }),
   )
 }
+
+// The unpacker looks two samples ahead, and how far that is depends on all that came before.
+test "agrees on every run of three sensors, from each bit of a byte" {
+  for run in 0..512 {
+    sensors = [run % 8, run / 8 % 8, run / 64].map(tag => Sensor.all[tag])
+    for lead in 0..8 {
+      // A temperature takes 31 bits.
+      order = List.filled(lead, Sensor.temperature) + sensors + Sensor.all
+      expect_agreement(pack(0, order.map(sensor => RawSample { sensor, delta: 4095, field: -1 })))
+    }
+  }
+}
+
+test "agrees on every count around a row's size" { expect_agreement(random_frame(each(0..50))) }
 
 test "agrees on every cut of a frame" {
   var cut = random_frame(each(1..12))
@@ -52,6 +66,6 @@ test "agrees on every flipped bit of a frame and its padding" {
 }
 
 test "agrees on the fullest frame, at the latest time" {
-  expect unpack(random_frame(4095), 1 << 62).size == 4095
+  expect unpack(random_frame(4095), 1 << 62).count() == 4095
   expect_agreement(random_frame(4095), 1 << 62)
 }

@@ -27,12 +27,33 @@ pub table Sensor | width: Width | encoding: Encoding {
   humidity       | 16           | :half_float
 }
 
+// A sensor's row in that table. Vector code can work on these, and can't on Sensors.
+pub type Tag = u8 where it < 1 << tag_bits
+
 pub type Count = Int where 0 <= it < 1 << count_bits
 
 // `reading` is what the counter showed when the frame began.
 pub data Frame { count: Count, reading: Ticks, payload: List<u8> }
 
 pub data Sample { time: Int, sensor: Sensor, value: F32 }
+
+// A frame's samples, with a list for each field so that loops over them can use vectors. `ticks`
+// count from `start`, the time at which the frame began.
+pub data Samples { start: Int, ticks: List<u32>, tags: List<Tag>, values: List<F32> }
+  where tags.size == ticks.size and values.size == ticks.size
+
+pub fn Samples.count(self) -> Size { @ticks.size }
+
+pub fn Samples.at(self, n: Int) -> Sample {
+  require 0 <= n < @ticks.size
+
+  Sample { time: @start + Int(@ticks[n]), sensor: Sensor.all[@tags[n]], value: @values[n] }
+}
+
+pub fn Samples.list(self) -> List<Sample> { List.filled_by(@count(), n => @at(n)) }
+
+// The time of the last sample, or of the frame's start if it has none.
+pub fn Samples.end(self) -> Int { @start + Int(@ticks.last() else 0) }
 
 // Why an unpacker rejects a frame.
 pub table Rejection | message: Str {

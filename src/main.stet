@@ -94,7 +94,7 @@ fn print_samples(file: cli.File, options: UnpackOptions) -> Outcome {
     add("time,sensor,value\n")
     recording.each_frame(
       edit input,
-      frame => add(csv_rows(session.unpack(frame))),
+      frame => add(csv_rows(session.unpack(frame).list())),
       loss => {
         complain("{file.text()}: {loss}")
         outcome = :damaged

@@ -1,7 +1,7 @@
 // What a payload means, in terms that only claims use. Bits past its end count as zeros.
 import half { F16 }
 import cursor/low_bits { bit_at, number_at }
-import ./frame { Sample, Sensor }
+import ./frame { Sample, Samples, Sensor }
 
 pub spec fn sensor_at(payload: [u8], position: Int) -> Sensor {
   Sensor.all[number_at(payload, position, 3)]
@@ -58,10 +58,15 @@ pub spec fn is_sample(sample: Sample, payload: [u8], n: Int, previous_time: Int)
     and identical(sample.value, value_of(sensor, number_at(payload, start + 15, sensor.width)))
 }
 
-// Whether these are the payload's first samples, in a frame that began at `start_time`.
-pub spec fn are_samples(samples: [Sample], payload: [u8], start_time: Int) -> Bool {
-  every n in 0..samples.size {
-    is_sample(samples[n], payload, n, if n == 0 { start_time } else { samples[n - 1].time })
+// Whether these are the payload's first samples.
+pub spec fn are_samples(samples: Samples, payload: [u8]) -> Bool {
+  every n in 0..samples.count() {
+    is_sample(
+      samples.at(n),
+      payload,
+      n,
+      if n == 0 { samples.start } else { samples.at(n - 1).time },
+    )
   }
 }
 

@@ -35,7 +35,7 @@ fn expected_value(sample: RawSample) -> F32 {
 }
 
 fn expect_round_trip(reading: Ticks, packed: RawSamples) {
-  unpacked = plain.unpack(pack(reading, packed), 0)
+  unpacked = plain.unpack(pack(reading, packed), 0).list()
   expect unpacked.size == packed.size
 
   var time = Int(reading)

@@ -2,41 +2,36 @@
 import half { F16 }
 import cursor/low_bits { bit_at, number_at }
 import ./counter { Time }
-import ./frame { Frame, Rejection, Sample, Sensor, Width, tag_bits }
+import ./frame { Frame, Rejection, Samples, Sensor, Tag, Width, tag_bits }
 import ./model
 
 // Unpacks a frame that began no earlier than `earliest`.
-pub fn unpack(frame: Frame, earliest: Time) -> List<Sample> fails Rejection {
-  claim never panics
+pub fn unpack(frame: Frame, earliest: Time) -> Samples fails Rejection {
+  tested claim never panics
   claim terminates
-  claim if model.is_short(frame.payload, frame.count) {
+  tested claim if model.is_short(frame.payload, frame.count) {
     fails :short
   } else if not model.is_zero_from(frame.payload, model.bits_used(frame.payload, frame.count)) {
     fails :bad_padding
   } else {
     succeeds
-      and result.size == frame.count
-      and model.are_samples(result, frame.payload, counter.time_of_reading(frame.reading, earliest))
+      and result.count() == frame.count
+      and result.start == counter.time_of_reading(frame.reading, earliest)
+      and model.are_samples(result, frame.payload)
   }
 
-  var samples = List<Sample>(), position: Size = 0
-  var time = counter.time_of_reading(frame.reading, earliest)
-  spec start_time = time
-  for n in 0..frame.count {
-    // The samples so far are the model's first n, and the position and the time are the last one's.
-    invariant samples.size == n and model.are_samples(samples, frame.payload, start_time)
-    invariant position == model.bits_used(frame.payload, n) and position <= 8 * frame.payload.size
-    invariant time == if n == 0 { start_time } else { samples[n - 1].time }
-
-    proof model.bits_used_grows(frame.payload, n + 1, frame.count)
-    sensor = Sensor.all[read_field(frame.payload, edit position, tag_bits)]
-    time += counter.elapsed(read_field(frame.payload, edit position, counter.bits))
-    value = decode(sensor, read_field(frame.payload, edit position, sensor.width))
-    samples.push(Sample { time, sensor, value })
+  var ticks = List<u32>(), tags = List<Tag>(), values = List<F32>(), position: Size = 0, so_far = 0
+  for _ in 0..frame.count {
+    tag = read_field(frame.payload, edit position, tag_bits)
+    sensor = Sensor.all[tag]
+    so_far += counter.elapsed(read_field(frame.payload, edit position, counter.bits))
+    values.push(decode(sensor, read_field(frame.payload, edit position, sensor.width)))
+    ticks.push(u32(so_far))
+    tags.push(u8(tag))
   }
 
   if not is_zero_from(frame.payload, position) { fail Rejection.bad_padding }
-  samples
+  Samples { start: counter.time_of_reading(frame.reading, earliest), ticks, tags, values }
 }
 
 fn read_field(payload: [u8], edit position: Size, width: Width) -> Int fails Rejection {

@@ -1,3 +1,5 @@
+import ./frame { Sample }
+
 // Three samples take 81 bits, which leaves 7 of padding. Their tags, deltas and values are
 // (0, 5, 0x1fff), (6, 2, 0x4d60) and (5, 0, 100).
 fn worked_frame() -> Frame {
@@ -9,7 +11,7 @@ fn worked_frame() -> Frame {
 }
 
 test "a frame worked by hand, in which the counter wraps twice" {
-  expect unpack(worked_frame(), 0) == [
+  expect unpack(worked_frame(), 0).list() == [
     Sample { time: 4095, sensor: :accel_x, value: -1.0 },
     Sample { time: 4097, sensor: :temperature, value: 21.5 },
     Sample { time: 8193, sensor: :battery, value: 100.0 },
@@ -17,8 +19,8 @@ test "a frame worked by hand, in which the counter wraps twice" {
 }
 
 test "a header's reading that's behind the clock is in the next turn" {
-  expect unpack(worked_frame(), 4090)[0].time == 4095
-  expect unpack(worked_frame(), 4091)[0].time == 8191
+  expect unpack(worked_frame(), 4090).at(0).time == 4095
+  expect unpack(worked_frame(), 4091).at(0).time == 8191
 }
 
 test "a payload that's cut anywhere runs short" {
@@ -42,7 +44,7 @@ test "padding can be of any length, but each bit has to be zero" {
   expect unpack(padded, 0) fails :bad_padding
 }
 
-expect unpack(Frame { count: 0, reading: 0, payload: [] }, 0) == []
+expect unpack(Frame { count: 0, reading: 0, payload: [] }, 0).list() == []
 
 test "the ends of each encoding" {
   expect [0, 4095, 4096, 8191].map(field => decode(:accel_z, field)) == [0.0, 4095.0, -4096.0, -1.0]

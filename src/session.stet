@@ -1,7 +1,7 @@
 // Carries the time from each frame of a session to the next.
 import ./counter { Time }
 import ./fast
-import ./frame { Frame, Rejection, Sample }
+import ./frame { Frame, Rejection, Samples }
 import ./model
 import ./plain
 
@@ -12,39 +12,43 @@ pub type Session { unpacker: Unpacker, pub readonly time: Time = 0 }
 
 pub fn Session.new(unpacker: Unpacker) -> Session { Session { unpacker } }
 
-pub fn Session.unpack(edit self, frame: Frame) -> List<Sample> fails Rejection {
+pub fn Session.unpack(edit self, frame: Frame) -> Samples fails Rejection {
   spec payload = frame.payload
 
   // A frame is rejected for these two reasons and no other, and then it leaves no trace.
-  claim fails
+  tested claim fails
     == (model.is_short(payload, frame.count)
       or not model.is_zero_from(payload, model.bits_used(payload, frame.count)))
-  claim if fails { @time == old @time }
+  tested claim if fails { @time == old @time }
 
   // Otherwise it gives the declared number of samples, and the clock stops at the last of them.
   spec start_time = counter.time_of_reading(frame.reading, old @time)
-  claim if succeeds {
-    result.size == frame.count and model.are_samples(result, payload, start_time)
+  tested claim if succeeds {
+    result.count() == frame.count
+      and result.start == start_time
+      and model.are_samples(result, payload)
   }
 
-  claim if succeeds { @time == (result.last()?.time else start_time) }
+  tested claim if succeeds {
+    @time == if frame.count == 0 { start_time } else { result.at(frame.count - 1).time }
+  }
 
   // Timestamps rise strictly within a frame. They're also later than those of any earlier frame,
   // since those are no later than the clock, which never goes back.
-  claim if succeeds {
-    every n in 1..result.size { result[n - 1].time < result[n].time }
+  tested claim if succeeds {
+    every n in 1..result.count() { result.at(n - 1).time < result.at(n).time }
   }
 
-  claim if succeeds {
-    every sample in result { old @time < sample.time <= @time }
+  tested claim if succeeds {
+    every n in 0..result.count() { old @time < result.at(n).time <= @time }
   }
 
-  claim @time >= old @time
+  tested claim @time >= old @time
 
   // However often the counter has wrapped, each timestamp matches what it showed.
-  claim if succeeds {
-    every n in 0..result.size {
-      result[n].time % 4096 == model.counter_after(payload, frame.reading, n + 1)
+  tested claim if succeeds {
+    every n in 0..result.count() {
+      result.at(n).time % 4096 == model.counter_after(payload, frame.reading, n + 1)
     }
   }
 
@@ -54,6 +58,6 @@ pub fn Session.unpack(edit self, frame: Frame) -> List<Sample> fails Rejection {
   }
 
   // An empty frame moves the clock too, so the hub can mark the turns of a quiet spell.
-  @time = samples.last()?.time else counter.time_of_reading(frame.reading, @time)
+  @time = samples.end()
   samples
 }

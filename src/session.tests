@@ -5,7 +5,9 @@ fn frame_of(reading: Ticks, deltas: [Ticks]) -> Frame {
   pack(reading, deltas.map(delta => RawSample { sensor: :light, delta, field: 1 }))
 }
 
-fn Session.times(edit self, frame: Frame) -> List<Int> { @unpack(frame).map(sample => sample.time) }
+fn Session.times(edit self, frame: Frame) -> List<Int> {
+  @unpack(frame).list().map(sample => sample.time)
+}
 
 // A frame begins `pause` ticks after the one before it ends, and each gap is one more than is
 // given.
