@@ -4,7 +4,7 @@
 import half { F16 }
 import cursor/low_bits { bit_at }
 import ./counter { Time }
-import ./frame { Frame, Rejection, Samples, Sensor, Tag, tag_bits }
+import ./frame { Frame, Rejection, Samples, Sensor, Tag, by_tag, tag_bits }
 import ./model
 import ./plain
 
@@ -13,12 +13,12 @@ const value_offset = tag_bits + counter.bits
 const lanes = 16
 
 // How to decode each tag's values. A sign bit is 0 unless they're in two's complement.
-const value_masks = by_tag(sensor => (1 << sensor.width) - 1)
+const value_masks = by_tag(sensor => (u32(1) << sensor.width) - 1)
 
 const sign_bits =
-  by_tag(sensor => if sensor.encoding is :twos_complement { 1 << (sensor.width - 1) } else { 0 })
+  by_tag(sensor => u32(Int(sensor.encoding is :twos_complement)) << (sensor.width - 1))
 
-const half_flags = by_tag(sensor => Int(sensor.encoding is :half_float))
+const half_flags = by_tag(sensor => u32(Int(sensor.encoding is :half_float)))
 
 // The size in bits of the smallest sample. The largest has 12 more.
 const least_size = value_offset + Sensor.battery.width
@@ -26,12 +26,6 @@ const least_size = value_offset + Sensor.battery.width
 // Each tag has a byte here, with the bits that its samples take beyond `least_size`. A sample can't
 // be found until the size of the one before is known, so this table has to fit in a register.
 const extra_sizes = pack_extra_sizes()
-
-fn by_tag(column: fn(Sensor) -> Int) -> [u32; 1 << tag_bits] {
-  var entries = [u32(0); 1 << tag_bits]
-  for tag, sensor in Sensor.all { entries[tag] = u32(column(sensor)) }
-  entries
-}
 
 fn pack_extra_sizes() -> u64 {
   var sizes = u64(0)

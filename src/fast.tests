@@ -1,15 +1,18 @@
 import random
 import ./counter { Ticks }
 import ./packer { RawSample, RawSamples, pack }
+import ./simple
 
 // Values are compared by their bits, since a NaN doesn't equal itself and -0 equals 0.
-fn outcome(unpacker: fn() -> Samples fails Rejection) -> Text {
+fn outcome(unpacker: fn() -> List<frame.Sample> fails Rejection) -> Text {
   samples = unpacker() catch rejection { return "{rejection}" }
-  "{samples.start} {samples.list().map(sample => (sample.time, sample.sensor, sample.value.bits()))}"
+  "{samples.map(sample => (sample.time, sample.sensor, sample.value.bits()))}"
 }
 
 fn expect_agreement(frame: Frame, earliest: Time = 0) {
-  expect outcome(() => unpack(frame, earliest)) == outcome(() => plain.unpack(frame, earliest))
+  expected = outcome(() => simple.unpack(frame, earliest))
+  expect outcome(() => unpack(frame, earliest).list()) == expected
+  expect outcome(() => plain.unpack(frame, earliest).list()) == expected
 }
 
 test "agrees on any bytes" (frame: Frame, earliest: Time) { expect_agreement(frame, earliest) }

@@ -30,6 +30,13 @@ pub table Sensor | width: Width | encoding: Encoding {
 // A sensor's row in that table. Vector code can work on these, and can't on Sensors.
 pub type Tag = u8 where it < 1 << tag_bits
 
+// Lists a number for each sensor, in a form that vector code can look up by a tag.
+pub fn by_tag<T: Plain>(column: fn(Sensor) -> T) -> [T; 1 << tag_bits] {
+  var entries = [column(Sensor.all[0]); 1 << tag_bits]
+  for tag, sensor in Sensor.all { entries[tag] = column(sensor) }
+  entries
+}
+
 pub type Count = Int where 0 <= it < 1 << count_bits
 
 // `reading` is what the counter showed when the frame began.

@@ -1,12 +1,24 @@
-// The reference unpacker. It reads one bit at a time, and is written to be obvious.
+// The reference unpacker. It splits a payload into single bits, and builds each field from them one
+// bit at a time. It's written to be obvious, but `bench` runs it on every frame, so its loops have
+// shapes that the compiler can vectorize.
 import half { F16 }
-import cursor/low_bits { bit_at, number_at }
 import ./counter { Time }
-import ./frame { Frame, Rejection, Samples, Sensor, Tag, Width, tag_bits }
+import ./frame { Encoding, Frame, Rejection, Samples, Tag, Width, by_tag, tag_bits }
 import ./model
 
+type Bit = u8 where it <= 1
+type Field = u32 where it < 1 << 24
+
+const value_offset = tag_bits + counter.bits
+const spare_bits = value_offset + 32
+
+// The columns of the sensor table. A field of some width has `range` different values.
+const widths: [Width; 8] = by_tag<Width>(sensor => sensor.width)
+const ranges = by_tag(sensor => F32(1 << sensor.width))
+const encodings = by_tag(sensor => u32(Int(sensor.encoding)))
+
 // Unpacks a frame that began no earlier than `earliest`.
-pub fn unpack(frame: Frame, earliest: Time) -> Samples fails Rejection {
+pub simd fn unpack(frame: Frame, earliest: Time) -> Samples fails Rejection {
   tested claim never panics
   claim terminates
   tested claim if model.is_short(frame.payload, frame.count) {
@@ -20,69 +32,61 @@ pub fn unpack(frame: Frame, earliest: Time) -> Samples fails Rejection {
       and model.are_samples(result, frame.payload)
   }
 
-  var ticks = List<u32>(), tags = List<Tag>(), values = List<F32>(), position: Size = 0, so_far = 0
-  for _ in 0..frame.count {
-    tag = read_field(frame.payload, edit position, tag_bits)
-    sensor = Sensor.all[tag]
-    so_far += counter.elapsed(read_field(frame.payload, edit position, counter.bits))
-    values.push(decode(sensor, read_field(frame.payload, edit position, sensor.width)))
-    ticks.push(u32(so_far))
-    tags.push(u8(tag))
+  bits = split_into_bits(frame.payload)
+  size = 8 * frame.payload.size
+  var tags = List<Tag>.filled(frame.count, 0), ticks = List.filled(frame.count, u32(0))
+  var fields = List<Field>.filled(frame.count, 0), position = 0, so_far = 0
+  for n in 0..frame.count {
+    invariant 0 <= position <= size and 0 <= so_far <= 4096 * n
+
+    // Everything waits for the tag, and three bits are quicker to add up than to loop over.
+    tag = Int(bits[position]) + 2 * Int(bits[position + 1]) + 4 * Int(bits[position + 2])
+    so_far += counter.elapsed(read_field(bits, position + tag_bits, counter.bits))
+    width = widths[tag]
+    field = read_field(bits, position + value_offset, width)
+    (tags[n], ticks[n], fields[n]) = (u8(tag), u32(so_far), field)
+    position += value_offset + width
+    if position > size { fail Rejection.short }
   }
 
-  if not is_zero_from(frame.payload, position) { fail Rejection.bad_padding }
+  if bits[position..size].any(bit => bit != 0) { fail Rejection.bad_padding }
+
+  var values = List.filled(frame.count, F32(0))
+  for n in 0..frame.count { values[n] = decode(tags[n], fields[n]) }
   Samples { start: counter.time_of_reading(frame.reading, earliest), ticks, tags, values }
 }
 
-fn read_field(payload: [u8], edit position: Size, width: Width) -> Int fails Rejection {
-  claim if old position + width > 8 * payload.size {
-    fails :short
-  } else {
-    succeeds
-      and result == number_at(payload, old position, width)
-      and position == old position + width
+// Lists the payload's bits in order, and then some zeros, so that the last sample can be read
+// before it's known to fit.
+inline fn split_into_bits(payload: [u8]) -> List<Bit> {
+  var bits = List<Bit>()
+  bits.reserve(8 * payload.size + spare_bits)
+  for byte in payload {
+    for k in 0..8 {
+      bits.push(if byte & (u8(1) << k) != 0 { 1 } else { 0 })
+    }
   }
 
-  if position + width > 8 * payload.size { fail Rejection.short }
+  bits.grow_by(spare_bits, 0)
+  bits
+}
 
-  var field = 0
-  for i in reverse 0..width {
-    invariant field == number_at(payload, position + i, width - i)
+// The loop has a fixed length, whatever the width, which lets the compiler do without branches.
+inline fn read_field(bits: [Bit], position: Int, width: Width) -> u32 {
+  require 0 <= position <= bits.size - 32
 
-    field = 2 * field + bit(payload, position + i)
+  var field = u32(0)
+  for i in 0..32 {
+    field |= if (i < width) & (bits[position + i] != 0) { u32(1) << i } else { 0 }
   }
 
-  position += width
   field
 }
 
-fn is_zero_from(payload: [u8], start: Size) -> Bool {
-  claim result == model.is_zero_from(payload, start)
-
-  for position in start..8 * payload.size {
-    if bit(payload, position) != 0 { return false }
-  }
-
-  true
-}
-
-fn bit(payload: [u8], position: Int) -> Int {
-  require 0 <= position < 8 * payload.size
-  claim result == bit_at(payload, position)
-
-  Int(payload[position / 8] >> (position % 8)) % 2
-}
-
-fn decode(sensor: Sensor, field: Int) -> F32 {
-  require 0 <= field < 1 << sensor.width
-  claim identical(result, model.value_of(sensor, field))
-
-  match sensor.encoding {
-    :unsigned => F32(field)
-    :twos_complement => {
-      is_negative = field >= 1 << (sensor.width - 1)
-      F32(if is_negative { field - (1 << sensor.width) } else { field })
-    }
-    :half_float => F16.from_bits(u16(field)).to_f32()
-  }
+inline fn decode(tag: Tag, field: Field) -> F32 {
+  (encoding, number) = (encodings[tag], F32(field))
+  is_negative = (encoding == Int(Encoding.twos_complement)) & (2.0 * number >= ranges[tag])
+  as_integer = if is_negative { number - ranges[tag] } else { number }
+  as_half = F16.from_bits(u16.wrap(field)).to_f32()
+  if encoding == Int(Encoding.half_float) { as_half } else { as_integer }
 }

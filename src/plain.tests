@@ -1,4 +1,4 @@
-import ./frame { Sample }
+import ./frame { Sample, Sensor }
 
 // Three samples take 81 bits, which leaves 7 of padding. Their tags, deltas and values are
 // (0, 5, 0x1fff), (6, 2, 0x4d60) and (5, 0, 100).
@@ -46,11 +46,14 @@ test "padding can be of any length, but each bit has to be zero" {
 
 expect unpack(Frame { count: 0, reading: 0, payload: [] }, 0).list() == []
 
+fn value_of(sensor: Sensor, field: Int) -> F32 { decode(u8(Int(sensor)), u32(field)) }
+
 test "the ends of each encoding" {
-  expect [0, 4095, 4096, 8191].map(field => decode(:accel_z, field)) == [0.0, 4095.0, -4096.0, -1.0]
-  expect decode(:pressure, 524_287) == 524_287.0
-  expect decode(:humidity, 0x0001) == 1.0 / 16_777_216.0
-  expect decode(:humidity, 0xfbff) == -65_504.0
-  expect decode(:humidity, 0x7c00) == F32.infinity()
-  expect decode(:humidity, 0x7e00).is_nan()
+  expect [0, 4095, 4096, 8191].map(field => value_of(:accel_z, field))
+    == [0.0, 4095.0, -4096.0, -1.0]
+  expect value_of(:pressure, 524_287) == 524_287.0
+  expect value_of(:humidity, 0x0001) == 1.0 / 16_777_216.0
+  expect value_of(:humidity, 0xfbff) == -65_504.0
+  expect value_of(:humidity, 0x7c00) == F32.infinity()
+  expect value_of(:humidity, 0x7e00).is_nan()
 }
