@@ -4,7 +4,7 @@
 import half { F16 }
 import cursor/low_bits { bit_at }
 import ./counter { Time }
-import ./frame { Frame, Rejection, Samples, Sensor, Tag, by_tag, tag_bits }
+import ./frame { Frame, Rejection, Samples, Sensor, Tag, by_tag, half_flags, tag_bits }
 import ./model
 import ./plain
 
@@ -17,8 +17,6 @@ const value_masks = by_tag(sensor => (u32(1) << sensor.width) - 1)
 
 const sign_bits =
   by_tag(sensor => u32(Int(sensor.encoding is :twos_complement)) << (sensor.width - 1))
-
-const half_flags = by_tag(sensor => u32(Int(sensor.encoding is :half_float)))
 
 // The size in bits of the smallest sample. The largest has 12 more.
 const least_size = value_offset + Sensor.battery.width

@@ -37,6 +37,9 @@ pub fn by_tag<T: Plain>(column: fn(Sensor) -> T) -> [T; 1 << tag_bits] {
   entries
 }
 
+// This is 1 for a tag whose values are 16-bit floats, and otherwise 0.
+pub const half_flags = by_tag(sensor => u32(Int(sensor.encoding is :half_float)))
+
 pub type Count = Int where 0 <= it < 1 << count_bits
 
 // `reading` is what the counter showed when the frame began.

@@ -3,7 +3,7 @@ import io
 import system
 import ./agreement { Disagreement, Pair }
 import ./bench
-import ./frame { Sample }
+import ./csv_rows
 import ./recording
 import ./session { Session }
 import ./synthetic
@@ -78,23 +78,19 @@ fn bench_sessions(files: Sessions) -> Outcome {
   worst
 }
 
-fn csv_rows(samples: [Sample]) -> Text {
-  var rows = ""
-  for sample in samples {
-    rows.add("{sample.time},{sample.sensor.name},{sample.value}\n")
-  }
-
-  rows
-}
-
 fn print_samples(file: cli.File, options: UnpackOptions) -> Outcome {
   var input = io.reader(file.path()), outcome = Outcome.clean
   var session = Session.new(if options.plain { :plain } else { :fast })
   io.with_stdout(add => {
-    add("time,sensor,value\n")
+    add(csv_rows.heading)
+    var rows = csv_rows.Writer.new()
     recording.each_frame(
       edit input,
-      frame => add(csv_rows(session.unpack(frame).list())),
+      frame => {
+        rows.clear()
+        rows.add(session.unpack(frame))
+        add(rows.bytes())
+      },
       loss => {
         complain("{file.text()}: {loss}")
         outcome = :damaged

@@ -41,3 +41,12 @@ fn decode(sensor: Sensor, field: Int) -> F32 {
     :half_float => F16.from_bits(u16(field)).to_f32()
   }
 }
+
+pub fn csv_rows(samples: [Sample]) -> Text {
+  var rows = ""
+  for sample in samples {
+    rows.add("{sample.time},{sample.sensor.name},{sample.value}\n")
+  }
+
+  rows
+}

@@ -1,0 +1,198 @@
+// Prints samples as rows of CSV. A row is made of four pieces:
+//
+//   the time's leading digits  337
+//   its last 8 digits          01849216
+//   a head, from a table       ,pressure,101
+//   a tail, from a table       503 and a newline
+//
+// Each piece is stored at a fixed size, and the next one overwrites the excess, so no branch
+// depends on a sample. A 16-bit float has only its sign in the head, and all its digits in the
+// tail.
+import half { F16 }
+import ./frame { Samples, Sensor, Tag, by_tag, half_flags }
+
+pub const heading = "time,sensor,value\n"
+
+const piece_size = 16
+const row_room = 4 * piece_size
+
+// Vector code prepares this many rows at a time.
+const lanes = 32
+
+type Piece = [u8; piece_size]
+type PieceSize = u8 where it <= piece_size
+data Pieces { texts: List<Piece>, sizes: List<PieceSize> } where sizes.size == texts.size
+
+const heads = pieces_of(Sensor.all.flat_map(sensor => list_heads(sensor)))
+
+const first_heads =
+  by_tag(sensor => u32(Sensor.all[..Int(sensor)].sum(earlier => list_heads(earlier).size)))
+
+// These are the numbers below 1,000, the same with leading zeros, and the unsigned 16-bit floats.
+const first_padded_tail = 1000
+const first_half_tail = 2000
+
+const tails = pieces_of(
+  List.filled_by(1000, n => "{n}\n")
+    + List.filled_by(1000, n => "{n.zero_pad(3)}\n")
+    + List.filled_by(1 << 15, bits => "{F16.from_bits(u16(bits)).to_f32()}\n")
+)
+
+// Lists a positive head and a negative one for each number of thousands that the sensor can reach.
+fn list_heads(sensor: Sensor) -> List<Text> {
+  limit = if sensor.encoding is :half_float { 0 } else { 1 << sensor.width }
+  var found = List<Text>()
+  for thousands in 0..=limit / 1000 {
+    digits = if thousands == 0 { "" } else { "{thousands}" }
+    found.extend([",{sensor.name},{digits}", ",{sensor.name},-{digits}"])
+  }
+
+  found
+}
+
+fn pieces_of(texts: [Text]) -> Pieces {
+  Pieces { texts: texts.map(text => piece_of(text)), sizes: texts.map(text => u8(text.size)) }
+}
+
+fn piece_of(text: [u8]) -> Piece {
+  var piece = [u8(0); piece_size]
+  piece[..text.size].copy_from(text)
+  piece
+}
+
+// Collects rows. The buffer is longer than they are, and is kept when they're cleared.
+pub type Writer { buffer: List<u8>, pub readonly size: Size } where size <= buffer.size
+
+pub fn Writer.new() -> Writer { Writer { buffer: [], size: 0 } }
+
+pub fn Writer.bytes(self) -> [u8] { @buffer[..@size] }
+
+pub fn Writer.clear(edit self) { @size = 0 }
+
+// Adds a row for each sample. They have to be as an unpacker gives them, with times that rise and
+// values that their sensors can hold.
+pub fn Writer.add(edit self, samples: Samples) {
+  var from = 0
+  while from < samples.count() {
+    decreases samples.count() - from
+
+    run = run_from(samples, from)
+    @buffer.grow_to(@size + row_room * (run.to - from), 0)
+    @size += write_run(edit @buffer[@size..], samples, run)
+    from = run.to
+  }
+}
+
+// Some samples whose times differ only in their last `digit_count` digits. It's usually a whole
+// frame. `first_ending` is the number that those digits make in the first sample's time.
+data Run { from: Size, to: Size, leading: Text, digit_count: DigitCount, first_ending: u32 }
+  where from < to and leading.size <= piece_size
+
+type DigitCount = Int where 1 <= it <= 8
+
+fn run_from(samples: Samples, from: Size) -> Run {
+  require from < samples.count()
+  claim result.to > from
+
+  time = samples.start + Int(samples.ticks[from])
+  (leading, ending) = (time / 100_000_000, time % 100_000_000)
+  digit_count = if leading > 0 { 8 } else { max(time, 1).ilog10() + 1 }
+  limit = Int(samples.ticks[from]) + 10.pow(digit_count) - ending
+  later = samples.ticks[from + 1..]
+  is_whole = Int(later.last() else 0) < limit
+  Run {
+    from,
+    to: from + 1 + (if is_whole { later.size } else { later.partition_point(t => Int(t) < limit) }),
+    leading: if leading > 0 { "{leading}" } else { "" },
+    digit_count,
+    first_ending: u32(ending),
+  }
+}
+
+// Returns how many bytes the rows took.
+simd fn write_run(edit out: [u8], samples: Samples, run: Run) -> Int {
+  require run.to <= samples.count(), out.size >= row_room * (run.to - run.from)
+
+  (leading, leading_size, digit_count) = (piece_of(run.leading), run.leading.size, run.digit_count)
+  (first_ending, first_tick) = (run.first_ending, samples.ticks[run.from])
+  var at = 0
+  for first in run.from..run.to by lanes {
+    invariant 0 <= at <= row_room * (first - run.from)
+
+    end = min(first + lanes, run.to)
+    ticks = lanes_of(samples.ticks[first..end])
+    (tags, values) = (lanes_of(samples.tags[first..end]), lanes_of(samples.values[first..end]))
+    var endings = [u32(0); lanes], head_ids = [u32(0); lanes], tail_ids = [u32(0); lanes]
+    for k in 0..lanes { endings[k] = first_ending + (ticks[k] - first_tick) }
+    for k in 0..lanes {
+      (head_ids[k], tail_ids[k]) = choose_pieces(tags[k], values[k])
+    }
+
+    digits = spell(endings)
+    for k in 0..end - first {
+      invariant 0 <= at <= row_room * (first - run.from + k)
+
+      out.prefetch(at + 512)
+      out[at..at + piece_size].copy_from(leading)
+      at += leading_size
+      out.store_le64(at, digits.load_le64(8 * k + 8 - digit_count))
+      at += digit_count
+      at += heads.write(head_ids[k], edit out[at..at + piece_size])
+      at += tails.write(tail_ids[k], edit out[at..at + piece_size])
+    }
+  }
+
+  at
+}
+
+// Fills any spare lanes with the first item.
+inline fn lanes_of<T: Plain>(items: [T]) -> [T; lanes] {
+  require 1 <= items.size <= lanes
+
+  var row = [items[0]; lanes]
+  if items.size == lanes {
+    row.copy_from(items[..lanes])
+  } else {
+    row[..items.size].copy_from(items)
+  }
+
+  row
+}
+
+// Writes each number as 8 digits, by splitting it into groups of four, then two, and then one.
+inline fn spell(numbers: [u32; lanes]) -> [u8; 8 * lanes + 8] {
+  var fours = [u16(0); 2 * lanes], twos = [u16(0); 4 * lanes], digits = [u8(0); 8 * lanes + 8]
+  for k in 0..lanes {
+    (fours[2 * k], fours[2 * k + 1]) = (u16(numbers[k] / 10_000), u16(numbers[k] % 10_000))
+  }
+
+  for k in 0..2 * lanes {
+    (twos[2 * k], twos[2 * k + 1]) = (fours[k] / 100, fours[k] % 100)
+  }
+
+  for k in 0..4 * lanes {
+    digits.store_le16(2 * k, (twos[k] / 10) | ((twos[k] % 10) << 8) | 0x3030)
+  }
+
+  digits
+}
+
+// Returns the positions of a sample's head and tail in their tables.
+inline fn choose_pieces(tag: Tag, value: F32) -> (u32, u32) {
+  // A vector works out both kinds of value. The clamp only changes a float, whose result is unused.
+  is_half = half_flags[tag] != 0
+  magnitude = u32(value.abs().to_int_clamped(0, 1 << 24))
+  thousands = if is_half { 0 } else { magnitude / 1000 }
+  integer_tail = magnitude % 1000 + (if thousands == 0 { 0 } else { first_padded_tail })
+  half_tail = first_half_tail + u32(F16.from_f32(value).bits() & 0x7fff)
+
+  // Neither -0 nor a NaN prints a sign.
+  head = first_heads[tag] + 2 * thousands + (if value < 0.0 { 1 } else { 0 })
+  (head, if is_half { half_tail } else { integer_tail })
+}
+
+// Returns how many of the bytes are the piece's own.
+inline fn Pieces.write(self, id: u32, edit out: [u8]) -> Int {
+  out.copy_from(@texts[id])
+  @sizes[id]
+}
