@@ -49,13 +49,20 @@ pub fn encode(frame: Frame) -> List<u8> {
   bytes
 }
 
+// The size that a header declares for its whole frame.
+fn frame_size(header: [u8]) -> Size {
+  require header.size >= header_size
+
+  header_size + Int(header.load_le16(size_at))
+}
+
 // Returns the frame that the bytes begin with.
 fn decode(bytes: [u8]) -> Frame fails Damage {
   claim never panics
 
   if not bytes.starts_with(marker) { fail Damage.no_marker }
   if bytes.size < header_size { fail Damage.cut_off }
-  end = header_size + Int(bytes.load_le16(size_at))
+  end = frame_size(bytes)
   if bytes.size < end { fail Damage.cut_off }
   if bytes.load_le32(checksum_at) != crc.crc32c(0, bytes[size_at..end]) { fail Damage.bad_checksum }
 
@@ -86,7 +93,10 @@ pub fn each_frame<E>(
 
 // Returns none at the end of the session. The pieces cover every byte, with no overlap.
 fn next_piece(edit input: io.Reader) -> Piece? {
-  if input.fill(header_size + max_payload_size) == 0 { return none }
+  // Asking for more than this frame would have the reader move its whole buffer at every read.
+  buffered = input.fill(header_size)
+  if buffered == 0 { return none }
+  if buffered >= header_size { _ = input.fill(frame_size(input.buffered())) }
 
   offset = input.position()
   found = decode(input.buffered()) catch damage {
