@@ -1,8 +1,6 @@
 // Runs both unpackers on a session side by side, each with its own clock.
 import ./frame { Frame, Rejection, Sample, Samples }
-import ./session { Session }
-
-type Answer = accepted(Samples) | rejected(Rejection)
+import ./session { Answer, Session }
 
 pub data Disagreement { plain: Text, fast: Text }
 
@@ -20,16 +18,12 @@ pub fn Pair.new() -> Pair {
 
 // Gives the answer that both unpackers gave, whether that's samples or a rejection.
 pub fn Pair.unpack(edit self, frame: Frame) -> Samples fails Rejection | Disagreement {
-  plain = answer_of(edit @plain, frame)
-  require_same(plain, answer_of(edit @fast, frame))
+  plain = @plain.answer(frame)
+  require_same(plain, @fast.answer(frame))
   match take plain {
     :accepted(samples) => samples
     :rejected(rejection) => fail rejection
   }
-}
-
-fn answer_of(edit session: Session, frame: Frame) -> Answer {
-  :accepted(session.unpack(frame) catch rejection { return :rejected(rejection) })
 }
 
 fn require_same(plain: Answer, fast: Answer) fails Disagreement {

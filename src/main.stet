@@ -3,9 +3,8 @@ import io
 import system
 import ./agreement { Disagreement, Pair }
 import ./bench
-import ./csv_rows
+import ./printer
 import ./recording
-import ./session { Session }
 import ./synthetic
 
 // Unpacks a sensor hub's sessions, and benchmarks the table-driven unpacker against the plain one.
@@ -79,26 +78,13 @@ fn bench_sessions(files: Sessions) -> Outcome {
 }
 
 fn print_samples(file: cli.File, options: UnpackOptions) -> Outcome {
-  var input = io.reader(file.path()), outcome = Outcome.clean
-  var session = Session.new(if options.plain { :plain } else { :fast })
-  io.with_stdout(add => {
-    add(csv_rows.heading)
-    var rows = csv_rows.Writer.new()
-    recording.each_frame(
-      edit input,
-      frame => {
-        rows.clear()
-        rows.add(session.unpack(frame))
-        add(rows.bytes())
-      },
-      loss => {
-        complain("{file.text()}: {loss}")
-        outcome = :damaged
-      },
-    )
-  })
+  losses = printer.print(
+    io.reader(file.path()),
+    if options.plain { :plain } else { :fast },
+    loss => complain("{file.text()}: {loss}"),
+  )
 
-  outcome
+  if losses == 0 { :clean } else { :damaged }
 }
 
 fn generate(options: GenerateOptions) -> Outcome {

@@ -18,18 +18,18 @@ pub const header_size = 13
 const max_payload_size = 0xffff
 
 // Why some bytes aren't an intact frame.
-table Damage   | message: Str {
-  no_marker    | "no frame starts there"
-  cut_off      | "the frame runs past the end of the session"
-  bad_checksum | "the frame's checksum is wrong"
+pub table Damage | message: Str {
+  no_marker      | "no frame starts there"
+  cut_off        | "the frame runs past the end of the session"
+  bad_checksum   | "the frame's checksum is wrong"
 }
 
 // An intact frame, or damaged bytes that reach to the next marker.
-data Piece { offset: Size, size: Size, content: Content }
-type Content = intact(Frame) | damaged(Damage)
+pub data Piece { offset: Size, size: Size, content: Content }
+pub type Content = intact(Frame) | damaged(Damage)
 
 // Some bytes that gave no samples.
-pub data Loss { offset: Size, size: Size, reason: Str }
+pub data Loss { offset: Size, size: Size, reason: Text }
 
 Loss is Shown {
   fn text(self) -> Text {
@@ -92,7 +92,7 @@ pub fn each_frame<E>(
 }
 
 // Returns none at the end of the session. The pieces cover every byte, with no overlap.
-fn next_piece(edit input: io.Reader) -> Piece? {
+pub fn next_piece(edit input: io.Reader) -> Piece? {
   // Asking for more than this frame would have the reader move its whole buffer at every read.
   buffered = input.fill(header_size)
   if buffered == 0 { return none }

@@ -6,11 +6,16 @@ import ./model
 import ./plain
 
 pub type Unpacker = plain | fast
+pub type Answer = accepted(Samples) | rejected(Rejection)
 
 // `time` is the latest that the session is known to have reached.
 pub type Session { unpacker: Unpacker, pub readonly time: Time = 0 }
 
 pub fn Session.new(unpacker: Unpacker) -> Session { Session { unpacker } }
+
+pub fn Session.answer(edit self, frame: Frame) -> Answer {
+  :accepted(@unpack(frame) catch rejection { return :rejected(rejection) })
+}
 
 pub fn Session.unpack(edit self, frame: Frame) -> Samples fails Rejection {
   spec payload = frame.payload

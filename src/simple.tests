@@ -1,7 +1,9 @@
 // The program as it was before it was tuned, for tests to compare the real one with.
 import half { F16 }
+import io
 import ./counter
 import ./frame { Frame, Rejection, Sample, Sensor }
+import ./recording
 
 pub fn unpack(frame: Frame, earliest: counter.Time) -> List<Sample> fails Rejection {
   var samples = List<Sample>(), position = 0
@@ -49,4 +51,27 @@ pub fn csv_rows(samples: [Sample]) -> Text {
   }
 
   rows
+}
+
+// Unpacks a whole session in order. Each line is a sample's row, or the offset and size of a loss.
+pub fn unpack_session(bytes: [u8]) -> Text {
+  io.save("simple", bytes)
+  var input = io.reader("simple"), time = 0, lines = ""
+  while recording.next_piece(edit input) is some(piece) {
+    loss = "lost {piece.size} at {piece.offset}\n"
+    :intact(frame) = piece.content else {
+      lines.add(loss)
+      continue
+    }
+
+    samples = unpack(frame, time) catch _ {
+      lines.add(loss)
+      continue
+    }
+
+    time = samples.last()?.time else counter.time_of_reading(frame.reading, time)
+    lines.add(csv_rows(samples))
+  }
+
+  lines
 }

@@ -1,0 +1,102 @@
+import system { FakeDisk }
+import ./packer { RawSample, pack }
+import ./simple
+
+with Fs, Disk, FileInfo, FileControl = FakeDisk.new()
+
+// A part of a session. A frame that's rejected has a reading, which mustn't move the clock.
+type Part = good(Ticks, List<RawSample>) | short(Ticks) | bad_padding(Ticks) | junk(List<u8>)
+
+fn encode_part(part: Part) -> List<u8> {
+  match part {
+    :good(reading, samples) => recording.encode(pack(reading, samples))
+    :short(reading) => recording.encode(Frame { count: 1, reading, payload: [] })
+    :bad_padding(reading) => recording.encode(Frame { count: 0, reading, payload: [1] })
+    :junk(bytes) => bytes
+  }
+}
+
+fn lines_of(batch: Batch) -> Text {
+  var lines = ""
+  for entry in batch.entries {
+    if entry.loss() is some(loss) { lines.add("lost {loss.size} at {loss.offset}\n") }
+    if entry.content is :unpacked(_, :accepted(samples)) {
+      lines.add(simple.csv_rows(samples.list()))
+    }
+  }
+
+  lines
+}
+
+fn unpack_file(unpacker: Unpacker, batch_size: Size) -> Text {
+  fold(
+    io.reader("session"),
+    unpacker,
+    "",
+    (take batch) => lines_of(batch),
+    (edit all, take lines) => all.add(lines),
+    batch_size,
+  )
+}
+
+test "any session, in batches of any size" (parts: List<Part>, unpacker: Unpacker, size: u8) {
+  bytes = parts.flat_map(part => encode_part(part))
+  io.save("session", bytes)
+  expect unpack_file(unpacker, Int(size) + 1) == simple.unpack_session(bytes)
+}
+
+// The counter wraps between frames, stands still, and is passed over by frames that are rejected.
+fn save_awkward_session() -> List<u8> {
+  light = RawSample { sensor: :light, delta: 0, field: 9 }
+  parts: List<Part> = [
+    :short(9),
+    :good(4095, [light]),
+    :good(4095, []),
+    :bad_padding(7),
+    :junk([1, 2, 3]),
+    :good(4095, [light, light]),
+    :good(0, []),
+    :short(3000),
+    :good(5, [light]),
+    :good(4, [light]),
+  ]
+
+  bytes = parts.flat_map(part => encode_part(part))
+  io.save("session", bytes)
+  bytes
+}
+
+test "a batch may end after any piece" {
+  bytes = save_awkward_session()
+  expect unpack_file(:fast, each(1..150)) == simple.unpack_session(bytes)
+}
+
+test "the cores may take their turns in any order" {
+  expected = simple.unpack_session(save_awkward_session())
+  simulate(only: [], () => { expect unpack_file(:fast, 1) == expected })
+}
+
+data Stop {}
+
+test "a failure ends the fold, though later batches are waiting for the clock" {
+  _ = save_awkward_session()
+  simulate(only: [], () => {
+    expect fold(
+      io.reader("session"),
+      :fast,
+      0,
+      (take _) => 0,
+      (edit _, take _) => fail Stop {},
+      1,
+    ) fails Stop {}
+  })
+}
+
+test "a batch that asks for the clock too early is refused, and doesn't move it" {
+  var relay = Relay {}
+  expect relay.advance(1, Span { start: 5, end: 10 }) is none
+  expect relay.advance(0, Span { start: 7, end: 5000 }) == 0
+  expect relay.advance(1, Span { start: 5, end: 10 }) == 5000
+  expect relay.advance(2, none) == 8202
+  expect relay.advance(3, none) == 8202
+}
