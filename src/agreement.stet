@@ -1,6 +1,6 @@
-// Runs both unpackers on a session side by side, each with its own clock.
-import ./frame { Frame, Rejection, Sample, Samples }
-import ./session { Answer, Session }
+// Checks that the two unpackers gave the same answer for a frame.
+import ./frame { Sample, Samples }
+import ./session { Answer }
 
 pub data Disagreement { plain: Text, fast: Text }
 
@@ -10,23 +10,7 @@ Disagreement is Shown {
   }
 }
 
-pub unique type Pair { pub readonly plain: Session, fast: Session }
-
-pub fn Pair.new() -> Pair {
-  Pair { plain: Session.new(:plain), fast: Session.new(:fast) }
-}
-
-// Gives the answer that both unpackers gave, whether that's samples or a rejection.
-pub fn Pair.unpack(edit self, frame: Frame) -> Samples fails Rejection | Disagreement {
-  plain = @plain.answer(frame)
-  require_same(plain, @fast.answer(frame))
-  match take plain {
-    :accepted(samples) => samples
-    :rejected(rejection) => fail rejection
-  }
-}
-
-fn require_same(plain: Answer, fast: Answer) fails Disagreement {
+pub fn require_same(plain: Answer, fast: Answer) fails Disagreement {
   tested claim succeeds == identical(plain, fast)
 
   if plain is :accepted(expected) and fast is :accepted(actual) {

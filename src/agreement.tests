@@ -1,5 +1,3 @@
-import ./packer { RawSample, pack }
-
 const light = Sample { time: 5, sensor: :light, value: 0.0 }
 
 fn accepted(samples: [Sample], start: Int = 0) -> Answer {
@@ -10,8 +8,6 @@ fn accepted(samples: [Sample], start: Int = 0) -> Answer {
     values: samples.map(sample => sample.value),
   })
 }
-
-fn one_sample() -> Frame { pack(7, [RawSample { sensor: :light, delta: 1, field: 9 }]) }
 
 test "an answer agrees with itself" (answer: Answer) { require_same(answer, answer) }
 
@@ -41,23 +37,10 @@ test "any difference is a disagreement" {
   }
 }
 
-test "a pair passes on what both unpackers say" {
-  var pair = Pair.new()
-  expect pair.unpack(one_sample()).list() == [Sample { time: 8, sensor: :light, value: 9.0 }]
-  expect pair.unpack(Frame { ..one_sample(), count: 2 }) fails Rejection.short
-}
-
-// The real unpackers never disagree, so this puts one's clock a turn ahead.
-pub fn skewed_pair() -> Pair {
-  var pair = Pair.new()
-  _ = pair.fast.unpack(pack(4095, []))
-  pair
-}
-
-test "a pair whose clocks differ says how" {
-  var pair = skewed_pair()
-  expect pair.unpack(one_sample()) fails Disagreement {
-    plain: "light 9 at time 8",
-    fast: "light 9 at time 4104",
+test "a disagreement names the first sample that differs" {
+  late = Sample { ..light, time: 4101 }
+  expect require_same(accepted([light]), accepted([late], start: 4096)) fails Disagreement {
+    plain: "light 0 at time 5",
+    fast: "light 0 at time 4101",
   }
 }

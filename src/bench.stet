@@ -2,12 +2,14 @@
 import io
 import random
 import extra/timing
-import ./agreement { Pair }
+import ./agreement { Disagreement }
+import ./batches { Batch }
 import ./counter { Time }
 import ./fast
 import ./frame { Frame }
 import ./plain
 import ./recording { Loss }
+import ./session { Session }
 
 // A session may not fit in memory, so at most this many of its frames are kept for timing.
 const max_timed_frames = 1000
@@ -16,32 +18,92 @@ const max_timed_frames = 1000
 data Call { frame: Frame, earliest: Time }
 
 // What's known of a session on which the unpackers agree. Only `compare` makes one.
-pub type Agreed { frames: Size, samples: Size, losses: Size, end: Time, timed: List<Call> }
+pub type Agreed {
+  frames: Size = 0,
+  samples: Size = 0,
+  losses: Size = 0,
+  end: Time,
+  timed: List<Call> = [],
+  rng: random.Rng,
+}
 
-// Fails with an agreement.Disagreement at the first frame on which the unpackers differ.
-pub fn compare(edit input: io.Reader, take pair: Pair, report: fn(Loss)) -> Agreed {
-  var frames = 0, samples = 0, losses = 0, timed = List<Call>(), rng = random.new(0)
-  recording.each_frame(
-    edit input,
-    frame => {
-      earliest = pair.plain.time
-      samples += pair.unpack(frame).count()
-      frames += 1
+// A disagreement in the frame that ends at `offset`.
+pub data Dispute { offset: Size, found: Disagreement }
 
-      // This is reservoir sampling, which gives every frame the same chance of being kept.
-      if timed.size < max_timed_frames {
-        timed.push(Call { frame, earliest })
-      } else if edit timed.get(rng.below(frames)) is some(slot) {
-        slot = Call { frame, earliest }
-      }
-    },
-    loss => {
-      losses += 1
-      report(loss)
-    },
+// What the plain unpacker made of a batch, as far as any dispute. Its clock ran from `earliest` to
+// `end`, and the batch's first entry ends at `first_offset`.
+data Checked {
+  first_offset: Size,
+  earliest: Time,
+  end: Time,
+  accepted: List<Call> = [],
+  losses: List<Loss> = [],
+  dispute: Dispute? = none,
+}
+
+// Fails with a Dispute at the first frame on which the unpackers differ. The table-driven one runs
+// just as it does for `unpack`. A test can make them differ by starting the plain one's clock late.
+pub fn compare(
+  take input: io.Reader,
+  report: concurrent fn(Loss),
+  plain_start: Time = 0,
+) -> Agreed {
+  batches.fold(
+    input,
+    :fast,
+    Agreed { end: plain_start, rng: random.new(0) },
+    (take batch) => check(batch),
+    (edit agreed, take checked) => agreed.add(checked, report),
   )
+}
 
-  Agreed { frames, samples, losses, end: pair.plain.time, timed }
+fn check(take batch: Batch) -> Checked {
+  first_offset = batch.entries[0].offset + batch.entries[0].size
+  var session = Session.new(:plain, batch.earliest)
+  var checked = Checked { first_offset, earliest: batch.earliest, end: batch.earliest }
+  checked.accepted.reserve(batch.entries.size)
+  for entry in take batch.entries {
+    (offset, loss) = (entry.offset + entry.size, entry.loss())
+    if take entry.content is :unpacked(frame, answer) {
+      agreement.require_same(session.answer(frame), answer) catch found {
+        checked.dispute = Dispute { offset, found }
+        break
+      }
+
+      if loss is none { checked.accepted.push(Call { frame, earliest: checked.end }) }
+      checked.end = session.time
+    }
+
+    if take loss is some(lost) { checked.losses.push(lost) }
+  }
+
+  checked
+}
+
+fn Agreed.add(edit self, take checked: Checked, report: fn(Loss)) fails Dispute {
+  // The plain unpacker took this batch's first time on trust. It has to be where its own clock had
+  // got to, or a slip in handing on the clock would go unnoticed.
+  if checked.earliest != @end {
+    found = Disagreement { plain: "a clock at {@end}", fast: "a clock at {checked.earliest}" }
+    fail Dispute { offset: checked.first_offset, found }
+  }
+
+  for loss in checked.losses { report(loss) }
+  if checked.dispute is some(dispute) { fail dispute }
+
+  @losses += checked.losses.size
+  @end = checked.end
+  for call in take checked.accepted {
+    @frames += 1
+    @samples += call.frame.count
+
+    // This is reservoir sampling, which gives every frame the same chance of being kept.
+    if @timed.size < max_timed_frames {
+      @timed.push(call)
+    } else if edit @timed.get(@rng.below(@frames)) is some(slot) {
+      slot = call
+    }
+  }
 }
 
 pub fn Agreed.is_clean(self) -> Bool { @losses == 0 }
@@ -60,10 +122,12 @@ pub fn Agreed.summary(self) -> Text {
 pub fn Agreed.timings(self) -> Text? {
   if @timed.is_empty() { return none }
 
-  calls = timing.inputs_with_size(@timed, "B", call => call.frame.payload.size)
+  // The inputs are positions in the list, since they're copied.
+  positions = List.filled_by(@timed.size, n => n)
+  calls = timing.inputs_with_size(positions, "B", n => @timed[n].frame.payload.size)
   report = timing.run((edit bench) => {
-    bench.time("plain", calls, call => plain.unpack(call.frame, call.earliest))
-    bench.time("table", calls, call => fast.unpack(call.frame, call.earliest))
+    bench.time("plain", calls, n => plain.unpack(@timed[n].frame, @timed[n].earliest))
+    bench.time("table", calls, n => fast.unpack(@timed[n].frame, @timed[n].earliest))
   }) catch _ {
     panic("both unpackers have accepted these frames")
   }

@@ -1,25 +1,23 @@
 import system { FakeDisk }
-import ./agreement { Disagreement }
 import ./packer { RawSample, pack }
 
 with Fs, Disk, FileInfo, FileControl = FakeDisk.new()
 
 // Each frame's reading is its position in the session.
-fn compare_session(frames: Int, take pair: Pair) -> Agreed {
+fn compare_session(frames: Int, plain_start: Time = 0) -> Agreed {
   sample = RawSample { sensor: :light, delta: 0, field: 9 }
   io.save("session", List.filled_by(frames, i => recording.encode(pack(i, [sample]))).join([]))
-  var input = io.reader("session")
-  compare(edit input, pair, _ => {})
+  compare(io.reader("session"), _ => {}, plain_start)
 }
 
 test "a short session is timed whole, with each frame's own clock" {
-  agreed = compare_session(3, Pair.new())
+  agreed = compare_session(3)
   expect agreed.timed.map(call => (call.frame.reading, call.earliest))
     == [(0, 0), (1, 4096), (2, 8193)]
 }
 
 test "a long session is compared whole, and timed on frames from all through it" {
-  agreed = compare_session(4000, Pair.new())
+  agreed = compare_session(4000)
   expect agreed.frames == 4000 and agreed.samples == 4000 and agreed.timed.size == 1000
   for quarter in 0..4 {
     expect 200 < agreed.timed.count(call => call.frame.reading / 1000 == quarter) < 300
@@ -27,5 +25,44 @@ test "a long session is compared whole, and timed on frames from all through it"
 }
 
 test "a disagreement leaves nothing to time" {
-  expect compare_session(3, agreement.skewed_pair()) fails Disagreement { .. }
+  expect compare_session(3, plain_start: 4095) fails Dispute {
+    offset: 17,
+    found: Disagreement { plain: "a clock at 4095", fast: "a clock at 0" },
+  }
+}
+
+// Holds a frame of one sample, then one that's short, and then another like the first.
+fn honest_batch() -> Batch {
+  good = pack(7, [RawSample { sensor: :light, delta: 1, field: 9 }])
+  var session = Session.new(:fast), entries = List<batches.Entry>()
+  for n, frame in [good, Frame { ..good, count: 2 }, good] {
+    content = batches.Content.unpacked(frame, session.answer(frame))
+    entries.push(batches.Entry { offset: 17 * n, size: 17, content })
+  }
+
+  Batch { earliest: 0, entries }
+}
+
+test "a batch's check passes on what both unpackers say" {
+  checked = check(honest_batch())
+  expect checked.dispute is none and checked.end == 4104
+  expect checked.accepted.map(call => call.earliest) == [0, 8]
+  expect checked.losses == [Loss { offset: 17, size: 17, reason: "the frame's bits run short" }]
+}
+
+// The real unpackers never disagree, so these tests change an answer.
+test "a wrong answer for any frame is a dispute, after the losses before it" {
+  var batch = honest_batch(), agreed = Agreed { end: 0, rng: random.new(0) }, reports = 0
+  n = each(0..3)
+  if edit batch.entries[n].content is :unpacked(_, answer) { answer = :rejected(:bad_padding) }
+  expect check(batch).dispute?.offset == 17 * (n + 1)
+  expect agreed.add(check(batch), _ => { reports += 1 }) fails Dispute { .. }
+  expect reports == Int(n == 2)
+}
+
+test "a frame that's a turn late says how" {
+  var batch = honest_batch()
+  if edit batch.entries[0].content is :unpacked(_, :accepted(samples)) { samples.start += 4096 }
+  expect check(batch).dispute?.found
+    == Disagreement { plain: "light 9 at time 8", fast: "light 9 at time 4104" }
 }

@@ -1,8 +1,7 @@
 import cli
 import io
 import system
-import ./agreement { Disagreement, Pair }
-import ./bench
+import ./bench { Dispute }
 import ./printer
 import ./recording
 import ./synthetic
@@ -45,14 +44,12 @@ fn report_failure(e: io.Error) -> Outcome {
 }
 
 fn bench_session(file: cli.File) -> Outcome {
-  var input = io.reader(file.path())
   agreed = bench.compare(
-    edit input,
-    Pair.new(),
+    io.reader(file.path()),
     loss => complain("{file.text()}: {loss}"),
-  ) catch Disagreement(found) {
-    place = "in the frame that ends at offset {input.position()}"
-    complain("{file.text()}: the unpackers disagree {place}: {found}")
+  ) catch Dispute(dispute) {
+    place = "in the frame that ends at offset {dispute.offset}"
+    complain("{file.text()}: the unpackers disagree {place}: {dispute.found}")
     return :disagreed
   }
 

@@ -8,7 +8,7 @@
 //   12 bits  the counter's reading
 import crc
 import io
-import ./frame { Frame, Rejection, count_bits }
+import ./frame { Frame, count_bits }
 
 const marker: [u8] = "HUB1"
 const checksum_at = 4
@@ -71,23 +71,6 @@ fn decode(bytes: [u8]) -> Frame fails Damage {
     count: fields % (1 << count_bits),
     reading: fields >> count_bits,
     payload: copy bytes[header_size..end],
-  }
-}
-
-// Passes each intact frame to `unpack`, and reports both damaged bytes and the frames that it
-// rejects.
-pub fn each_frame<E>(
-  edit input: io.Reader,
-  unpack: fn(Frame) fails Rejection | E,
-  report: fn(Loss),
-) {
-  while next_piece(edit input) is some(Piece { offset, size, content }) {
-    match content {
-      :intact(frame) => unpack(frame) catch Rejection(rejection) {
-        report(Loss { offset, size, reason: rejection.message })
-      }
-      :damaged(damage) => report(Loss { offset, size, reason: damage.message })
-    }
   }
 }
 

@@ -11,7 +11,7 @@ pub type Answer = accepted(Samples) | rejected(Rejection)
 // `time` is the latest that the session is known to have reached.
 pub type Session { unpacker: Unpacker, pub readonly time: Time = 0 }
 
-pub fn Session.new(unpacker: Unpacker) -> Session { Session { unpacker } }
+pub fn Session.new(unpacker: Unpacker, time: Time = 0) -> Session { Session { unpacker, time } }
 
 pub fn Session.answer(edit self, frame: Frame) -> Answer {
   :accepted(@unpack(frame) catch rejection { return :rejected(rejection) })
