@@ -25,6 +25,9 @@ const least_size = value_offset + Sensor.battery.width
 // be found until the size of the one before is known, so this table has to fit in a register.
 const extra_sizes = pack_extra_sizes()
 
+// The third sample on starts 66 to 102 bits ahead, so a load from this far ahead holds its tag.
+const skipped_bytes = 7
+
 fn pack_extra_sizes() -> u64 {
   var sizes = u64(0)
   for tag, sensor in Sensor.all {
@@ -47,8 +50,10 @@ pub simd fn unpack(frame: Frame, earliest: Time) -> Samples fails Rejection {
   if end > 8 * frame.payload.size { fail Rejection.short }
   if not is_zero_from(frame.payload, end) { fail Rejection.bad_padding }
 
-  var ticks = List.filled(words.size, u32(0)), tags = List<Tag>.filled(words.size, 0)
-  var values = List.filled(words.size, F32(0)), so_far = u32(0)
+  var ticks = List<u32>(), tags = List<Tag>(), values = List<F32>(), so_far = u32(0)
+  ticks.reserve(words.size)
+  tags.reserve(words.size)
+  values.reserve(words.size)
   for row in 0..rows {
     invariant so_far <= 4096 * lanes * row
 
@@ -57,9 +62,9 @@ pub simd fn unpack(frame: Frame, earliest: Time) -> Samples fails Rejection {
     for k in 0..lanes { heads[k] = u32.wrap(words[at + k]) }
     for k in 0..lanes { fields[k] = u32.wrap(words[at + k] >> value_offset) }
     sums = running_ticks(heads)
-    for k in 0..lanes { ticks[at + k] = so_far + sums[k] }
-    for k in 0..lanes { tags[at + k] = u8(heads[k] & tag_mask) }
-    for k in 0..lanes { values[at + k] = decode(heads[k] & tag_mask, fields[k]) }
+    for k in 0..lanes { ticks.push(so_far + sums[k]) }
+    for k in 0..lanes { tags.push(u8(heads[k] & tag_mask)) }
+    for k in 0..lanes { values.push(decode(heads[k] & tag_mask, fields[k])) }
     so_far += sums[lanes - 1]
   }
 
@@ -73,20 +78,24 @@ pub simd fn unpack(frame: Frame, earliest: Time) -> Samples fails Rejection {
 inline fn find_samples(payload: [u8], edit words: [u64]) -> Int {
   require words.size < 1 << frame.count_bits
 
-  // A load is slow next to the rest, so each pass also loads the tag of the sample after next. That
-  // gives the load two more passes to arrive in. `extra` and `next_extra` are the sizes in hand.
-  first = low_bits.peek_at(payload, 0)
-  var extra = extra_size(first <<% 3)
-  var next_extra = extra_size(first >> (least_size - 3 + extra))
+  // A load is slow next to the rest, so each pass fetches the tag of the third sample on, and has
+  // the extra sizes of the three before that in hand.
+  var first = extra_size_at(payload, 0)
+  var second = extra_size_at(payload, least_size + first)
+  var third = extra_size_at(payload, 2 * least_size + first + second)
   var position = 0, n = 0
-  while n < words.size and position >> 3 <= payload.size - 13 {
-    invariant 0 <= position <= 37 * n and 0 <= extra <= 15 and 0 <= next_extra <= 15
+  while n < words.size and position >> 3 <= payload.size - (skipped_bytes + 8) {
+    invariant 0 <= position <= 37 * n
+      and 0 <= first <= 15
+      and 0 <= second <= 15
+      and 0 <= third <= 15
 
     (byte, bit) = (position >> 3, position & 7)
     words[n] = payload.load_le64(byte) >> bit
-    ahead = payload.load_le64(byte + 5) >> (bit + 2 * least_size - 40 - 3 + extra) >> next_extra
-    position += least_size + extra
-    (extra, next_extra) = (next_extra, extra_size(ahead))
+    to_tag = bit + 3 * least_size - 8 * skipped_bytes + first
+    ahead = payload.load_le64(byte + skipped_bytes) >> (to_tag - 3) >> second >> third
+    position += least_size + first
+    (first, second, third) = (second, third, extra_size(ahead))
     n += 1
   }
 
@@ -101,6 +110,10 @@ inline fn find_samples(payload: [u8], edit words: [u64]) -> Int {
 
 // The tag is in bits 3 to 5, where it's already the position of its byte in the table.
 inline fn extra_size(bits: u64) -> Int { Int((extra_sizes >> (bits & (tag_mask << 3))) & 15) }
+
+inline fn extra_size_at(payload: [u8], position: Size) -> Int {
+  extra_size(low_bits.peek_at(payload, position) <<% 3)
+}
 
 // Returns the ticks from the sample before a row to each of the row's samples.
 inline fn running_ticks(heads: [u32; lanes]) -> [u32; lanes] {

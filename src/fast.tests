@@ -36,13 +36,14 @@ fn random_frame(count: Int) -> Frame {
   )
 }
 
-// The unpacker looks two samples ahead, and how far that is depends on all that came before.
+// The unpacker looks three samples ahead, and how far that is depends on all that came before.
 test "agrees on every run of three sensors, from each bit of a byte" {
+  rest = each(Sensor.all.list(), Sensor.all.reversed())
   for run in 0..512 {
     sensors = [run % 8, run / 8 % 8, run / 64].map(tag => Sensor.all[tag])
     for lead in 0..8 {
       // A temperature takes 31 bits.
-      order = List.filled(lead, Sensor.temperature) + sensors + Sensor.all
+      order = List.filled(lead, Sensor.temperature) + sensors + rest
       expect_agreement(pack(0, order.map(sensor => RawSample { sensor, delta: 4095, field: -1 })))
     }
   }

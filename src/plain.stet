@@ -51,8 +51,7 @@ pub simd fn unpack(frame: Frame, earliest: Time) -> Samples fails Rejection {
 
   if bits[position..size].any(bit => bit != 0) { fail Rejection.bad_padding }
 
-  var values = List.filled(frame.count, F32(0))
-  for n in 0..frame.count { values[n] = decode(tags[n], fields[n]) }
+  values = List.filled_by(frame.count, n => decode(tags[n], fields[n]))
   Samples { start: counter.time_of_reading(frame.reading, earliest), ticks, tags, values }
 }
 
