@@ -13,7 +13,7 @@ import ./session { Answer, Session, Unpacker }
 
 // A batch covers about this many bytes of a session. Smaller ones spend more of their time being
 // handed out, and larger ones only take more memory.
-pub const usual_size = 48 * 1024
+pub const usual_size = 32 * 1024
 
 // The session's clock showed `earliest` before the first entry.
 pub data Batch { earliest: Time, entries: List<Entry> }

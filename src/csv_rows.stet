@@ -63,7 +63,13 @@ fn piece_of(text: [u8]) -> Piece {
 // Collects rows. The buffer is longer than they are, and is kept when they're cleared.
 pub type Writer { buffer: List<u8>, pub readonly size: Size } where size <= buffer.size
 
-pub fn Writer.new() -> Writer { Writer { buffer: [], size: 0 } }
+// Room that isn't used takes no memory, while a buffer that outgrew its room would leave some
+// behind.
+pub fn Writer.new(expected_rows: Size = 0) -> Writer {
+  var buffer = List<u8>()
+  buffer.reserve_exact(row_room * expected_rows)
+  Writer { buffer, size: 0 }
+}
 
 pub fn Writer.bytes(self) -> [u8] { @buffer[..@size] }
 

@@ -50,7 +50,8 @@ locked port SpareWriters = WriterPool { get, put }
 
 type WriterPool { writers: List<Writer> = [] }
 
-fn WriterPool.get(edit self) -> Writer { @writers.pop() else Writer.new() }
+// A sample takes about 4 bytes of a session.
+fn WriterPool.get(edit self) -> Writer { @writers.pop() else Writer.new(batches.usual_size / 4) }
 
 fn WriterPool.put(edit self, take writer: Writer) {
   writer.clear()
