@@ -11,7 +11,7 @@ Disagreement is Shown {
 }
 
 pub fn require_same(plain: Answer, fast: Answer) fails Disagreement {
-  tested claim succeeds == identical(plain, fast)
+  claim succeeds == identical(plain, fast)
 
   if plain is :accepted(expected) and fast is :accepted(actual) {
     if are_same(expected, actual) { return }
@@ -31,10 +31,16 @@ pub fn require_same(plain: Answer, fast: Answer) fails Disagreement {
 }
 
 simd fn are_same(a: Samples, b: Samples) -> Bool {
+  claim result == identical(a, b)
+
   if a.start != b.start or a.count() != b.count() { return false }
 
   var differences = u32(0)
   for n in 0..a.count() {
+    invariant (differences == 0) == (every i in 0..n {
+      a.ticks[i] == b.ticks[i] and identical(a.values[i], b.values[i])
+    })
+
     differences |= (a.ticks[n] ^ b.ticks[n]) | (a.values[n].bits() ^ b.values[n].bits())
   }
 

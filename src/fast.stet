@@ -2,7 +2,7 @@
 // of them at a time. Both passes look up what they need by the tag, so no branch depends on which
 // sensor comes next.
 import half { F16 }
-import cursor/low_bits { bit_at }
+import cursor/low_bits { bit_at, is_buffer_at, number_at }
 import ./counter { Time }
 import ./frame { Frame, Rejection, Samples, Sensor, Tag, by_tag, half_flags, tag_bits }
 import ./model
@@ -39,7 +39,7 @@ fn pack_extra_sizes() -> u64 {
 
 // Unpacks a frame that began no earlier than `earliest`.
 pub simd fn unpack(frame: Frame, earliest: Time) -> Samples fails Rejection {
-  tested claim same as plain.unpack
+  claim same as plain.unpack
 
   // The lists are filled out to whole rows, and cut back afterward.
   rows = frame.count.ceil_div(lanes)
@@ -56,27 +56,53 @@ pub simd fn unpack(frame: Frame, earliest: Time) -> Samples fails Rejection {
   values.reserve(words.size)
   for row in 0..rows {
     invariant so_far <= 4096 * lanes * row
+    invariant ticks.size == lanes * row and tags.size == ticks.size and values.size == ticks.size
+    invariant so_far == ticks_in(words, lanes * row)
+    invariant every n in 0..ticks.size { ticks[n] == ticks_in(words, n + 1) }
+    invariant every n in 0..tags.size { tags[n] == words[n] & 7 }
+    invariant every n in 0..values.size { identical(values[n], value_in(words[n])) }
 
     at = row * lanes
     var heads = [u32(0); lanes], fields = [u32(0); lanes]
     for k in 0..lanes { heads[k] = u32.wrap(words[at + k]) }
     for k in 0..lanes { fields[k] = u32.wrap(words[at + k] >> value_offset) }
     sums = running_ticks(heads)
+    prove every k in 0..lanes { (heads[k] >> 3) & 4095 == (words[at + k] >> 3) & 4095 }
+    prove every k in 0..lanes { so_far + sums[k] == ticks_in(words, at + k + 1) }
     for k in 0..lanes { ticks.push(so_far + sums[k]) }
     for k in 0..lanes { tags.push(u8(heads[k] & tag_mask)) }
-    for k in 0..lanes { values.push(decode(heads[k] & tag_mask, fields[k])) }
+    for k in 0..lanes {
+      invariant values.size == at + k
+      invariant every n in 0..values.size { identical(values[n], value_in(words[n])) }
+
+      prove heads[k] & tag_mask == words[at + k] & 7
+      prove fields[k] == u32.wrap(words[at + k] >> 15)
+      proof field_fits(words[at + k], Sensor.all[words[at + k] & 7].width)
+      values.push(decode(heads[k] & tag_mask, fields[k]))
+    }
+
     so_far += sums[lanes - 1]
   }
 
   ticks.truncate(frame.count)
   tags.truncate(frame.count)
   values.truncate(frame.count)
-  Samples { start: counter.time_of_reading(frame.reading, earliest), ticks, tags, values }
+  samples = Samples { start: counter.time_of_reading(frame.reading, earliest), ticks, tags, values }
+  proof model.samples_are_unique(
+    samples,
+    plain.unpack(frame, earliest) catch _ { samples },
+    frame.payload,
+  )
+  samples
 }
 
 // Sets each word to the bits from the start of a sample on, and returns where the last one ends.
 inline fn find_samples(payload: [u8], edit words: [u64]) -> Int {
   require words.size < 1 << frame.count_bits
+  claim result == model.bits_used(payload, words.size)
+  claim every i in 0..words.size {
+    starts_sample(words[i], payload, model.bits_used(payload, i))
+  }
 
   // A load is slow next to the rest, so each pass fetches the tag of the third sample on, and has
   // the extra sizes of the three before that in hand.
@@ -89,34 +115,62 @@ inline fn find_samples(payload: [u8], edit words: [u64]) -> Int {
       and 0 <= first <= 15
       and 0 <= second <= 15
       and 0 <= third <= 15
+    invariant position == model.bits_used(payload, n)
+    invariant first == model_extra(payload, position)
+    invariant second == model_extra(payload, position + least_size + first)
+    invariant third == model_extra(payload, position + 2 * least_size + first + second)
+    invariant every i in 0..n {
+      starts_sample(words[i], payload, model.bits_used(payload, i))
+    }
 
     (byte, bit) = (position >> 3, position & 7)
     words[n] = payload.load_le64(byte) >> bit
     to_tag = bit + 3 * least_size - 8 * skipped_bytes + first
     ahead = payload.load_le64(byte + skipped_bytes) >> (to_tag - 3) >> second >> third
+    proof word_has_fields(low_bits.peek_at(payload, position), payload, position)
+    prove words[n] == low_bits.peek_at(payload, position)
+    proof ahead_has_tag(payload, byte + skipped_bytes, to_tag, second, third)
     position += least_size + first
     (first, second, third) = (second, third, extra_size(ahead))
     n += 1
   }
 
   // Those loads would run past the end for the last few samples.
-  for edit word in words[n..] {
-    word = low_bits.peek_at(payload, position)
-    position += least_size + extra_size(word <<% 3)
+  for last in n..words.size {
+    invariant position == model.bits_used(payload, last) and position <= 37 * last
+    invariant every i in 0..last {
+      starts_sample(words[i], payload, model.bits_used(payload, i))
+    }
+
+    words[last] = low_bits.peek_at(payload, position)
+    proof word_has_fields(words[last], payload, position)
+    position += least_size + extra_size_at(payload, position)
   }
 
   position
 }
 
 // The tag is in bits 3 to 5, where it's already the position of its byte in the table.
-inline fn extra_size(bits: u64) -> Int { Int((extra_sizes >> (bits & (tag_mask << 3))) & 15) }
+inline fn extra_size(bits: u64) -> Int {
+  claim result == Sensor.all[(bits >> 3) & 7].width - 7
+
+  Int((extra_sizes >> (bits & (tag_mask << 3))) & 15)
+}
 
 inline fn extra_size_at(payload: [u8], position: Size) -> Int {
-  extra_size(low_bits.peek_at(payload, position) <<% 3)
+  claim result == model_extra(payload, position)
+
+  word = low_bits.peek_at(payload, position)
+  proof word_has_fields(word, payload, position)
+  extra_size(word <<% 3)
 }
 
 // Returns the ticks from the sample before a row to each of the row's samples.
 inline fn running_ticks(heads: [u32; lanes]) -> [u32; lanes] {
+  claim every k in 0..lanes {
+    result[k] == (if k == 0 { 0 } else { result[k - 1] }) + counter.elapsed((heads[k] >> 3) & 4095)
+  }
+
   // Subtracting 1 before the mask and adding it back afterward turns a delta of 0 into a whole
   // turn.
   var gaps = [u32(0); lanes]
@@ -139,6 +193,8 @@ inline fn add_earlier(row: [u32; lanes], distance: Int) -> [u32; lanes] {
 
 inline fn decode(tag: u32, bits: u32) -> F32 {
   require tag <= tag_mask
+  spec sensor = Sensor.all[tag]
+  claim identical(result, model.value_of(sensor, bits & low_bits.low_mask(sensor.width)))
 
   field = bits & value_masks[tag]
   as_integer = F32(i32.wrap((field ^ sign_bits[tag]) -% sign_bits[tag]))
@@ -160,6 +216,67 @@ fn is_zero_from(payload: [u8], start: Int) -> Bool {
   }
 
   payload[start / 8] >> (start % 8) == 0 and payload[start / 8 + 1..].all(byte => byte == 0)
+}
+
+spec fn model_extra(payload: [u8], position: Int) -> Int {
+  model.sensor_at(payload, position).width - 7
+}
+
+// Whether the word's low bits are the fields of the sample at `position`.
+spec fn starts_sample(word: u64, payload: [u8], position: Int) -> Bool {
+  width = model.sensor_at(payload, position).width
+  word & 7 == number_at(payload, position, 3)
+    and (word >> 3) & 4095 == number_at(payload, position + 3, 12)
+    and (word >> 15) & low_bits.low_mask(width) == number_at(payload, position + 15, width)
+}
+
+// The ticks that the first `n` words' deltas add up to.
+spec fn ticks_in(words: [u64], n: Int) -> Int {
+  require n <= words.size
+  decreases n
+
+  if n <= 0 {
+    0
+  } else {
+    ticks_in(words, n - 1) + counter.elapsed(Int((words[n - 1] >> 3) & 4095))
+  }
+}
+
+spec fn value_in(word: u64) -> F32 {
+  sensor = Sensor.all[word & 7]
+  model.value_of(sensor, (word >> 15) & low_bits.low_mask(sensor.width))
+}
+
+proof fn field_fits(word: u64, width: frame.Width) {
+  claim u32.wrap(word >> 15) & low_bits.low_mask(width) == (word >> 15) & low_bits.low_mask(width)
+}
+
+// A load has at least 57 valid bits, which cover any sample.
+proof fn word_has_fields(word: u64, payload: [u8], position: Int) {
+  require position >= 0, is_buffer_at(word, payload, position, 64 - (position & 7))
+  claim starts_sample(word, payload, position)
+
+  field_of_word(word, payload, position, 0, 3)
+  field_of_word(word, payload, position, 3, 12)
+  field_of_word(word, payload, position, 15, model.sensor_at(payload, position).width)
+}
+
+proof fn ahead_has_tag(payload: [u8], byte: Size, to_tag: Int, second: Int, third: Int) {
+  require byte + 8 <= payload.size, 3 <= to_tag <= 29, 0 <= second <= 12, 0 <= third <= 12
+  claim ((payload.load_le64(byte) >> (to_tag - 3) >> second >> third) >> 3) & 7
+    == number_at(payload, 8 * byte + to_tag + second + third, 3)
+
+  spec word = low_bits.peek_at(payload, 8 * byte)
+  prove word == payload.load_le64(byte)
+  prove (word >> (to_tag - 3) >> second >> third) >> 3 == word >> (to_tag + second + third)
+  field_of_word(word, payload, 8 * byte, to_tag + second + third, 3)
+}
+
+proof fn field_of_word(word: u64, payload: [u8], position: Int, offset: Int, width: Int) {
+  require is_buffer_at(word, payload, position, 57), 0 <= offset, 0 <= width, offset + width <= 57
+  claim (word >> offset) & low_bits.low_mask(width) == number_at(payload, position + offset, width)
+
+  low_bits.buffer_has_number(word >> offset, payload, position + offset, 57 - offset, width)
 }
 
 // If the rest of a byte isn't zero, one of the payload's bits is set there.

@@ -82,3 +82,15 @@ pub proof fn bits_used_grows(payload: [u8], m: Int, n: Int) {
   require m <= n
   claim bits_used(payload, m) <= bits_used(payload, n)
 }
+
+// A payload has only one list of samples of each length, once its start is known.
+pub proof fn samples_are_unique(a: Samples, b: Samples, payload: [u8]) {
+  require are_samples(a, payload), are_samples(b, payload)
+  require a.start == b.start, a.count() == b.count()
+  claim identical(a, b)
+
+  prove every n in 0..a.count() { a.ticks[n] == b.ticks[n] }
+  prove every n in 0..a.count() {
+    a.tags[n] == b.tags[n] and identical(a.values[n], b.values[n])
+  }
+}

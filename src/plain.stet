@@ -2,26 +2,28 @@
 // bit at a time. It's written to be obvious, but `bench` runs it on every frame, so its loops have
 // shapes that the compiler can vectorize.
 import half { F16 }
+import cursor/low_bits { bit_at, number_at }
 import ./counter { Time }
-import ./frame { Encoding, Frame, Rejection, Samples, Tag, Width, by_tag, tag_bits }
+import ./frame { Encoding, Frame, Rejection, Samples, Sensor, Tag, Width, by_tag, tag_bits }
 import ./model
 
 type Bit = u8 where it <= 1
 type Field = u32 where it < 1 << 24
+type Range = i32 where 2 <= it <= 1 << 24
 
 const value_offset = tag_bits + counter.bits
 const spare_bits = value_offset + 32
 
 // The columns of the sensor table. A field of some width has `range` different values.
 const widths: [Width; 8] = by_tag<Width>(sensor => sensor.width)
-const ranges = by_tag(sensor => F32(1 << sensor.width))
+const ranges = by_tag<Range>(sensor => i32(1 << sensor.width))
 const encodings = by_tag(sensor => u32(Int(sensor.encoding)))
 
 // Unpacks a frame that began no earlier than `earliest`.
 pub simd fn unpack(frame: Frame, earliest: Time) -> Samples fails Rejection {
-  tested claim never panics
+  claim never panics
   claim terminates
-  tested claim if model.is_short(frame.payload, frame.count) {
+  claim if model.is_short(frame.payload, frame.count) {
     fails :short
   } else if not model.is_zero_from(frame.payload, model.bits_used(frame.payload, frame.count)) {
     fails :bad_padding
@@ -39,10 +41,20 @@ pub simd fn unpack(frame: Frame, earliest: Time) -> Samples fails Rejection {
   for n in 0..frame.count {
     invariant 0 <= position <= size and 0 <= so_far <= 4096 * n
 
+    // The samples so far are the model's first n, and the position and the time are the last one's.
+    invariant position == model.bits_used(frame.payload, n)
+    invariant so_far == if n == 0 { 0 } else { Int(ticks[n - 1]) }
+    invariant every i in 0..n { has_fields(frame.payload, i, tags[i], ticks, fields[i]) }
+
+    proof model.bits_used_grows(frame.payload, n + 1, frame.count)
+    proof bits_make_number(bits, frame.payload, position, 3)
+    proof bits_make_number(bits, frame.payload, position + 3, 12)
+
     // Everything waits for the tag, and three bits are quicker to add up than to loop over.
     tag = Int(bits[position]) + 2 * Int(bits[position + 1]) + 4 * Int(bits[position + 2])
     so_far += counter.elapsed(read_field(bits, position + tag_bits, counter.bits))
     width = widths[tag]
+    proof bits_make_number(bits, frame.payload, position + 15, width)
     field = read_field(bits, position + value_offset, width)
     (tags[n], ticks[n], fields[n]) = (u8(tag), u32(so_far), field)
     position += value_offset + width
@@ -58,10 +70,16 @@ pub simd fn unpack(frame: Frame, earliest: Time) -> Samples fails Rejection {
 // Lists the payload's bits in order, and then some zeros, so that the last sample can be read
 // before it's known to fit.
 inline fn split_into_bits(payload: [u8]) -> List<Bit> {
+  claim result.size == 8 * payload.size + spare_bits and are_bits(result, payload)
+
   var bits = List<Bit>()
   bits.reserve(8 * payload.size + spare_bits)
-  for byte in payload {
+  for i, byte in payload {
+    invariant bits.size == 8 * i and are_bits(bits, payload)
+
     for k in 0..8 {
+      invariant bits.size == 8 * i + k and are_bits(bits, payload)
+
       bits.push(if byte & (u8(1) << k) != 0 { 1 } else { 0 })
     }
   }
@@ -73,9 +91,13 @@ inline fn split_into_bits(payload: [u8]) -> List<Bit> {
 // The loop has a fixed length, whatever the width, which lets the compiler do without branches.
 inline fn read_field(bits: [Bit], position: Int, width: Width) -> u32 {
   require 0 <= position <= bits.size - 32
+  claim result == number_in(bits, position, width)
 
   var field = u32(0)
   for i in 0..32 {
+    invariant field == number_in(bits, position, min(i, width))
+
+    proof if i < width { setting_adds(field, i) }
     field |= if (i < width) & (bits[position + i] != 0) { u32(1) << i } else { 0 }
   }
 
@@ -83,9 +105,63 @@ inline fn read_field(bits: [Bit], position: Int, width: Width) -> u32 {
 }
 
 inline fn decode(tag: Tag, field: Field) -> F32 {
-  (encoding, number) = (encodings[tag], F32(field))
-  is_negative = (encoding == Int(Encoding.twos_complement)) & (2.0 * number >= ranges[tag])
-  as_integer = if is_negative { number - ranges[tag] } else { number }
+  spec sensor = Sensor.all[tag]
+  claim if field < pow2(sensor.width) { identical(result, model.value_of(sensor, field)) }
+
+  (encoding, number) = (encodings[tag], i32(field))
+  is_negative = (encoding == Int(Encoding.twos_complement)) & (2 * number >= ranges[tag])
+  as_integer = F32(if is_negative { number - ranges[tag] } else { number })
   as_half = F16.from_bits(u16.wrap(field)).to_f32()
   if encoding == Int(Encoding.half_float) { as_half } else { as_integer }
+}
+
+spec fn are_bits(bits: [Bit], payload: [u8]) -> Bool {
+  every position in 0..bits.size { bits[position] == bit_at(payload, position) }
+}
+
+// The number that `width` bits make, built from the lowest up as `read_field` does.
+spec fn number_in(bits: [Bit], position: Int, width: Int) -> Int {
+  require 0 <= position and position + width <= bits.size
+  decreases width
+  claim 0 <= result < pow2(width)
+
+  if width <= 0 { return 0 }
+  number_in(bits, position, width - 1)
+    + (if bits[position + width - 1] != 0 { pow2(width - 1) } else { 0 })
+}
+
+// Whether sample `n` has this tag and field, and the right ticks since the one before.
+spec fn has_fields(payload: [u8], n: Int, tag: Tag, ticks: [u32], field: Field) -> Bool {
+  require 0 <= n < ticks.size
+
+  start = model.bits_used(payload, n)
+  tag == number_at(payload, start, 3)
+    and ticks[n] == (if n == 0 { 0 } else { Int(ticks[n - 1]) }) + model.gap(payload, n)
+    and field == number_at(payload, start + 15, Sensor.all[tag].width)
+}
+
+proof fn bits_make_number(bits: [Bit], payload: [u8], position: Int, width: Int) {
+  require are_bits(bits, payload), 0 <= position, 0 <= width, position + width <= bits.size
+  decreases width
+  claim number_in(bits, position, width) == number_at(payload, position, width)
+
+  if width > 0 {
+    bits_make_number(bits, payload, position, width - 1)
+    highest_bit(payload, position, width)
+  }
+}
+
+proof fn highest_bit(payload: [u8], position: Int, width: Int) {
+  require width >= 1
+  decreases width
+  claim number_at(payload, position, width)
+    == number_at(payload, position, width - 1)
+      + (if bit_at(payload, position + width - 1) != 0 { pow2(width - 1) } else { 0 })
+
+  if width > 1 { highest_bit(payload, position + 1, width - 1) }
+}
+
+proof fn setting_adds(field: u32, i: Int) {
+  require 0 <= i < 24, field < pow2(i)
+  claim field | (u32(1) << i) == field + pow2(i)
 }

@@ -21,37 +21,37 @@ pub fn Session.unpack(edit self, frame: Frame) -> Samples fails Rejection {
   spec payload = frame.payload
 
   // A frame is rejected for these two reasons and no other, and then it leaves no trace.
-  tested claim fails
+  claim fails
     == (model.is_short(payload, frame.count)
       or not model.is_zero_from(payload, model.bits_used(payload, frame.count)))
-  tested claim if fails { @time == old @time }
+  claim if fails { @time == old @time }
 
   // Otherwise it gives the declared number of samples, and the clock stops at the last of them.
   spec start_time = counter.time_of_reading(frame.reading, old @time)
-  tested claim if succeeds {
+  claim if succeeds {
     result.count() == frame.count
       and result.start == start_time
       and model.are_samples(result, payload)
   }
 
-  tested claim if succeeds {
+  claim if succeeds {
     @time == if frame.count == 0 { start_time } else { result.at(frame.count - 1).time }
   }
 
   // Timestamps rise strictly within a frame. They're also later than those of any earlier frame,
   // since those are no later than the clock, which never goes back.
-  tested claim if succeeds {
+  claim if succeeds {
     every n in 1..result.count() { result.at(n - 1).time < result.at(n).time }
   }
 
-  tested claim if succeeds {
+  claim if succeeds {
     every n in 0..result.count() { old @time < result.at(n).time <= @time }
   }
 
-  tested claim @time >= old @time
+  claim @time >= old @time
 
   // However often the counter has wrapped, each timestamp matches what it showed.
-  tested claim if succeeds {
+  claim if succeeds {
     every n in 0..result.count() {
       result.at(n).time % 4096 == model.counter_after(payload, frame.reading, n + 1)
     }
