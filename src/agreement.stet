@@ -15,6 +15,8 @@ pub fn require_same(plain: Answer, fast: Answer) fails Disagreement {
 
   if plain is :accepted(expected) and fast is :accepted(actual) {
     if are_same(expected, actual) { return }
+
+    // The rest only works out what to report.
     if expected.count() == actual.count() {
       for n in 0..expected.count() {
         (ours, theirs) = (expected.at(n), actual.at(n))

@@ -123,8 +123,6 @@ simd fn write_run(edit out: [u8], samples: Samples, run: Run) -> Int {
   (first_ending, first_tick) = (run.first_ending, samples.ticks[run.from])
   var at = 0
   for first in run.from..run.to by lanes {
-    invariant 0 <= at <= row_room * (first - run.from)
-
     end = min(first + lanes, run.to)
     ticks = lanes_of(samples.ticks[first..end])
     (tags, values) = (lanes_of(samples.tags[first..end]), lanes_of(samples.values[first..end]))

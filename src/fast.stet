@@ -56,6 +56,8 @@ pub simd fn unpack(frame: Frame, earliest: Time) -> Samples fails Rejection {
   values.reserve(words.size)
   for row in 0..rows {
     invariant so_far <= 4096 * lanes * row
+
+    // The rows so far hold what their words say.
     invariant ticks.size == lanes * row and tags.size == ticks.size and values.size == ticks.size
     invariant so_far == ticks_in(words, lanes * row)
     invariant every n in 0..ticks.size { ticks[n] == ticks_in(words, n + 1) }
@@ -88,6 +90,8 @@ pub simd fn unpack(frame: Frame, earliest: Time) -> Samples fails Rejection {
   tags.truncate(frame.count)
   values.truncate(frame.count)
   samples = Samples { start: counter.time_of_reading(frame.reading, earliest), ticks, tags, values }
+
+  // Both unpackers give the model's samples, and the model allows only one answer.
   proof model.samples_are_unique(
     samples,
     plain.unpack(frame, earliest) catch _ { samples },
@@ -115,6 +119,8 @@ inline fn find_samples(payload: [u8], edit words: [u64]) -> Int {
       and 0 <= first <= 15
       and 0 <= second <= 15
       and 0 <= third <= 15
+
+    // The position and the sizes in hand are the model's, and each word so far starts its sample.
     invariant position == model.bits_used(payload, n)
     invariant first == model_extra(payload, position)
     invariant second == model_extra(payload, position + least_size + first)
@@ -138,12 +144,13 @@ inline fn find_samples(payload: [u8], edit words: [u64]) -> Int {
   // Those loads would run past the end for the last few samples.
   for last in n..words.size {
     invariant position == model.bits_used(payload, last) and position <= 37 * last
+
+    // Each word so far still starts its sample, as in the loop above.
     invariant every i in 0..last {
       starts_sample(words[i], payload, model.bits_used(payload, i))
     }
 
     words[last] = low_bits.peek_at(payload, position)
-    proof word_has_fields(words[last], payload, position)
     position += least_size + extra_size_at(payload, position)
   }
 

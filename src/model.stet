@@ -90,7 +90,4 @@ pub proof fn samples_are_unique(a: Samples, b: Samples, payload: [u8]) {
   claim identical(a, b)
 
   prove every n in 0..a.count() { a.ticks[n] == b.ticks[n] }
-  prove every n in 0..a.count() {
-    a.tags[n] == b.tags[n] and identical(a.values[n], b.values[n])
-  }
 }

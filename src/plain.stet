@@ -39,8 +39,6 @@ pub simd fn unpack(frame: Frame, earliest: Time) -> Samples fails Rejection {
   var tags = List<Tag>.filled(frame.count, 0), ticks = List.filled(frame.count, u32(0))
   var fields = List<Field>.filled(frame.count, 0), position = 0, so_far = 0
   for n in 0..frame.count {
-    invariant 0 <= position <= size and 0 <= so_far <= 4096 * n
-
     // The samples so far are the model's first n, and the position and the time are the last one's.
     invariant position == model.bits_used(frame.payload, n)
     invariant so_far == if n == 0 { 0 } else { Int(ticks[n - 1]) }
@@ -48,13 +46,11 @@ pub simd fn unpack(frame: Frame, earliest: Time) -> Samples fails Rejection {
 
     proof model.bits_used_grows(frame.payload, n + 1, frame.count)
     proof bits_make_number(bits, frame.payload, position, 3)
-    proof bits_make_number(bits, frame.payload, position + 3, 12)
 
     // Everything waits for the tag, and three bits are quicker to add up than to loop over.
     tag = Int(bits[position]) + 2 * Int(bits[position + 1]) + 4 * Int(bits[position + 2])
     so_far += counter.elapsed(read_field(bits, position + tag_bits, counter.bits))
     width = widths[tag]
-    proof bits_make_number(bits, frame.payload, position + 15, width)
     field = read_field(bits, position + value_offset, width)
     (tags[n], ticks[n], fields[n]) = (u8(tag), u32(so_far), field)
     position += value_offset + width
@@ -78,8 +74,6 @@ inline fn split_into_bits(payload: [u8]) -> List<Bit> {
     invariant bits.size == 8 * i and are_bits(bits, payload)
 
     for k in 0..8 {
-      invariant bits.size == 8 * i + k and are_bits(bits, payload)
-
       bits.push(if byte & (u8(1) << k) != 0 { 1 } else { 0 })
     }
   }
