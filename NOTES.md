@@ -18,6 +18,6 @@
 - A frame may have no samples. Its reading still moves the clock, so a hub that's quiet for a turn or more has to send empty frames, less than a turn apart, or those turns go uncounted.
 - After bytes that aren't an intact frame, reading resumes at the next marker, and all that was skipped counts as one rejection.
 - Values are printed as they were recorded, with no scaling. A 16-bit float that isn't finite is a sample like any other, and prints as `NaN`, `Infinity` or `-Infinity`.
-- With several sessions, `bench` carries on after one that fails, and exits with the highest code. It stops reading a session at its first disagreement.
+- With several sessions, `bench` carries on after one that fails, and exits with the highest code. It gives up on a session at its first disagreement, and reports no damage beyond it.
 - `generate` replaces its output file, whole or not at all.
 - If `bench` can't write its report, it exits with 101. A closed pipe ends any command with 141.

@@ -18,10 +18,12 @@ Unpacks the bit-packed sessions that a sensor hub records. It has a plain bit-by
 
     Each call unpacks one frame.
             a call     best  spread  rounds       rate  against plain
-    plain  24.6 us  22.4 us   48.1%      37  71.0 MB/s
-    table  3.09 us  2.22 us   37.9%     100   567 MB/s  10.06x faster
+    plain  4.45 us  4.24 us    5.8%     100   392 MB/s
+    table  1.41 us  1.32 us    8.9%     100  1.24 GB/s  3.14x faster
 
-Sessions are streamed, so gigabytes take a few MB of memory. Every frame is compared, and up to 1,000 accepted frames, drawn evenly from the whole session, are timed. The timings cover unpacking on one core, without reading or checksums, and the rate counts payload bytes. With reading, `bench` and `unpack` each take about 20 seconds for a GB, most of it in the plain unpacker or in writing CSV.
+Every frame is compared, and up to 1,000 accepted frames, drawn evenly from the whole session, are then timed for half a second with each unpacker. The timings cover unpacking on one core, without reading or checksums, and the rate counts payload bytes. The plain unpacker builds each field one bit at a time, but the compiler vectorizes its loops, so it's a stiffer baseline than most bit readers.
+
+Sessions are streamed and shared among all cores, or as many as `STET_CORES` says. On four, gigabytes take about 10 MB of memory. `bench` takes about a second for each GB, besides the timing. `unpack` takes about 0.7 seconds to make a GB's 7 GB of CSV, so a pipe or a disk usually sets its pace.
 
 Each rejection is reported on standard error with its offset, and the rest of the session is still read. The exit code is 0 for a clean session, 1 if anything was rejected, 2 for a wrong command line or a file that can't be read or written, and 3 if the unpackers disagree.
 
@@ -53,14 +55,15 @@ For every count, reading and payload:
 - The table-driven unpacker gives the same samples and timestamps as the plain one, and the same rejections. Neither can crash or hang. All NaNs count as the same value.
 - A frame that passed its checksum is rejected if its bits run short or its padding isn't zero, and for no other reason. It then gives no samples and doesn't move the clock.
 - Otherwise it gives exactly the declared count of samples, with the sensors and values that its bits hold (src/model.stet, going by the sensor table in src/frame.stet).
-- Timestamps rise strictly, within a frame and from one frame to the next, and their low 12 bits always match the hub's counter.
+- When frames are unpacked in order, timestamps rise strictly, within a frame and from one frame to the next, and their low 12 bits always match the hub's counter. The commands do that within each batch of about 32 KB. Joining the batches is only tested.
 - The check that `bench` makes on a frame's two answers passes only if they're identical.
 - No bytes can crash the header's parser.
 
 ## What's only tested
 - Finding the frames in a file: reading the header's fields, the checksum, and skipping damage without losing an intact frame. Both unpackers share that code.
+- That batches, which are unpacked on several cores and then moved to their true times, give what one pass in order would. `bench` also checks that on every session, against the plain unpacker's clock.
 - The sensor table itself, and that all 65,536 16-bit floats have their IEEE values.
-- That `bench` checks every frame and times nothing after a disagreement, the CSV, the reports, the exit codes and `generate`.
-- Speed and size: test/run.sh tries 100 MB, and slow/gigabytes.sh 3 GB.
+- That `bench` checks every frame and times nothing after a disagreement, the CSV (on every value of every sensor), the reports, the exit codes and `generate`.
+- Speed and size: test/run.sh tries 100 MB, slow/load.sh times 1 GB, and slow/gigabytes.sh tries 3 GB.
 
 That a session's time stays within 2^62 ticks, which would take petabytes to pass, is checked at run time.

@@ -1,6 +1,6 @@
 #!/bin/sh
 # Runs a session of 3 GB, in which the time passes 2^36 ticks, through the built program, $PROGRAM.
-# It takes about three minutes.
+# It takes about a minute.
 set -eu
 
 folder=$(mktemp -d)

@@ -32,6 +32,15 @@ expect_text out 'the unpackers agree on every frame'
 expect_text out 'frames accepted  55,000'
 grep -q '^table .*x faster' out || { echo "the table-driven unpacker isn't faster: $(cat out)"; exit 1; }
 
+# The CSV is what the first version printed, a sample at a time, whatever the number of cores.
+for cores in 1 3 8; do
+  sum=$(STET_CORES=$cores "$PROGRAM" unpack large | cksum)
+  [ "$sum" = "1812935951 658315036" ] || { echo "the CSV on $cores cores has changed: $sum"; exit 1; }
+done
+
+expect_exit 2 sh -c '"$PROGRAM" unpack large > /dev/full'
+expect_text err 'the disk is full'
+
 # Cutting 100 bytes out of the middle of a frame loses that frame, and the timestamps still rise.
 expect_exit 0 "$PROGRAM" generate --frames 500 --out whole
 { head -c 400000 whole; tail -c +400101 whole; } > cut
@@ -42,3 +51,12 @@ mv out plain.csv
 expect_exit 1 "$PROGRAM" unpack cut
 cmp out plain.csv
 awk -F, 'NR > 2 && $1 <= last { print "line " NR " is out of order"; exit 1 } { last = $1 + 0 }' out
+
+# A pipe reads like a file, and a rejection is reported between the rows on either side of it.
+cat cut | "$PROGRAM" unpack /dev/stdin > both 2>&1 || [ $? = 1 ]
+grep -v rejected both | cmp - plain.csv
+line=$(grep -n rejected both | cut -d: -f1)
+offset=$(sed -n 's/.* at offset \([0-9]*\):.*/\1/p' both)
+head -c "$offset" cut > before
+expect_exit 0 "$PROGRAM" unpack before
+head -n $((line - 1)) both | cmp - out
