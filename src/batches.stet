@@ -9,7 +9,8 @@ import tasks
 import ./counter { Ticks, Time }
 import ./frame { Frame }
 import ./recording { Damage, Loss, Piece }
-import ./session { Answer, Session, Unpacker }
+import ./session { Answer, Session }
+import ./unpackers { Unpacker }
 
 // A batch covers about this many bytes of a session. Smaller ones spend more of their time being
 // handed out, and larger ones only take more memory.

@@ -5,11 +5,10 @@ import extra/timing
 import ./agreement { Disagreement }
 import ./batches { Batch }
 import ./counter { Time }
-import ./fast
 import ./frame { Frame }
-import ./plain
 import ./recording { Loss }
 import ./session { Session }
+import ./unpackers { Unpacker, Unpackers }
 
 // A session may not fit in memory, so at most this many of its frames are kept for timing.
 const max_timed_frames = 1000
@@ -126,11 +125,14 @@ pub fn Agreed.timings(self) -> Text? {
   positions = List.filled_by(@timed.size, n => n)
   calls = timing.inputs_with_size(positions, "B", n => @timed[n].frame.payload.size)
   report = timing.run((edit bench) => {
-    bench.time("plain", calls, n => plain.unpack(@timed[n].frame, @timed[n].earliest))
-    bench.time("table", calls, n => fast.unpack(@timed[n].frame, @timed[n].earliest))
+    for unpacker in Unpacker.all {
+      bench.time(unpacker.label, calls, n => {
+        Unpackers.unpack(unpacker, @timed[n].frame, @timed[n].earliest)
+      })
+    }
   }) catch _ {
     panic("both unpackers have accepted these frames")
   }
 
-  report.comparison_text("plain")
+  report.comparison_text(Unpacker.plain.label)
 }

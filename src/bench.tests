@@ -1,4 +1,7 @@
+import clock { FakeClock }
 import system { FakeDisk }
+import ./faulty { Faulty, Slip }
+import ./frame { Rejection, Samples }
 import ./packer { RawSample, pack }
 
 with Fs, Disk, FileInfo, FileControl = FakeDisk.new()
@@ -21,6 +24,23 @@ test "a long session is compared whole, and timed on frames from all through it"
   expect agreed.frames == 4000 and agreed.samples == 4000 and agreed.timed.size == 1000
   for quarter in 0..4 {
     expect 200 < agreed.timed.count(call => call.frame.reading / 1000 == quarter) < 300
+  }
+}
+
+// A frame takes 17 bytes, so the second batch begins with frame 1,928.
+test "a slip by either unpacker is found, wherever it is in a batch" {
+  reading = each(0, 1, 1927, 1928, 1999)
+  with Unpackers = Faulty { culprit: each(Unpacker.all), reading, slip: each(Slip.all) } {
+    expect compare_session(2000) fails Dispute { offset, .. } and offset == 17 * (reading + 1)
+  }
+}
+
+test "each unpacker gets each frame once, at the same time on its clock" {
+  _ = compare_session(3)
+  for unpacker in Unpacker.all {
+    calls = Unpackers.unpack.calls.filter(call => call.args.unpacker == unpacker)
+    expect calls.map(call => (call.args.frame.reading, call.args.earliest))
+      == [(0, 0), (1, 4096), (2, 8193)]
   }
 }
 
@@ -65,4 +85,23 @@ test "a frame that's a turn late says how" {
   if edit batch.entries[0].content is :unpacked(_, :accepted(samples)) { samples.start += 4096 }
   expect check(batch).dispute?.found
     == Disagreement { plain: "light 9 at time 8", fast: "light 9 at time 4104" }
+}
+
+// The fake clock moves on whenever it's read, so this makes one unpacker seem slow.
+data Dawdling { culprit: Unpacker }
+
+Dawdling is Unpackers {
+  fn unpack(self, unpacker: Unpacker, frame: Frame, earliest: Time) -> Samples fails Rejection {
+    for _ in 0..(if unpacker == @culprit { 100 } else { 10 }) { _ = Clock.monotonic() }
+    Unpackers.unpack(unpacker, frame, earliest)
+  }
+}
+
+test "each row of the timings is for the unpacker that it names" {
+  (culprit, verdict) = each((Unpacker.plain, "faster"), (Unpacker.fast, "slower"))
+  agreed = compare_session(1)
+  with Clock, FineClock = FakeClock { step: 1 }, Unpackers = Dawdling { culprit } {
+    table = agreed.timings() else panic("there's a frame to time")
+    expect table.lines().any(row => row.starts_with("table ") and row.ends_with(verdict))
+  }
 }

@@ -1,7 +1,9 @@
 // These tests run the real main on a simulated machine.
 import server/scenarios { CommandResult, read_file_bytes, run_command, write_file }
+import ./faulty { Faulty }
 import ./frame { Frame }
 import ./packer { RawSample, pack }
+import ./unpackers { Unpacker, Unpackers }
 
 // It takes 24 bytes in a session.
 fn good_frame() -> Frame {
@@ -61,6 +63,16 @@ test "unpack prints every sample, with either unpacker" with scenarios {
     expect run_command("unpack good --plain") == CommandResult { stdout: two_frames_csv }
     expect run_command("unpack empty") == CommandResult { stdout: "time,sensor,value\n" }
   })
+}
+
+test "unpack uses the table-driven unpacker, unless it's given --plain" with scenarios {
+  culprit = each(Unpacker.all)
+  with Unpackers = Faulty { culprit, reading: 4090 } {
+    with_sessions(() => {
+      expect (run_command("unpack good").stdout == two_frames_csv) == (culprit is :plain)
+      expect (run_command("unpack good --plain").stdout == two_frames_csv) == (culprit is :fast)
+    })
+  }
 }
 
 test "unpack reports all damage, and prints only the good frames" with scenarios {

@@ -1,7 +1,8 @@
 // What a payload means, in terms that only claims use. Bits past its end count as zeros.
 import half { F16 }
 import cursor/low_bits { bit_at, number_at }
-import ./frame { Sample, Samples, Sensor }
+import ./counter { Time }
+import ./frame { Frame, Sample, Samples, Sensor }
 
 pub spec fn sensor_at(payload: [u8], position: Int) -> Sensor {
   Sensor.all[number_at(payload, position, 3)]
@@ -76,6 +77,18 @@ pub spec fn is_short(payload: [u8], count: Int) -> Bool {
 
 pub spec fn is_zero_from(payload: [u8], start: Int) -> Bool {
   every position in start..8 * payload.size { bit_at(payload, position) == 0 }
+}
+
+pub spec fn is_rejected(frame: Frame) -> Bool {
+  is_short(frame.payload, frame.count)
+    or not is_zero_from(frame.payload, bits_used(frame.payload, frame.count))
+}
+
+// Whether these are all the samples of a frame that began no earlier than `earliest`.
+pub spec fn is_unpacked(samples: Samples, frame: Frame, earliest: Time) -> Bool {
+  samples.count() == frame.count
+    and samples.start == counter.time_of_reading(frame.reading, earliest)
+    and are_samples(samples, frame.payload)
 }
 
 pub proof fn bits_used_grows(payload: [u8], m: Int, n: Int) {

@@ -3,7 +3,7 @@ import io
 import ./batches { Batch }
 import ./csv_rows { Writer }
 import ./recording { Loss }
-import ./session { Unpacker }
+import ./unpackers { Unpacker }
 
 // A batch's rows, and its losses, each with the size of the rows that came before it.
 data Page { rows: Writer, losses: List<(Size, Loss)> }

@@ -1,11 +1,9 @@
 // Carries the time from each frame of a session to the next.
 import ./counter { Time }
-import ./fast
 import ./frame { Frame, Rejection, Samples }
 import ./model
-import ./plain
+import ./unpackers { Unpacker, Unpackers }
 
-pub type Unpacker = plain | fast
 pub type Answer = accepted(Samples) | rejected(Rejection)
 
 // `time` is the latest that the session is known to have reached.
@@ -57,10 +55,7 @@ pub fn Session.unpack(edit self, frame: Frame) -> Samples fails Rejection {
     }
   }
 
-  samples = match @unpacker {
-    :plain => plain.unpack(frame, @time)
-    :fast => fast.unpack(frame, @time)
-  }
+  samples = Unpackers.unpack(@unpacker, frame, @time)
 
   // An empty frame moves the clock too, so the hub can mark the turns of a quiet spell.
   @time = samples.end()
