@@ -44,6 +44,10 @@ fn report_failure(e: io.Error) -> Outcome {
 }
 
 fn bench_session(file: cli.File) -> Outcome {
+  // Nothing is printed about a session until the unpackers have agreed on all of it.
+  claim before Console.print(_) { bench.compare returned _ }
+  claim if bench.compare failed Dispute(_) { succeeds and result.exit_code == 3 }
+
   agreed = bench.compare(
     io.reader(file.path()),
     loss => complain("{file.text()}: {loss}"),
@@ -64,6 +68,8 @@ fn bench_session(file: cli.File) -> Outcome {
 
 // Carries on after a session that fails, and returns the worst outcome.
 fn bench_sessions(files: Sessions) -> Outcome {
+  claim if bench.compare failed Dispute(_) { result.exit_code == 3 }
+
   var worst = Outcome.clean
   for i, file in files {
     if i > 0 { Console.print("") }

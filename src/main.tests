@@ -1,6 +1,6 @@
 // These tests run the real main on a simulated machine.
 import server/scenarios { CommandResult, read_file_bytes, run_command, write_file }
-import ./faulty { Faulty }
+import ./faulty { Faulty, Slip }
 import ./frame { Frame }
 import ./packer { RawSample, pack }
 import ./unpackers { Unpacker, Unpackers }
@@ -53,6 +53,7 @@ fn with_sessions(scene: fn()) {
     write_file("empty", "")
     write_file("good", recording.encode(good_frame()) + recording.encode(good_frame()))
     write_file("damaged", damaged_session())
+    write_file("disputed", disputed_session())
     scene()
   })
 }
@@ -137,6 +138,55 @@ test "bench starts each session afresh, and exits with the worst outcome" with s
     expect after_missing.exit_code == 2
     expect after_missing.stderr == "hubbench: x: no such file or folder\n" + damage_report
   })
+}
+
+// Has damage on both sides of a frame whose reading is 7, which ends at offset 42.
+fn disputed_session() -> List<u8> {
+  disputed = pack(7, [RawSample { sensor: :light, delta: 1, field: 9 }])
+  concat([recording.encode(good_frame()), "x", recording.encode(disputed), "x"])
+}
+
+fn dispute_report(plain: Str, fast: Str) -> Text {
+  "hubbench: disputed: rejected 1 byte at offset 24: no frame starts there\n"
+    + "hubbench: disputed: the unpackers disagree in the frame that ends at offset 42: "
+    + "the plain one gave {plain}, and the table-driven one {fast}\n"
+}
+
+test "a disagreement gives its message, no timings and exit code 3" with scenarios {
+  (slip, right, wrong) = each(
+    (Slip.wrong_value, "light 9 at time 8200", "light 10 at time 8200"),
+    (Slip.turn_late, "light 9 at time 8200", "light 9 at time 12296"),
+    (Slip.rejects, "1 sample from time 8199", "a rejection (the frame's bits run short)"),
+  )
+
+  culprit = each(Unpacker.all)
+  stderr = if culprit is :fast {
+    dispute_report(right, wrong)
+  } else {
+    dispute_report(wrong, right)
+  }
+
+  with Unpackers = Faulty { culprit, reading: 7, slip } {
+    with_sessions(() => {
+      expect run_command("bench disputed") == CommandResult { exit_code: 3, stderr }
+    })
+  }
+}
+
+test "a disagreement outranks any other outcome, and the next session still runs" with scenarios {
+  with Unpackers = Faulty { culprit: :fast, reading: 7 } {
+    with_sessions(() => {
+      other = each("good", "damaged", "x")
+      expect run_command("bench {other} disputed").exit_code == 3
+
+      alone = run_command("bench {other}")
+      expect run_command("bench disputed {other}") == CommandResult {
+        exit_code: 3,
+        stdout: "\n" + alone.stdout,
+        stderr: dispute_report("light 9 at time 8200", "light 10 at time 8200") + alone.stderr,
+      }
+    })
+  }
 }
 
 test "generate writes a clean session, which depends only on its seed" with scenarios {
