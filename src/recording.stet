@@ -8,7 +8,9 @@
 //   12 bits  the counter's reading
 import crc
 import io
+import system
 import ./frame { Frame, count_bits }
+import ./layout
 
 const marker: [u8] = "HUB1"
 const checksum_at = 4
@@ -39,6 +41,7 @@ Loss is Shown {
 
 pub fn encode(frame: Frame) -> List<u8> {
   require frame.payload.size <= max_payload_size
+  claim layout.is_frame(frame, result, 0) and layout.frame_end(result, 0) == result.size
 
   var bytes = copy marker
   bytes.put_le32(0)
@@ -59,6 +62,8 @@ fn frame_size(header: [u8]) -> Size {
 // Returns the frame that the bytes begin with.
 fn decode(bytes: [u8]) -> Frame fails Damage {
   claim never panics
+  claim if succeeds { layout.is_frame(result, bytes, 0) }
+  claim if fails damage { is_damage(damage, bytes, 0) }
 
   if not bytes.starts_with(marker) { fail Damage.no_marker }
   if bytes.size < header_size { fail Damage.cut_off }
@@ -74,8 +79,28 @@ fn decode(bytes: [u8]) -> Frame fails Damage {
   }
 }
 
-// Returns none at the end of the session. The pieces cover every byte, with no overlap.
-pub fn next_piece(edit input: io.Reader) -> Piece? {
+// Returns none at the end of the session.
+pub fn next_piece(edit input: io.Reader) -> Piece? fails io.Error {
+  claim never panics
+  claim never uses files except [files.read]
+  claim input.name == old input.name and input.end == old input.end
+
+  // Each piece starts where the last one ended, so they cover every byte, with no overlap.
+  claim if succeeds and result is some(piece) {
+    piece.offset == (old input).position() and input.position() == piece.offset + piece.size
+  }
+
+  claim if succeeds and result is none { input.position() == (old input).position() }
+  claim every contents: List<u8> {
+    if succeeds and is_reading(input, contents) {
+      if result is some(piece) {
+        is_piece(piece, contents)
+      } else {
+        input.position() >= contents.size
+      }
+    }
+  }
+
   // Asking for more than this frame would have the reader move its whole buffer at every read.
   buffered = input.fill(header_size)
   if buffered == 0 { return none }
@@ -94,8 +119,35 @@ pub fn next_piece(edit input: io.Reader) -> Piece? {
   Piece { offset, size, content: :intact(found) }
 }
 
-fn skip_to_marker(edit input: io.Reader) {
+fn skip_to_marker(edit input: io.Reader) fails io.Error {
+  spec from = (old input).position()
+  claim input.name == old input.name and input.end == old input.end and input.position() >= from
+  claim every contents: List<u8> {
+    if succeeds and is_reading(input, contents) and from <= contents.size {
+      layout.is_next_marker(contents, from, input.position())
+    }
+  }
+
   while input.fill(marker.size) >= marker.size {
+    invariant input.name == old input.name and input.end == old input.end
+    invariant input.position() >= from
+    invariant every contents: List<u8> {
+      if is_reading(input, contents) and from <= contents.size {
+        input.position() <= contents.size
+          and (every at in from..input.position() { not layout.has_marker(contents, at) })
+      }
+    }
+
+    prove every contents: List<u8> {
+      if is_reading(input, contents) and from <= contents.size {
+        has_same_markers(input.buffered(), contents, input.position())
+      }
+    } by {
+      if is_reading(input, contents) and from <= contents.size {
+        part_has_same_markers(input.buffered(), contents, input.position())
+      }
+    }
+
     if input.buffered().find_bytes(marker) is some(at) {
       input.skip(at)
       return
@@ -106,4 +158,48 @@ fn skip_to_marker(edit input: io.Reader) {
   }
 
   input.skip(input.buffered().size)
+}
+
+// Whether every read of this input has agreed with `contents`, as they do if nothing changes it.
+pub spec fn is_reading(input: io.Reader, contents: [u8]) -> Bool {
+  input.end == system.no_limit and io.holds(input.name, contents)
+}
+
+// Whether this is what a session holds at the piece's offset.
+pub spec fn is_piece(piece: Piece, session: [u8]) -> Bool {
+  end = piece.offset + piece.size
+  match piece.content {
+    :intact(frame) => layout.is_frame(frame, session, piece.offset)
+      and end == layout.frame_end(session, piece.offset)
+    :damaged(damage) => is_damage(damage, session, piece.offset)
+      and layout.is_next_marker(session, piece.offset + 1, end)
+  }
+}
+
+// Whether this is why no intact frame starts at `at`.
+spec fn is_damage(damage: Damage, bytes: [u8], at: Int) -> Bool {
+  is_whole = layout.frame_end(bytes, at) <= bytes.size
+  match damage {
+    :no_marker => not layout.has_marker(bytes, at)
+    :cut_off => layout.has_marker(bytes, at) and not is_whole
+    :bad_checksum => layout.has_marker(bytes, at) and is_whole and not layout.is_intact(bytes, at)
+  }
+}
+
+// Damage never costs an intact frame: none starts anywhere in the bytes that are passed over.
+pub proof fn damage_hides_no_frame(piece: Piece, session: [u8]) {
+  require is_piece(piece, session), piece.content is :damaged(_)
+  claim every at in piece.offset..piece.offset + piece.size { not layout.is_intact(session, at) }
+}
+
+// Whether the markers that fit in `part` are those that the session has from `start` on.
+spec fn has_same_markers(part: [u8], session: [u8], start: Int) -> Bool {
+  every at in start..start + part.size - 3 {
+    layout.has_marker(session, at) == appears_at(part, marker, at - start)
+  }
+}
+
+proof fn part_has_same_markers(part: [u8], session: [u8], start: Int) {
+  require appears_at(session, part, start)
+  claim has_same_markers(part, session, start)
 }

@@ -77,3 +77,15 @@ test "the pieces of any bytes cover them all" (parts: List<List<u8>>) {
 
   expect end == bytes.size
 }
+
+test "a frame is found inside the bytes that a damaged header lays claim to" {
+  inner = encode(small_frame(1))
+  var outer = encode(Frame { count: 0, reading: 0, payload: inner })
+  expect pieces_of(outer).size == 1
+
+  outer[checksum_at] ^= 1
+  expect pieces_of(outer) == [
+    Piece { offset: 0, size: 13, content: :damaged(:bad_checksum) },
+    Piece { offset: 13, size: 16, content: :intact(small_frame(1)) },
+  ]
+}
