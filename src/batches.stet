@@ -1,37 +1,15 @@
-// Unpacks a session on all cores, a batch of frames at a time.
-//
-// A batch's times depend on every frame before it, but only by a whole number of the counter's
-// turns. So each batch is unpacked as if the session began there, and is then delayed to its true
-// time. Only reading and that last step have to wait for the batch before.
+// Unpacks a session on all cores, a batch of frames at a time. Only reading a batch and putting it
+// on the session's timeline have to wait for the batch before.
 import cores
 import io
 import tasks
-import ./counter { Ticks, Time }
-import ./frame { Frame }
-import ./recording { Damage, Loss, Piece }
-import ./session { Answer, Session }
+import ./recording { Piece }
+import ./timeline { Batch, Draft, Timeline }
 import ./unpackers { Unpacker }
 
 // A batch covers about this many bytes of a session. Smaller ones spend more of their time being
 // handed out, and larger ones only take more memory.
 pub const usual_size = 32 * 1024
-
-// The session's clock showed `earliest` before the first entry.
-pub data Batch { earliest: Time, entries: List<Entry> }
-
-pub data Entry { offset: Size, size: Size, content: Content }
-pub type Content = unpacked(Frame, Answer) | damaged(Damage)
-
-// Says why these bytes gave no samples, unless they're a frame that was accepted.
-pub fn Entry.loss(self) -> Loss? {
-  reason = match @content {
-    :unpacked(_, :accepted(_)) => return none
-    :unpacked(_, :rejected(rejection)) => rejection.message
-    :damaged(damage) => damage.message
-  }
-
-  Loss { offset: @offset, size: @size, reason }
-}
 
 // Calls `work` on each batch, on any core, and then `add` on each result, in the session's order.
 pub fn fold<S: Owned, R: Copy + Owned, E: Copy>(
@@ -77,57 +55,29 @@ fn Source.next(edit self, batch_size: Size) -> Job? {
 // Returns none if it's canceled while it waits for the clock, as it is once the fold has failed.
 fn unpack(take job: Job, unpacker: Unpacker) -> Batch? {
   Job { number, pieces } = take job
-  var session = Session.new(unpacker), entries = List<Entry>(), first_reading: Ticks? = none
-  entries.reserve(pieces.size)
-  for piece in take pieces {
-    Piece { offset, size, content: found } = take piece
-    content: Content = match take found {
-      :damaged(damage) => :damaged(damage)
-      :intact(frame) => {
-        answer = session.answer(frame)
-        if first_reading is none and answer is :accepted(_) { first_reading = frame.reading }
-        :unpacked(frame, answer)
-      }
-    }
-
-    entries.push(Entry { offset, size, content })
-  }
-
-  span = first_reading.map(start => Span { start, end: session.time })
-  :ok(earliest) = advanced.wait_for_item(() => SessionClock.advance(number, span)) else return none
-  delay = span?.delay(earliest) else 0
-  for edit entry in entries {
-    if edit entry.content is :unpacked(_, :accepted(samples)) { samples.start += delay }
-  }
-
-  Batch { earliest, entries }
-}
-
-// The times that a batch's accepted frames would cover if the session began with them.
-data Span { start: Ticks, end: Time }
-
-// Returns how much later the batch really is, if it can't begin before `earliest`.
-fn Span.delay(self, earliest: Time) -> Int {
-  claim result % 4096 == 0 and earliest <= @start + result < earliest + 4096
-
-  counter.time_of_reading(@start, earliest) - @start
+  var draft: Draft? = Draft.of(pieces, unpacker)
+  :ok(batch) =
+    advanced.wait_for_item(() => SessionClock.advance(number, edit draft)) else return none
+  batch
 }
 
 // Hands the session's clock from each batch to the next.
 locked port SessionClock = Relay { advance }
 
-type Relay { next_batch: Size = 0, time: Time = 0 }
+type Relay { next_batch: Size = 0, timeline: Timeline = Timeline.new() }
 
 const advanced = tasks.Notify.new()
 
-// If it's this batch's turn, moves the clock past it and returns the time before it. A batch with
-// no accepted frame has no span.
-fn Relay.advance(edit self, batch: Size, span: Span?) -> Time? {
-  if batch != @next_batch { return none }
+// If it's this batch's turn, takes its draft and puts that on the timeline.
+fn Relay.advance(edit self, number: Size, edit draft: Draft?) -> Batch? {
+  claim (result is not none) == (number == old @next_batch and old draft is not none)
+  claim if result is none { identical(self, old self) and identical(draft, old draft) }
+  claim if result is not none { @next_batch == number + 1 }
 
-  earliest = @time
-  if span is some(covered) { @time = covered.end + covered.delay(earliest) }
+  if number != @next_batch { return none }
+
+  batch = @timeline.append(try draft.take())
   @next_batch += 1
   advanced.wake_all()
-  earliest
+  batch
 }

@@ -1,4 +1,6 @@
 import system { FakeDisk }
+import ./counter { Ticks }
+import ./frame { Frame }
 import ./packer { RawSample, pack }
 import ./simple
 
@@ -92,11 +94,24 @@ test "a failure ends the fold, though later batches are waiting for the clock" {
   })
 }
 
+// Its one frame begins at `reading`, and lasts for 4,993 ticks.
+fn draft_from(reading: Ticks) -> Draft {
+  frame = pack(reading, [0, 897].map(delta => RawSample { sensor: :light, delta, field: 9 }))
+  Draft.of([Piece { offset: 0, size: 20, content: :intact(frame) }], :fast)
+}
+
+fn Relay.times(edit self, number: Size, draft: Draft) -> (Int, Int)? {
+  var offered: Draft? = draft
+  batch = @advance(number, edit offered)
+  expect (offered is none) == (batch is not none)
+  batch.map(placed => (placed.earliest, placed.end))
+}
+
 test "a batch that asks for the clock too early is refused, and doesn't move it" {
   var relay = Relay {}
-  expect relay.advance(1, Span { start: 5, end: 10 }) is none
-  expect relay.advance(0, Span { start: 7, end: 5000 }) == 0
-  expect relay.advance(1, Span { start: 5, end: 10 }) == 5000
-  expect relay.advance(2, none) == 8202
-  expect relay.advance(3, none) == 8202
+  expect relay.times(1, draft_from(5)) is none
+  expect relay.times(0, draft_from(7)) == (0, 5000)
+  expect relay.times(1, draft_from(5)) == (5000, 13_190)
+  expect relay.times(2, Draft.of([], :fast)) == (13_190, 13_190)
+  expect relay.times(3, Draft.of([], :fast)) == (13_190, 13_190)
 }

@@ -3,11 +3,12 @@ import io
 import random
 import extra/timing
 import ./agreement { Disagreement }
-import ./batches { Batch }
+import ./batches
 import ./counter { Time }
 import ./frame { Frame }
 import ./recording { Loss }
 import ./session { Session }
+import ./timeline { Entry }
 import ./unpackers { Unpacker, Unpackers }
 
 // A session may not fit in memory, so at most this many of its frames are kept for timing.
@@ -51,17 +52,17 @@ pub fn compare(
     input,
     :fast,
     Agreed { end: plain_start, rng: random.new(0) },
-    (take batch) => check(batch),
+    (take batch) => check(batch.earliest, batch.into_entries()),
     (edit agreed, take checked) => agreed.add(checked, report),
   )
 }
 
-fn check(take batch: Batch) -> Checked {
-  first_offset = batch.entries[0].offset + batch.entries[0].size
-  var session = Session.new(:plain, batch.earliest)
-  var checked = Checked { first_offset, earliest: batch.earliest, end: batch.earliest }
-  checked.accepted.reserve(batch.entries.size)
-  for entry in take batch.entries {
+fn check(earliest: Time, take entries: List<Entry>) -> Checked {
+  first_offset = entries[0].offset + entries[0].size
+  var session = Session.new(:plain, earliest)
+  var checked = Checked { first_offset, earliest, end: earliest }
+  checked.accepted.reserve(entries.size)
+  for entry in take entries {
     (offset, loss) = (entry.offset + entry.size, entry.loss())
     if take entry.content is :unpacked(frame, answer) {
       agreement.require_same(session.answer(frame), answer) catch found {

@@ -52,19 +52,19 @@ test "a disagreement leaves nothing to time" {
 }
 
 // Holds a frame of one sample, then one that's short, and then another like the first.
-fn honest_batch() -> Batch {
+fn honest_batch() -> List<Entry> {
   good = pack(7, [RawSample { sensor: :light, delta: 1, field: 9 }])
-  var session = Session.new(:fast), entries = List<batches.Entry>()
+  var session = Session.new(:fast), entries = List<Entry>()
   for n, frame in [good, Frame { ..good, count: 2 }, good] {
-    content = batches.Content.unpacked(frame, session.answer(frame))
-    entries.push(batches.Entry { offset: 17 * n, size: 17, content })
+    content = timeline.Content.unpacked(frame, session.answer(frame))
+    entries.push(Entry { offset: 17 * n, size: 17, content })
   }
 
-  Batch { earliest: 0, entries }
+  entries
 }
 
 test "a batch's check passes on what both unpackers say" {
-  checked = check(honest_batch())
+  checked = check(0, honest_batch())
   expect checked.dispute is none and checked.end == 4104
   expect checked.accepted.map(call => call.earliest) == [0, 8]
   expect checked.losses == [Loss { offset: 17, size: 17, reason: "the frame's bits run short" }]
@@ -74,16 +74,16 @@ test "a batch's check passes on what both unpackers say" {
 test "a wrong answer for any frame is a dispute, after the losses before it" {
   var batch = honest_batch(), agreed = Agreed { end: 0, rng: random.new(0) }, reports = 0
   n = each(0..3)
-  if edit batch.entries[n].content is :unpacked(_, answer) { answer = :rejected(:bad_padding) }
-  expect check(batch).dispute?.offset == 17 * (n + 1)
-  expect agreed.add(check(batch), _ => { reports += 1 }) fails Dispute { .. }
+  if edit batch[n].content is :unpacked(_, answer) { answer = :rejected(:bad_padding) }
+  expect check(0, batch).dispute?.offset == 17 * (n + 1)
+  expect agreed.add(check(0, batch), _ => { reports += 1 }) fails Dispute { .. }
   expect reports == Int(n == 2)
 }
 
 test "a frame that's a turn late says how" {
   var batch = honest_batch()
-  if edit batch.entries[0].content is :unpacked(_, :accepted(samples)) { samples.start += 4096 }
-  expect check(batch).dispute?.found
+  if edit batch[0].content is :unpacked(_, :accepted(samples)) { samples.start += 4096 }
+  expect check(0, batch).dispute?.found
     == Disagreement { plain: "light 9 at time 8", fast: "light 9 at time 4104" }
 }
 

@@ -1,8 +1,7 @@
 // What a payload means, in terms that only claims use. Bits past its end count as zeros.
 import half { F16 }
 import cursor/low_bits { bit_at, number_at }
-import ./counter { Time }
-import ./frame { Frame, Sample, Samples, Sensor }
+import ./frame { Frame, Samples, Sensor }
 
 pub spec fn sensor_at(payload: [u8], position: Int) -> Sensor {
   Sensor.all[number_at(payload, position, 3)]
@@ -50,25 +49,27 @@ pub spec fn value_of(sensor: Sensor, field: Int) -> F32 {
   }
 }
 
-// Whether `sample` is the payload's sample `n`, where the one before it came at `previous_time`.
-pub spec fn is_sample(sample: Sample, payload: [u8], n: Int, previous_time: Int) -> Bool {
+// The ticks from a frame's start to the last of its first `n` samples.
+pub spec fn ticks_after(samples: Samples, n: Int) -> Int {
+  require n <= samples.count()
+
+  if n <= 0 { 0 } else { Int(samples.ticks[n - 1]) }
+}
+
+// Whether sample `n` is the one that the payload holds, and follows the one before by its gap.
+pub spec fn is_sample(samples: Samples, payload: [u8], n: Int) -> Bool {
+  require 0 <= n < samples.count()
+
   start = bits_used(payload, n)
   sensor = sensor_at(payload, start)
-  sample.sensor == sensor
-    and sample.time == previous_time + gap(payload, n)
-    and identical(sample.value, value_of(sensor, number_at(payload, start + 15, sensor.width)))
+  Sensor.all[samples.tags[n]] == sensor
+    and samples.ticks[n] == ticks_after(samples, n) + gap(payload, n)
+    and identical(samples.values[n], value_of(sensor, number_at(payload, start + 15, sensor.width)))
 }
 
 // Whether these are the payload's first samples.
 pub spec fn are_samples(samples: Samples, payload: [u8]) -> Bool {
-  every n in 0..samples.count() {
-    is_sample(
-      samples.at(n),
-      payload,
-      n,
-      if n == 0 { samples.start } else { samples.at(n - 1).time },
-    )
-  }
+  every n in 0..samples.count() { is_sample(samples, payload, n) }
 }
 
 pub spec fn is_short(payload: [u8], count: Int) -> Bool {
@@ -85,10 +86,16 @@ pub spec fn is_rejected(frame: Frame) -> Bool {
 }
 
 // Whether these are all the samples of a frame that began no earlier than `earliest`.
-pub spec fn is_unpacked(samples: Samples, frame: Frame, earliest: Time) -> Bool {
+pub spec fn is_unpacked(samples: Samples, frame: Frame, earliest: Int) -> Bool {
   samples.count() == frame.count
-    and samples.start == counter.time_of_reading(frame.reading, earliest)
+    and earliest <= samples.start < earliest + 4096
+    and samples.start % 4096 == frame.reading
     and are_samples(samples, frame.payload)
+}
+
+// The time of the last sample, or of the frame's start if it has none.
+pub spec fn end_of(samples: Samples) -> Int {
+  samples.start + ticks_after(samples, samples.count())
 }
 
 pub proof fn bits_used_grows(payload: [u8], m: Int, n: Int) {

@@ -1,8 +1,9 @@
 // Prints a session's samples as CSV. All cores make rows, and take turns to write them out.
 import io
-import ./batches { Batch }
+import ./batches
 import ./csv_rows { Writer }
 import ./recording { Loss }
+import ./timeline { Batch }
 import ./unpackers { Unpacker }
 
 // A batch's rows, and its losses, each with the size of the rows that came before it.

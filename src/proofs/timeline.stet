@@ -1,0 +1,78 @@
+part of timeline
+
+spec fn first_start(entries: [Entry]) -> Int? {
+  decreases entries.size
+
+  if entries.size == 0 { return none }
+  if first_start(entries[..entries.size - 1]) is some(start) { return start }
+  if entries[entries.size - 1].content is :unpacked(_, :accepted(samples)) {
+    samples.start
+  } else {
+    none
+  }
+}
+
+// Whether the two are the same, except that any samples are `delay` later in the first.
+spec fn is_delayed(entry: Entry, drafted: Entry, delay: Int) -> Bool {
+  if drafted.content is :unpacked(frame, :accepted(early)) {
+    entry.offset == drafted.offset
+      and entry.size == drafted.size
+      and entry.content is :unpacked(same, :accepted(late))
+      and same == frame
+      and late.start == early.start + delay
+      and late.ticks == early.ticks
+      and late.tags == early.tags
+      and identical(late.values, early.values)
+  } else {
+    identical(entry, drafted)
+  }
+}
+
+proof fn delay_gives_true_times(drafted: [Entry], entries: [Entry], earliest: Int, delay: Int) {
+  require are_answered(drafted, 0), entries.size == drafted.size, earliest >= 0
+  require every i in 0..entries.size { is_delayed(entries[i], drafted[i], delay) }
+  require delay % 4096 == 0
+  require if first_start(drafted) is some(first) { earliest <= first + delay < earliest + 4096 }
+  decreases entries.size
+  claim are_answered(entries, earliest)
+  claim if first_start(drafted) is none { clock_after(drafted, 0) == 0 }
+  claim clock_after(entries, earliest)
+    == if first_start(drafted) is none { earliest } else { clock_after(drafted, 0) + delay }
+
+  if entries.size > 0 {
+    n = entries.size - 1
+    delay_gives_true_times(drafted[..n], entries[..n], earliest, delay)
+    clock_never_goes_back(drafted[..n], 0)
+    clock_never_goes_back(entries[..n], earliest)
+    delay_keeps_answer(
+      drafted[n],
+      clock_after(drafted[..n], 0),
+      entries[n],
+      clock_after(entries[..n], earliest),
+      delay,
+    )
+  }
+}
+
+proof fn delay_keeps_answer(drafted: Entry, early: Int, entry: Entry, clock: Int, delay: Int) {
+  require is_answered(drafted, early), is_delayed(entry, drafted, delay)
+  require early >= 0, delay % 4096 == 0
+  require if entry.content is :unpacked(_, :accepted(samples)) {
+    0 <= clock <= samples.start < clock + 4096
+  }
+
+  claim is_answered(entry, clock)
+}
+
+proof fn timed_entries_join(a: [Entry], b: [Entry], earliest: Int, middle: Int) {
+  require are_answered(a, earliest), middle == clock_after(a, earliest), are_answered(b, middle)
+  decreases b.size
+  claim are_answered(a + b, earliest) and clock_after(a + b, earliest) == clock_after(b, middle)
+
+  if b.size > 0 { timed_entries_join(a, b[..b.size - 1], earliest, middle) }
+}
+
+proof fn clock_never_goes_back(entries: [Entry], earliest: Int) {
+  require are_answered(entries, earliest)
+  claim clock_after(entries, earliest) >= earliest
+}
