@@ -93,6 +93,12 @@ pub spec fn is_unpacked(samples: Samples, frame: Frame, earliest: Int) -> Bool {
     and are_samples(samples, frame.payload)
 }
 
+pub spec fn time_at(samples: Samples, n: Int) -> Int {
+  require 0 <= n < samples.count()
+
+  samples.start + Int(samples.ticks[n])
+}
+
 // The time of the last sample, or of the frame's start if it has none.
 pub spec fn end_of(samples: Samples) -> Int {
   samples.start + ticks_after(samples, samples.count())
@@ -110,4 +116,22 @@ pub proof fn samples_are_unique(a: Samples, b: Samples, payload: [u8]) {
   claim identical(a, b)
 
   prove every n in 0..a.count() { a.ticks[n] == b.ticks[n] }
+}
+
+pub proof fn ticks_rise(samples: Samples, payload: [u8]) {
+  require are_samples(samples, payload)
+  claim every n in 0..samples.count() { 0 < samples.ticks[n] <= 4096 * (n + 1) }
+  claim every n in 0..samples.count() {
+    every m in 0..n { samples.ticks[m] < samples.ticks[n] }
+  }
+}
+
+pub proof fn ticks_match_the_counter(samples: Samples, frame: Frame, n: Int) {
+  require are_samples(samples, frame.payload), 0 <= n <= samples.count()
+  require samples.start >= 0, samples.start % 4096 == frame.reading
+  decreases n
+  claim (samples.start + ticks_after(samples, n)) % 4096
+    == counter_after(frame.payload, frame.reading, n)
+
+  if n > 0 { ticks_match_the_counter(samples, frame, n - 1) }
 }

@@ -107,6 +107,42 @@ pub fn Timeline.append(edit self, take draft: Draft) -> Batch {
   Batch { earliest, end, entries }
 }
 
+// A session's timestamps rise strictly, wherever its batches were cut. Sample `m` of entry `i` is
+// earlier than any that follows it, in its own frame or a later one.
+pub proof fn timestamps_rise(timeline: Timeline, i: Size, m: Size, j: Size, n: Size) {
+  require i <= j < timeline.history.size, i < j or m < n
+  claim if timeline.history[i].content is :unpacked(_, :accepted(a))
+      and timeline.history[j].content is :unpacked(_, :accepted(b))
+      and m < a.count()
+      and n < b.count() {
+    model.time_at(a, m) < model.time_at(b, n)
+  }
+
+  entries = timeline.history
+  entry_is_answered(entries, 0, i)
+  entry_is_answered(entries, 0, j)
+  if entries[i].content is :unpacked(frame, :accepted(a)) {
+    model.ticks_rise(a, frame.payload)
+    if i < j { clock_stays_past(entries[..j], 0, i) }
+  }
+
+  if entries[j].content is :unpacked(frame, :accepted(b)) { model.ticks_rise(b, frame.payload) }
+}
+
+// However often the counter has wrapped, each of a session's timestamps matches what it showed.
+pub proof fn timestamps_match_the_counter(timeline: Timeline, i: Size, n: Size) {
+  require i < timeline.history.size
+  claim if timeline.history[i].content is :unpacked(frame, :accepted(samples))
+      and n < samples.count() {
+    model.time_at(samples, n) % 4096 == model.counter_after(frame.payload, frame.reading, n + 1)
+  }
+
+  entry_is_answered(timeline.history, 0, i)
+  if timeline.history[i].content is :unpacked(frame, :accepted(samples)) and n < samples.count() {
+    model.ticks_match_the_counter(samples, frame, n + 1)
+  }
+}
+
 // Whether the entries are what one clock gives for their frames, as it runs from `earliest` to
 // `end`. Only a frame that's accepted moves it.
 pub spec fn is_timed(entries: [Entry], earliest: Int, end: Int) -> Bool {

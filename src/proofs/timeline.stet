@@ -76,3 +76,23 @@ proof fn clock_never_goes_back(entries: [Entry], earliest: Int) {
   require are_answered(entries, earliest)
   claim clock_after(entries, earliest) >= earliest
 }
+
+proof fn entry_is_answered(entries: [Entry], earliest: Int, n: Int) {
+  require are_answered(entries, earliest), 0 <= n < entries.size
+  decreases entries.size
+  claim are_answered(entries[..n], earliest) and clock_after(entries[..n], earliest) >= earliest
+  claim is_answered(entries[n], clock_after(entries[..n], earliest))
+
+  if n < entries.size - 1 { entry_is_answered(entries[..entries.size - 1], earliest, n) }
+  clock_never_goes_back(entries[..n], earliest)
+}
+
+proof fn clock_stays_past(entries: [Entry], earliest: Int, n: Int) {
+  require are_answered(entries, earliest), 0 <= n < entries.size
+  decreases entries.size
+  claim if entries[n].content is :unpacked(_, :accepted(samples)) {
+    model.end_of(samples) <= clock_after(entries, earliest)
+  }
+
+  if n < entries.size - 1 { clock_stays_past(entries[..entries.size - 1], earliest, n) }
+}
