@@ -40,10 +40,37 @@ pub fn fold<S: Owned, R: Copy + Owned, E: Copy>(
 data Source { input: io.Reader, batch_count: Size = 0 }
 data Job { number: Size, pieces: List<Piece> }
 
-fn Source.next(edit self, batch_size: Size) -> Job? {
+fn Source.next(edit self, batch_size: Size) -> Job? fails io.Error {
+  require batch_size > 0
+  spec start = (old @input).position()
+
+  // A job has the next number, and every piece from where the last job ended.
+  claim if succeeds and result is some(job) {
+    job.number == old @batch_count
+      and @batch_count == job.number + 1
+      and covers(job.pieces, start, @input.position())
+  }
+
+  claim every contents: List<u8> {
+    if succeeds and recording.is_reading(@input, contents) {
+      if result is some(job) {
+        every piece in job.pieces { recording.is_piece(piece, contents) }
+      } else {
+        start >= contents.size
+      }
+    }
+  }
+
   var pieces = List<Piece>()
   end = @input.position() + batch_size
   while @input.position() < end and recording.next_piece(edit @input) is some(piece) {
+    invariant covers(pieces, start, @input.position())
+    invariant every contents: List<u8> {
+      if recording.is_reading(@input, contents) {
+        every found in pieces { recording.is_piece(found, contents) }
+      }
+    }
+
     pieces.push(piece)
   }
 
@@ -52,32 +79,60 @@ fn Source.next(edit self, batch_size: Size) -> Job? {
   Job { number: @batch_count - 1, pieces }
 }
 
+// Whether the pieces follow one another from `start` to `end`, with no gap or overlap.
+spec fn covers(pieces: [Piece], start: Int, end: Int) -> Bool {
+  if pieces.size == 0 { return start == end }
+  last = pieces[pieces.size - 1]
+  pieces[0].offset == start
+    and last.offset + last.size == end
+    and (every n in 1..pieces.size {
+      pieces[n].offset == pieces[n - 1].offset + pieces[n - 1].size
+    })
+}
+
 // Returns none if it's canceled while it waits for the clock, as it is once the fold has failed.
 fn unpack(take job: Job, unpacker: Unpacker) -> Batch? {
+  claim if result is some(batch) { timeline.are_entries_for(batch.entries, job.pieces) }
+
   Job { number, pieces } = take job
   var draft: Draft? = Draft.of(pieces, unpacker)
-  :ok(batch) =
-    advanced.wait_for_item(() => SessionClock.advance(number, edit draft)) else return none
+  spec drafted = draft
+  :ok(batch) = advanced.wait_for_item(() => {
+    invariant draft is none or identical(draft, drafted)
+
+    SessionClock.advance(number, edit draft)
+  }) else return none
+
   batch
 }
 
 // Hands the session's clock from each batch to the next.
-locked port SessionClock = Relay { advance }
+port SessionClock {
+  // If it's this batch's turn, takes its draft and puts that on the timeline.
+  advance(number: Size, edit draft: Draft?) -> Batch?
+    claim if result is none { identical(draft, old draft) } else { draft is none }
+    claim if result is some(batch) { old draft is some(drafted) and batch.is_from(drafted) }
+}
 
-type Relay { next_batch: Size = 0, timeline: Timeline = Timeline.new() }
+locked type Relay { next_batch: Size = 0, timeline: Timeline = Timeline.new() }
 
 const advanced = tasks.Notify.new()
 
-// If it's this batch's turn, takes its draft and puts that on the timeline.
-fn Relay.advance(edit self, number: Size, edit draft: Draft?) -> Batch? {
-  claim (result is not none) == (number == old @next_batch and old draft is not none)
-  claim if result is none { identical(self, old self) and identical(draft, old draft) }
-  claim if result is not none { @next_batch == number + 1 }
+Relay is SessionClock {
+  fn advance(edit self, number: Size, edit draft: Draft?) -> Batch? {
+    // Batches go on the timeline in the order of their numbers.
+    claim (result is not none) == (number == old @next_batch and old draft is not none)
+    claim @next_batch == old @next_batch + Int(result is not none)
+    claim if result is none { identical(@timeline, old @timeline) }
+    claim if result is some(batch) {
+      identical(@timeline.history, (old @timeline).history + batch.entries)
+    }
 
-  if number != @next_batch { return none }
+    if number != @next_batch { return none }
 
-  batch = @timeline.append(try draft.take())
-  @next_batch += 1
-  advanced.wake_all()
-  batch
+    batch = @timeline.append(try draft.take())
+    @next_batch += 1
+    advanced.wake_all()
+    batch
+  }
 }

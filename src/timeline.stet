@@ -69,8 +69,15 @@ pub type Batch {
 
 pub fn Batch.into_entries(take self) -> List<Entry> { take @entries }
 
+// Whether it has the same frames and damage as the draft.
+pub spec fn Batch.is_from(self, draft: Draft) -> Bool {
+  every pieces: List<Piece> {
+    if are_entries_for(draft.entries, pieces) { are_entries_for(@entries, pieces) }
+  }
+}
+
 // `history` has the entries of every batch so far.
-pub type Timeline { time: Time, history: ProofOnly<List<Entry>> }
+pub type Timeline { time: Time, pub readonly history: ProofOnly<List<Entry>> }
   // Together they're just what one clock would give, running from the session's start.
   claim is_timed(@history, 0, @time)
 
@@ -83,9 +90,7 @@ pub fn Timeline.new() -> Timeline {
 pub fn Timeline.append(edit self, take draft: Draft) -> Batch {
   claim result.earliest == old @time and result.end == @time
   claim identical(@history, old @history + result.entries)
-  claim every pieces: List<Piece> {
-    if are_entries_for(draft.entries, pieces) { are_entries_for(result.entries, pieces) }
-  }
+  claim result.is_from(draft)
 
   spec drafted = draft.entries
   Draft { entries: undelayed, start, end: last } = take draft
