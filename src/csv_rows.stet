@@ -10,6 +10,7 @@
 // tail.
 import half { F16 }
 import ./frame { Samples, Sensor, Tag, by_tag, half_flags }
+import ./model
 
 pub const heading = "time,sensor,value\n"
 
@@ -75,9 +76,12 @@ pub fn Writer.bytes(self) -> [u8] { @buffer[..@size] }
 
 pub fn Writer.clear(edit self) { @size = 0 }
 
-// Adds a row for each sample. They have to be as an unpacker gives them, with times that rise and
-// values that their sensors can hold.
+// Adds a row for each sample.
 pub fn Writer.add(edit self, samples: Samples) {
+  proved require model.are_plausible(samples)
+  claim never panics
+  claim terminates
+
   var from = 0
   while from < samples.count() {
     decreases samples.count() - from
@@ -98,7 +102,9 @@ type DigitCount = Int where 1 <= it <= 8
 
 fn run_from(samples: Samples, from: Size) -> Run {
   require from < samples.count()
-  claim result.to > from
+  proved require model.are_plausible(samples)
+  claim never panics
+  claim result.from == from and is_run(result, samples)
 
   time = samples.start + Int(samples.ticks[from])
   (leading, ending) = (time / 100_000_000, time % 100_000_000)
@@ -118,6 +124,9 @@ fn run_from(samples: Samples, from: Size) -> Run {
 // Returns how many bytes the rows took.
 simd fn write_run(edit out: [u8], samples: Samples, run: Run) -> Int {
   require run.to <= samples.count(), out.size >= row_room * (run.to - run.from)
+  proved require model.are_plausible(samples) and is_run(run, samples)
+  claim never panics
+  claim 0 <= result <= row_room * (run.to - run.from)
 
   (leading, leading_size, digit_count) = (piece_of(run.leading), run.leading.size, run.digit_count)
   (first_ending, first_tick) = (run.first_ending, samples.ticks[run.from])
@@ -152,6 +161,9 @@ simd fn write_run(edit out: [u8], samples: Samples, run: Run) -> Int {
 // Fills any spare lanes with the first item.
 inline fn lanes_of<T: Plain>(items: [T]) -> [T; lanes] {
   require 1 <= items.size <= lanes
+  claim every k in 0..lanes {
+    identical(result[k], items[if k < items.size { k } else { 0 }])
+  }
 
   var row = [items[0]; lanes]
   if items.size == lanes {
@@ -165,6 +177,9 @@ inline fn lanes_of<T: Plain>(items: [T]) -> [T; lanes] {
 
 // Writes each number as 8 digits, by splitting it into groups of four, then two, and then one.
 inline fn spell(numbers: [u32; lanes]) -> [u8; 8 * lanes + 8] {
+  proved require every k in 0..lanes { numbers[k] < 100_000_000 }
+  claim never panics
+
   var fours = [u16(0); 2 * lanes], twos = [u16(0); 4 * lanes], digits = [u8(0); 8 * lanes + 8]
   for k in 0..lanes {
     (fours[2 * k], fours[2 * k + 1]) = (u16(numbers[k] / 10_000), u16(numbers[k] % 10_000))
@@ -183,6 +198,11 @@ inline fn spell(numbers: [u32; lanes]) -> [u8; 8 * lanes + 8] {
 
 // Returns the positions of a sample's head and tail in their tables.
 inline fn choose_pieces(tag: Tag, value: F32) -> (u32, u32) {
+  claim never panics
+  claim if model.can_hold(Sensor.all[tag], value) {
+    result.0 < heads.texts.size and result.1 < tails.texts.size
+  }
+
   // A vector works out both kinds of value. The clamp only changes a float, whose result is unused.
   is_half = half_flags[tag] != 0
   magnitude = u32(value.abs().to_int_clamped(0, 1 << 24))
@@ -199,4 +219,11 @@ inline fn choose_pieces(tag: Tag, value: F32) -> (u32, u32) {
 inline fn Pieces.write(self, id: u32, edit out: [u8]) -> Int {
   out.copy_from(@texts[id])
   @sizes[id]
+}
+
+spec fn is_run(run: Run, samples: Samples) -> Bool {
+  run.to <= samples.count()
+    and (every n in run.from..run.to {
+      run.first_ending + samples.ticks[n] - samples.ticks[run.from] < 10.power(run.digit_count)
+    })
 }

@@ -104,6 +104,20 @@ pub spec fn end_of(samples: Samples) -> Int {
   samples.start + ticks_after(samples, samples.count())
 }
 
+// Whether their times rise, within a session's limit, and their sensors can hold their values.
+pub spec fn are_plausible(samples: Samples) -> Bool {
+  samples.start >= 0
+    and end_of(samples) <= 1 << 62
+    and (every n in 0..samples.count() {
+      every m in 0..n { samples.ticks[m] < samples.ticks[n] }
+    })
+    and (every n in 0..samples.count() { can_hold(Sensor.all[samples.tags[n]], samples.values[n]) })
+}
+
+pub spec fn can_hold(sensor: Sensor, value: F32) -> Bool {
+  sensor.encoding is :half_float or value.abs().to_int_clamped(0, 1 << 24) <= pow2(sensor.width)
+}
+
 pub proof fn bits_used_grows(payload: [u8], m: Int, n: Int) {
   require m <= n
   claim bits_used(payload, m) <= bits_used(payload, n)
@@ -134,4 +148,24 @@ pub proof fn ticks_match_the_counter(samples: Samples, frame: Frame, n: Int) {
     == counter_after(frame.payload, frame.reading, n)
 
   if n > 0 { ticks_match_the_counter(samples, frame, n - 1) }
+}
+
+pub proof fn samples_are_plausible(samples: Samples, payload: [u8]) {
+  require are_samples(samples, payload), samples.start >= 0, end_of(samples) <= 1 << 62
+  claim are_plausible(samples)
+
+  ticks_rise(samples, payload)
+  prove every n in 0..samples.count() {
+    can_hold(Sensor.all[samples.tags[n]], samples.values[n])
+  } by {
+    sensor = Sensor.all[samples.tags[n]]
+    sensor_holds_field(sensor, number_at(payload, bits_used(payload, n) + 15, sensor.width))
+  }
+}
+
+proof fn sensor_holds_field(sensor: Sensor, field: Int) {
+  require 0 <= field < pow2(sensor.width)
+  claim can_hold(sensor, value_of(sensor, field))
+
+  cases sensor
 }

@@ -36,7 +36,8 @@ pub fn print(take input: io.Reader, unpacker: Unpacker, report: concurrent fn(Lo
 
 fn lay_out(batch: Batch) -> Page {
   var rows = SpareWriters.get(), losses = List<(Size, Loss)>()
-  for entry in batch.entries {
+  for n, entry in batch.entries {
+    proof timeline.samples_are_plausible(batch, n)
     if entry.content is :unpacked(_, :accepted(samples)) { rows.add(samples) }
     if entry.loss() is some(loss) { losses.push((rows.size, loss)) }
   }

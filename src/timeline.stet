@@ -148,6 +148,19 @@ pub proof fn timestamps_match_the_counter(timeline: Timeline, i: Size, n: Size) 
   }
 }
 
+pub proof fn samples_are_plausible(batch: Batch, n: Size) {
+  require n < batch.entries.size
+  claim if batch.entries[n].content is :unpacked(_, :accepted(samples)) {
+    model.are_plausible(samples)
+  }
+
+  entry_is_answered(batch.entries, batch.earliest, n)
+  clock_stays_past(batch.entries, batch.earliest, n)
+  if batch.entries[n].content is :unpacked(frame, :accepted(samples)) {
+    model.samples_are_plausible(samples, frame.payload)
+  }
+}
+
 // Whether the entries are what one clock gives for their frames, as it runs from `earliest` to
 // `end`. Only a frame that's accepted moves it.
 pub spec fn is_timed(entries: [Entry], earliest: Int, end: Int) -> Bool {
