@@ -8,6 +8,8 @@
 // Each piece is stored at a fixed size, and the next one overwrites the excess, so no branch
 // depends on a sample. A 16-bit float has only its sign in the head, and all its digits in the
 // tail.
+part proofs/csv_rows
+
 import half { F16 }
 import ./frame { Samples, Sensor, Tag, by_tag, half_flags }
 import ./model
@@ -56,6 +58,8 @@ fn pieces_of(texts: [Text]) -> Pieces {
 }
 
 fn piece_of(text: [u8]) -> Piece {
+  claim text.size <= piece_size and result[..text.size] == text
+
   var piece = [u8(0); piece_size]
   piece[..text.size].copy_from(text)
   piece
@@ -81,14 +85,17 @@ pub fn Writer.add(edit self, samples: Samples) {
   proved require model.are_plausible(samples)
   claim never panics
   claim terminates
+  claim @bytes() == (old self).bytes() + rows_for(samples, 0, samples.count())
 
   var from = 0
   while from < samples.count() {
+    invariant @bytes() == (old self).bytes() + rows_for(samples, 0, from)
     decreases samples.count() - from
 
     run = run_from(samples, from)
     @buffer.grow_to(@size + row_room * (run.to - from), 0)
     @size += write_run(edit @buffer[@size..], samples, run)
+    proof rows_join(samples, 0, from, run.to)
     from = run.to
   }
 }
@@ -112,13 +119,19 @@ fn run_from(samples: Samples, from: Size) -> Run {
   limit = Int(samples.ticks[from]) + 10.pow(digit_count) - ending
   later = samples.ticks[from + 1..]
   is_whole = Int(later.last() else 0) < limit
-  Run {
+  run = Run {
     from,
     to: from + 1 + (if is_whole { later.size } else { later.partition_point(t => Int(t) < limit) }),
     leading: if leading > 0 { "{leading}" } else { "" },
     digit_count,
     first_ending: u32(ending),
   }
+
+  prove every n in from..run.to { is_in_run(run, samples, n) } by {
+    time_has_digits(leading, ending + samples.ticks[n] - samples.ticks[from], digit_count)
+  }
+
+  run
 }
 
 // Returns how many bytes the rows took.
@@ -127,11 +140,14 @@ simd fn write_run(edit out: [u8], samples: Samples, run: Run) -> Int {
   proved require model.are_plausible(samples) and is_run(run, samples)
   claim never panics
   claim 0 <= result <= row_room * (run.to - run.from)
+  claim out[..result] == rows_for(samples, run.from, run.to)
 
   (leading, leading_size, digit_count) = (piece_of(run.leading), run.leading.size, run.digit_count)
   (first_ending, first_tick) = (run.first_ending, samples.ticks[run.from])
   var at = 0
   for first in run.from..run.to by lanes {
+    invariant out[..at] == rows_for(samples, run.from, first)
+
     end = min(first + lanes, run.to)
     ticks = lanes_of(samples.ticks[first..end])
     (tags, values) = (lanes_of(samples.tags[first..end]), lanes_of(samples.values[first..end]))
@@ -144,14 +160,24 @@ simd fn write_run(edit out: [u8], samples: Samples, run: Run) -> Int {
     digits = spell(endings)
     for k in 0..end - first {
       invariant 0 <= at <= row_room * (first - run.from + k)
+      invariant out[..at] == rows_for(samples, run.from, first + k)
 
+      spec before = out[..at]
+      spec ending = eight_digits(endings[k])[8 - digit_count..]
       out.prefetch(at + 512)
       out[at..at + piece_size].copy_from(leading)
       at += leading_size
+      prove out[..at] == before + run.leading
       out.store_le64(at, digits.load_le64(8 * k + 8 - digit_count))
       at += digit_count
+      prove out[..at] == before + run.leading + ending
+      prove out[..at] == before + signed_decimal(model.time_at(samples, first + k))
+      spec timed = out[..at]
       at += heads.write(head_ids[k], edit out[at..at + piece_size])
+      prove out[..at] == timed + heads.text(head_ids[k])
       at += tails.write(tail_ids[k], edit out[at..at + piece_size])
+      prove out[..at] == timed + heads.text(head_ids[k]) + tails.text(tail_ids[k])
+      prove out[..at] == timed + cells_for(samples.tags[first + k], samples.values[first + k])
     }
   }
 
@@ -179,18 +205,36 @@ inline fn lanes_of<T: Plain>(items: [T]) -> [T; lanes] {
 inline fn spell(numbers: [u32; lanes]) -> [u8; 8 * lanes + 8] {
   proved require every k in 0..lanes { numbers[k] < 100_000_000 }
   claim never panics
+  claim every k in 0..lanes { result[8 * k..8 * k + 8] == eight_digits(numbers[k]) }
 
   var fours = [u16(0); 2 * lanes], twos = [u16(0); 4 * lanes], digits = [u8(0); 8 * lanes + 8]
   for k in 0..lanes {
+    invariant every i in 0..k {
+      fours[2 * i] == numbers[i] / 10_000 and fours[2 * i + 1] == numbers[i] % 10_000
+    }
+
     (fours[2 * k], fours[2 * k + 1]) = (u16(numbers[k] / 10_000), u16(numbers[k] % 10_000))
   }
 
   for k in 0..2 * lanes {
+    invariant every i in 0..k {
+      twos[2 * i] == fours[i] / 100 and twos[2 * i + 1] == fours[i] % 100
+    }
+
     (twos[2 * k], twos[2 * k + 1]) = (fours[k] / 100, fours[k] % 100)
   }
 
   for k in 0..4 * lanes {
+    invariant every i in 0..k {
+      digits[2 * i] == 48 + twos[i] / 10 and digits[2 * i + 1] == 48 + twos[i] % 10
+    }
+
+    prove twos[k] < 100
     digits.store_le16(2 * k, (twos[k] / 10) | ((twos[k] % 10) << 8) | 0x3030)
+  }
+
+  prove every k in 0..lanes { digits[8 * k..8 * k + 8] == eight_digits(numbers[k]) } by {
+    groups_make_digits(numbers[k], twos[4 * k], twos[4 * k + 1], twos[4 * k + 2], twos[4 * k + 3])
   }
 
   digits
@@ -217,13 +261,31 @@ inline fn choose_pieces(tag: Tag, value: F32) -> (u32, u32) {
 
 // Returns how many of the bytes are the piece's own.
 inline fn Pieces.write(self, id: u32, edit out: [u8]) -> Int {
+  claim result <= piece_size and out[..result] == @text(id)
+
   out.copy_from(@texts[id])
   @sizes[id]
 }
 
-spec fn is_run(run: Run, samples: Samples) -> Bool {
-  run.to <= samples.count()
-    and (every n in run.from..run.to {
-      run.first_ending + samples.ticks[n] - samples.ticks[run.from] < 10.power(run.digit_count)
-    })
+// The rows for some of the samples. Each is the time in decimal, and then the other cells.
+pub spec fn rows_for(samples: Samples, from: Int, to: Int) -> [u8] {
+  require from >= 0, to <= samples.count()
+  decreases to - from
+
+  if to <= from { return [] }
+  rows_for(samples, from, to - 1)
+    + signed_decimal(model.time_at(samples, to - 1))
+    + cells_for(samples.tags[to - 1], samples.values[to - 1])
+}
+
+// The rest of a row, with its commas and newline. This only says that it's the tables' text for
+// this tag and value, whatever is around it. A test compares that with plain formatting, on every
+// value of every sensor.
+spec fn cells_for(tag: Tag, value: F32) -> [u8] {
+  (head, tail) = choose_pieces(tag, value)
+  heads.text(head) + tails.text(tail)
+}
+
+spec fn Pieces.text(self, id: Int) -> [u8] {
+  if 0 <= id < @texts.size { @texts[id][..@sizes[id]] } else { [] }
 }
