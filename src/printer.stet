@@ -3,11 +3,14 @@ import io
 import ./batches
 import ./csv_rows { Writer }
 import ./recording { Loss }
-import ./timeline { Batch }
+import ./timeline { Batch, Entry }
 import ./unpackers { Unpacker }
 
 // A batch's rows, and its losses, each with the size of the rows that came before it.
-data Page { rows: Writer, losses: List<(Size, Loss)> }
+type Page { rows: Writer, losses: List<(Size, Loss)> }
+  claim every n in 0..@losses.size {
+    (if n == 0 { 0 } else { @losses[n - 1].0 }) <= @losses[n].0 <= @rows.size
+  }
 
 // Returns how many losses it reported.
 pub fn print(take input: io.Reader, unpacker: Unpacker, report: concurrent fn(Loss)) -> Int {
@@ -19,14 +22,7 @@ pub fn print(take input: io.Reader, unpacker: Unpacker, report: concurrent fn(Lo
       0,
       (take batch) => lay_out(batch),
       (edit losses, take page) => {
-        var written = 0
-        for (position, loss) in page.losses {
-          write(page.rows.bytes()[written..position])
-          written = position
-          report(loss)
-        }
-
-        write(page.rows.bytes()[written..])
+        page.print(report)
         losses += page.losses.size
         SpareWriters.put(take page.rows)
       },
@@ -35,8 +31,18 @@ pub fn print(take input: io.Reader, unpacker: Unpacker, report: concurrent fn(Lo
 }
 
 fn lay_out(batch: Batch) -> Page {
+  // Each entry gives either a row for each of its samples, or a loss at that place in the rows.
+  claim result.rows.bytes() == rows_in(batch.entries, batch.entries.size)
+  claim places_of(result.losses) == losses_in(batch.entries, batch.entries.size)
+
   var rows = SpareWriters.get(), losses = List<(Size, Loss)>()
   for n, entry in batch.entries {
+    invariant rows.bytes() == rows_in(batch.entries, n)
+    invariant places_of(losses) == losses_in(batch.entries, n)
+    invariant every i in 0..losses.size {
+      (if i == 0 { 0 } else { losses[i - 1].0 }) <= losses[i].0 <= rows.size
+    }
+
     proof timeline.samples_are_plausible(batch, n)
     if entry.content is :unpacked(_, :accepted(samples)) { rows.add(samples) }
     if entry.loss() is some(loss) { losses.push((rows.size, loss)) }
@@ -45,17 +51,71 @@ fn lay_out(batch: Batch) -> Page {
   Page { rows, losses }
 }
 
+// Reports each loss between the rows on either side of it.
+fn Page.print(self, report: fn(Loss)) fails io.Error {
+  claim if succeeds { io.printed() == @rows.bytes() } except [report]
+
+  var written = 0
+  for n, (position, loss) in @losses {
+    invariant written == (if n == 0 { 0 } else { @losses[n - 1].0 })
+    invariant io.printed() == @rows.bytes()[..written]
+
+    write(@rows.bytes()[written..position])
+    written = position
+    report(loss)
+  }
+
+  write(@rows.bytes()[written..])
+}
+
 fn write(bytes: [u8]) { io.with_stdout(add => add(bytes)) }
 
 // A new writer would have to clear its buffer, which takes longer than printing to an old one.
-locked port SpareWriters = WriterPool { get, put }
+port SpareWriters {
+  get() -> Writer
+    claim result.size == 0
 
-type WriterPool { writers: List<Writer> = [] }
+  put(take writer: Writer)
+}
 
-// A sample takes about 4 bytes of a session.
-fn WriterPool.get(edit self) -> Writer { @writers.pop() else Writer.new(batches.usual_size / 4) }
+locked type WriterPool { writers: List<Writer> = [] }
+  claim every writer in @writers { writer.size == 0 }
 
-fn WriterPool.put(edit self, take writer: Writer) {
-  writer.clear()
-  @writers.push(writer)
+WriterPool is SpareWriters {
+  // A sample takes about 4 bytes of a session.
+  fn get(edit self) -> Writer { @writers.pop() else Writer.new(batches.usual_size / 4) }
+
+  fn put(edit self, take writer: Writer) {
+    writer.clear()
+    @writers.push(writer)
+  }
+}
+
+// The rows for the first `n` entries.
+spec fn rows_in(entries: [Entry], n: Int) -> [u8] {
+  require n <= entries.size
+  decreases n
+
+  if n <= 0 { return [] }
+  :unpacked(_, :accepted(samples)) = entries[n - 1].content else return rows_in(entries, n - 1)
+  rows_in(entries, n - 1) + csv_rows.rows_for(samples, 0, samples.count())
+}
+
+// Where a loss comes in the rows, and which of the session's bytes it's about.
+spec data Place { position: Int, offset: Int, size: Int }
+
+spec fn places_of(losses: [(Size, Loss)]) -> [Place] {
+  losses.map(((position, loss)) => Place { position, offset: loss.offset, size: loss.size })
+}
+
+// The places of those of the first `n` entries that aren't accepted frames.
+spec fn losses_in(entries: [Entry], n: Int) -> [Place] {
+  require n <= entries.size
+  decreases n
+
+  if n <= 0 { return [] }
+  entry = entries[n - 1]
+  if entry.content is :unpacked(_, :accepted(_)) { return losses_in(entries, n - 1) }
+  position = rows_in(entries, n - 1).size
+  losses_in(entries, n - 1) + [Place { position, offset: entry.offset, size: entry.size }]
 }
