@@ -1,5 +1,8 @@
 // These tests run the real main on a simulated machine.
-import server/scenarios { CommandResult, read_file_bytes, run_command, write_file }
+import cursor/low_bits
+import server/scenarios {
+  CommandResult, check_all_or_nothing, read_file_bytes, run_command, write_file,
+}
 import ./faulty { Faulty, Slip }
 import ./frame { Frame }
 import ./packer { RawSample, pack }
@@ -82,6 +85,34 @@ test "unpack reports all damage, and prints only the good frames" with scenarios
       expect run_command(command)
         == CommandResult { exit_code: 1, stdout: two_frames_csv, stderr: damage_report }
     }
+  })
+}
+
+test "each tag has the name, width and encoding that README.md gives it" with scenarios {
+  (tag, width, cells) = each(
+    (0, 13, "accel_x,-4095"),
+    (1, 13, "accel_y,-4095"),
+    (2, 13, "accel_z,-4095"),
+    (3, 19, "pressure,262145"),
+    (4, 11, "light,1025"),
+    (5, 7, "battery,65"),
+    (6, 16, "temperature,-5.9604645e-8"),
+    (7, 16, "humidity,-5.9604645e-8"),
+  )
+
+  // Two samples with a delta of 1, whose values have just their lowest and highest bits set.
+  var bits = low_bits.Writer.new()
+  for _ in 0..2 {
+    bits.put(tag, 3)
+    bits.put(1, 12)
+    bits.put((1 << (width - 1)) + 1, width)
+  }
+
+  session = recording.encode(Frame { count: 2, reading: 0, payload: bits.finish() })
+  with_sessions(() => {
+    write_file("pair", session)
+    expect run_command("unpack pair")
+      == CommandResult { stdout: "time,sensor,value\n1,{cells}\n2,{cells}\n" }
   })
 }
 
@@ -200,6 +231,10 @@ test "generate writes a clean session, which depends only on its seed" with scen
     expect run_command("unpack a") == run_command("unpack a --plain")
     expect run_command("unpack a").exit_code == 0
   })
+}
+
+test "generate replaces its file whole or not at all" with scenarios {
+  with_sessions(() => check_all_or_nothing("generate --frames 3 -o good"))
 }
 
 test "a missing file or a wrong command line exits with 2" with scenarios {

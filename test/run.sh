@@ -41,6 +41,12 @@ done
 expect_exit 2 sh -c '"$PROGRAM" unpack large > /dev/full'
 expect_text err 'the disk is full'
 
+: > empty
+expect_exit 101 sh -c '"$PROGRAM" bench empty > /dev/full'
+
+{ "$PROGRAM" unpack large || echo $? > code; } | head -n 1 > /dev/null
+[ "$(cat code)" = 141 ] || { echo "a closed pipe gave exit code $(cat code)"; exit 1; }
+
 # Cutting 100 bytes out of the middle of a frame loses that frame, and the timestamps still rise.
 expect_exit 0 "$PROGRAM" generate --frames 500 --out whole
 { head -c 400000 whole; tail -c +400101 whole; } > cut
