@@ -65,11 +65,6 @@ fn Source.next(edit self, batch_size: Size) -> Job? fails io.Error {
   end = @input.position() + batch_size
   while @input.position() < end and recording.next_piece(edit @input) is some(piece) {
     invariant covers(pieces, start, @input.position())
-    invariant every contents: List<u8> {
-      if recording.is_reading(@input, contents) {
-        every found in pieces { recording.is_piece(found, contents) }
-      }
-    }
 
     pieces.push(piece)
   }

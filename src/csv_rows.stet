@@ -89,6 +89,7 @@ pub fn Writer.add(edit self, samples: Samples) {
 
   var from = 0
   while from < samples.count() {
+    // The rows so far are those of the samples before `from`.
     invariant @bytes() == (old self).bytes() + rows_for(samples, 0, from)
     decreases samples.count() - from
 
@@ -162,6 +163,7 @@ simd fn write_run(edit out: [u8], samples: Samples, run: Run) -> Int {
       invariant 0 <= at <= row_room * (first - run.from + k)
       invariant out[..at] == rows_for(samples, run.from, first + k)
 
+      // Each write leaves the bytes before `at` alone, and its own excess lies beyond the new `at`.
       spec before = out[..at]
       spec ending = eight_digits(endings[k])[8 - digit_count..]
       out.prefetch(at + 512)

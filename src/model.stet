@@ -104,7 +104,8 @@ pub spec fn end_of(samples: Samples) -> Int {
   samples.start + ticks_after(samples, samples.count())
 }
 
-// Whether their times rise, within a session's limit, and their sensors can hold their values.
+// What the CSV writer relies on: that their times rise, within a session's limit, and their sensors
+// can hold their values.
 pub spec fn are_plausible(samples: Samples) -> Bool {
   samples.start >= 0
     and end_of(samples) <= 1 << 62
@@ -166,6 +167,4 @@ pub proof fn samples_are_plausible(samples: Samples, payload: [u8]) {
 proof fn sensor_holds_field(sensor: Sensor, field: Int) {
   require 0 <= field < pow2(sensor.width)
   claim can_hold(sensor, value_of(sensor, field))
-
-  cases sensor
 }

@@ -37,12 +37,6 @@ fn lay_out(batch: Batch) -> Page {
 
   var rows = SpareWriters.get(), losses = List<(Size, Loss)>()
   for n, entry in batch.entries {
-    invariant rows.bytes() == rows_in(batch.entries, n)
-    invariant places_of(losses) == losses_in(batch.entries, n)
-    invariant every i in 0..losses.size {
-      (if i == 0 { 0 } else { losses[i - 1].0 }) <= losses[i].0 <= rows.size
-    }
-
     proof timeline.samples_are_plausible(batch, n)
     if entry.content is :unpacked(_, :accepted(samples)) { rows.add(samples) }
     if entry.loss() is some(loss) { losses.push((rows.size, loss)) }

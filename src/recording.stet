@@ -138,6 +138,7 @@ fn skip_to_marker(edit input: io.Reader) fails io.Error {
       }
     }
 
+    // A search of the buffer finds the same markers as one of the session would.
     prove every contents: List<u8> {
       if is_reading(input, contents) and from <= contents.size {
         has_same_markers(input.buffered(), contents, input.position())

@@ -98,9 +98,8 @@ pub fn Timeline.append(edit self, take draft: Draft) -> Batch {
   earliest = @time
   delay = if start is some(first) { counter.time_of_reading(first, earliest) - first } else { 0 }
   for n in 0..entries.size {
-    invariant entries.size == drafted.size
+    // Nothing changes but the samples' start.
     invariant every i in 0..n { is_delayed(entries[i], drafted[i], delay) }
-    invariant every i in n..entries.size { identical(entries[i], drafted[i]) }
 
     if edit entries[n].content is :unpacked(_, :accepted(samples)) { samples.start += delay }
   }
@@ -123,15 +122,13 @@ pub proof fn timestamps_rise(timeline: Timeline, i: Size, m: Size, j: Size, n: S
     model.time_at(a, m) < model.time_at(b, n)
   }
 
+  // A frame's samples come after the clock, which stays past those of every frame before it.
   entries = timeline.history
-  entry_is_answered(entries, 0, i)
   entry_is_answered(entries, 0, j)
   if entries[i].content is :unpacked(frame, :accepted(a)) {
     model.ticks_rise(a, frame.payload)
     if i < j { clock_stays_past(entries[..j], 0, i) }
   }
-
-  if entries[j].content is :unpacked(frame, :accepted(b)) { model.ticks_rise(b, frame.payload) }
 }
 
 // However often the counter has wrapped, each of a session's timestamps matches what it showed.

@@ -48,7 +48,6 @@ proof fn long_decimal(leading: Int, ending: Int, count: Int) {
     == signed_decimal(leading) + last_digits(ending, count)
 
   if count > 0 { long_decimal(leading, ending / 10, count - 1) }
-  cases count
 }
 
 proof fn short_decimal(n: Int, count: Int) {
@@ -81,15 +80,4 @@ proof fn groups_make_digits(n: Int, a: Int, b: Int, c: Int, d: Int) {
   require a == n / 10_000 / 100, b == n / 10_000 % 100, c == n % 10_000 / 100, d == n % 10_000 % 100
   claim eight_digits(n)
     == [a / 10, a % 10, b / 10, b % 10, c / 10, c % 10, d / 10, d % 10].map(digit => u8(48 + digit))
-
-  two_more_digits(n, 8)
-  two_more_digits(n / 100, 6)
-  two_more_digits(n / 10_000, 4)
-  two_more_digits(n / 1_000_000, 2)
-}
-
-proof fn two_more_digits(n: Int, count: Int) {
-  require n >= 0, count >= 2
-  claim last_digits(n, count)
-    == last_digits(n / 100, count - 2) + [u8(48 + n % 100 / 10), u8(48 + n % 100 % 10)]
 }

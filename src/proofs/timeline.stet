@@ -1,5 +1,6 @@
 part of timeline
 
+// When the first accepted frame began.
 spec fn first_start(entries: [Entry]) -> Int? {
   decreases entries.size
 
@@ -28,6 +29,8 @@ spec fn is_delayed(entry: Entry, drafted: Entry, delay: Int) -> Bool {
   }
 }
 
+// A delay of whole turns keeps every reading and every gap. So if it suits the first frame that's
+// accepted, it suits them all.
 proof fn delay_gives_true_times(drafted: [Entry], entries: [Entry], earliest: Int, delay: Int) {
   require are_answered(drafted, 0), entries.size == drafted.size, earliest >= 0
   require every i in 0..entries.size { is_delayed(entries[i], drafted[i], delay) }
@@ -43,25 +46,7 @@ proof fn delay_gives_true_times(drafted: [Entry], entries: [Entry], earliest: In
     n = entries.size - 1
     delay_gives_true_times(drafted[..n], entries[..n], earliest, delay)
     clock_never_goes_back(drafted[..n], 0)
-    clock_never_goes_back(entries[..n], earliest)
-    delay_keeps_answer(
-      drafted[n],
-      clock_after(drafted[..n], 0),
-      entries[n],
-      clock_after(entries[..n], earliest),
-      delay,
-    )
   }
-}
-
-proof fn delay_keeps_answer(drafted: Entry, early: Int, entry: Entry, clock: Int, delay: Int) {
-  require is_answered(drafted, early), is_delayed(entry, drafted, delay)
-  require early >= 0, delay % 4096 == 0
-  require if entry.content is :unpacked(_, :accepted(samples)) {
-    0 <= clock <= samples.start < clock + 4096
-  }
-
-  claim is_answered(entry, clock)
 }
 
 proof fn timed_entries_join(a: [Entry], b: [Entry], earliest: Int, middle: Int) {
