@@ -62,8 +62,9 @@ test "a frame that lost its tail doesn't borrow from the next" {
 
 // The reader's buffer ends at a multiple of 4 KB.
 test "a marker is found across the end of the buffer" {
+  split = each(1..4)
   for end in 65_536..=200_000 by 4096 {
-    expect_only_the_middle_is_lost(List.filled(end - 16 - 2, 'H'))
+    expect_only_the_middle_is_lost(List.filled(end - 16 - split, 'H'))
   }
 }
 
