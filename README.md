@@ -51,19 +51,37 @@ Each sample is a 3-bit tag, a 12-bit counter delta and a value. Every bit after 
 Times are in ticks of the counter, which wraps every 4,096. A frame begins at the first time, from the end of the frame before (or from 0), at which the counter shows its header's reading. Each sample then adds its delta, where 0 means 4,096.
 
 ## What's proved
-For every count, reading and payload:
+**Unpacking a frame,** for every count, reading and payload (src/model.stet says what the bits mean):
 - The table-driven unpacker gives the same samples and timestamps as the plain one, and the same rejections. Neither can crash or hang. All NaNs count as the same value.
 - A frame that passed its checksum is rejected if its bits run short or its padding isn't zero, and for no other reason. It then gives no samples and doesn't move the clock.
-- Otherwise it gives exactly the declared count of samples, with the sensors and values that its bits hold (src/model.stet, going by the sensor table in src/frame.stet).
-- When frames are unpacked in order, timestamps rise strictly, within a frame and from one frame to the next, and their low 12 bits always match the hub's counter. The commands do that within each batch of about 32 KB. Joining the batches is only tested.
-- The check that `bench` makes on a frame's two answers passes only if they're identical.
-- No bytes can crash the header's parser.
+- Otherwise it gives exactly the declared count of samples, with the sensors and values that its bits hold. That goes by the sensor table in src/frame.stet and the library's 16-bit floats, which are only tested.
+
+**Finding the frames,** for any file that doesn't change while it's read (src/layout.stet says what the bytes mean):
+- Each read of a batch carries on where the last one ended, and splits what it reads into intact frames and damage, with no gap or overlap. It only says that the session is over at the end of the file.
+- An intact frame has its marker, all its bytes and the right CRC-32C, and its count, reading and payload are those in the file.
+- Damage has the right reason, and reaches just to the next marker or the end, so no intact frame starts inside it. No bytes can crash the search for the next frame.
+
+**A session's clock** (src/timeline.stet):
+- Batches join the session's timeline in the order in which they're numbered as they're read, and together give just what one clock would, wherever they were cut.
+- So timestamps rise strictly through the whole timeline, and their low 12 bits always match the hub's counter.
+
+**The CSV:**
+- A batch's text has a row for each sample of its accepted frames, in order, and nothing else. Each of its other frames, and each stretch of damage, is listed as a rejection, with its offset and size.
+- A row is the sample's exact time in decimal, and then text from tables that depends only on its sensor and value. That the text is right is only tested, though on every value of every sensor.
+- The code that makes a frame's rows can't crash or hang on any samples that a batch can hold, and it's never given others.
+
+**`bench`:**
+- Asking for one unpacker runs that one, and not the other.
+- The check on a frame's two answers passes only if they're identical.
+- A session's report and timings are only printed once its comparison has passed. After a disagreement, the outcome is the one with exit code 3, whatever the other sessions give.
+
+The proofs take the standard library's claims as given, and don't cover running out of memory.
 
 ## What's only tested
-- Finding the frames in a file: reading the header's fields, the checksum, and skipping damage without losing an intact frame. Both unpackers share that code.
-- That batches, which are unpacked on several cores and then moved to their true times, give what one pass in order would. `bench` also checks that on every session, against the plain unpacker's clock.
-- The sensor table itself, and that all 65,536 16-bit floats have their IEEE values.
-- That `bench` checks every frame and times nothing after a disagreement, the CSV (on every value of every sensor), the reports, the exit codes and `generate`.
+- The code that connects those parts (`batches.fold` and `printer.print`): that a session has one timeline, that every batch is handed on once and in order, that the cores never get stuck, and that a failed read or write is reported. Simulations vary the order of the cores, and make reads and writes fail. `bench` also checks the clock between batches on every session, against the plain unpacker's.
+- That each listed rejection is printed, and its wording.
+- That `bench` gives every frame to both unpackers and compares their answers, that each row of its timings is for the unpacker that it names, and that `unpack` uses the one you chose. These tests make one unpacker go wrong or seem slow, since the real two never differ. They also check a disagreement's whole message and its exit code.
+- The sensor table, that all 65,536 16-bit floats have their IEEE values, the reports, the other exit codes and `generate`.
 - Speed and size: test/run.sh tries 100 MB, slow/load.sh times 1 GB, and slow/gigabytes.sh tries 3 GB.
 
 That a session's time stays within 2^62 ticks, which would take petabytes to pass, is checked at run time.
