@@ -100,6 +100,12 @@ fn generate(options: GenerateOptions) -> Outcome {
 }
 
 fn run(command: Command) -> Outcome {
+  // Exit codes 0 and 1 tell a script that it has all of the output. A print can't say that it was
+  // lost, but a later flush does.
+  claim if succeeds and result.exit_code <= 1 {
+    after Console.print(_) returned _ { Stdout.flush returned :done }
+  }
+
   match command {
     :bench(files) => bench_sessions(files)
     :unpack(file, options) => print_samples(file, options)

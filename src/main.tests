@@ -3,6 +3,7 @@ import cursor/low_bits
 import server/scenarios {
   CommandResult, check_all_or_nothing, read_file_bytes, run_command, write_file,
 }
+import system { FakeDisk, FakeEnv, FakeLog }
 import ./faulty { Faulty, Slip }
 import ./frame { Frame }
 import ./packer { RawSample, pack }
@@ -245,4 +246,58 @@ test "a missing file or a wrong command line exits with 2" with scenarios {
     expect run_command("bench").exit_code == 2
     expect run_command("--help").stdout.contains("usage")
   })
+}
+
+// Standard output on a disk that fills up. Like the real one, it only says so when it's flushed.
+shared type FillingStdout { room: Int, size: Int = 0 }
+
+FillingStdout is Stdout {
+  fn write(edit self, data: [u8]) { @size += data.size }
+
+  fn flush(edit self) -> Stdout.flush {
+    if @size > @room { :failed(:full) } else { :done }
+  }
+
+  fn write_unbuffered(edit self, data: [u8], _more_ms: Int) -> Stdout.write_unbuffered {
+    @size += data.size
+    if @size > @room { :failed(:full) } else { :done }
+  }
+}
+
+FillingStdout is Console {
+  fn print(edit self, t: Str) { @size += t.size + 1 }
+
+  fn line(edit self, l: LogLine) { @size += "{l}\n".size }
+}
+
+// Returns the exit code, and the size of all that it tried to print.
+fn run_with_room(command: Str, room: Int) -> (u8, Int) {
+  arguments: List<Text> = command.words().map(word => "{word}")
+  with Env = FakeEnv { arguments }, Stdout, Console = FillingStdout { room } {
+    (main(), Stdout.size)
+  }
+}
+
+test "lost output gives exit code 2, unless the unpackers disagree"
+    with Fs, Disk, FileInfo, FileControl = FakeDisk.new(), Log = FakeLog.new() {
+  (command, usual_code) = each(
+    ("unpack good", 0),
+    ("unpack damaged", 1),
+    ("bench good", 0),
+    ("bench damaged", 1),
+    ("bench damaged good", 1),
+    ("bench good x", 2),
+    ("bench good disputed", 3),
+    ("generate --frames 1 -o /dev/stdout", 0),
+  )
+
+  io.save("good", recording.encode(good_frame()))
+  io.save("damaged", damaged_session())
+  io.save("disputed", disputed_session())
+  with Unpackers = Faulty { culprit: :fast, reading: 7 } {
+    (code, size) = run_with_room(command, 1_000_000)
+    expect code == usual_code
+    expect run_with_room(command, size).0 == usual_code
+    expect run_with_room(command, each(0, size / 2, size - 1)).0 == max(usual_code, 2)
+  }
 }
