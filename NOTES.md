@@ -12,6 +12,7 @@
 4. A frame whose bits run short, or whose padding isn't zero, gives me nothing and doesn't move the clock. Any other intact frame is accepted.
 5. Damage never crashes the tool, never goes unreported, and never costs me an intact frame.
 6. I'm never shown timings for a session on which the two unpackers disagree.
+7. Exit code 0 or 1 means that I have all of the output.
 
 ## Other rules
 - Each file is a session of its own, and its clock starts again. An empty file is a clean session.
@@ -20,4 +21,4 @@
 - Values are printed as they were recorded, with no scaling. A 16-bit float that isn't finite is a sample like any other, and prints as `NaN`, `Infinity` or `-Infinity`.
 - With several sessions, `bench` carries on after one that fails, and exits with the highest code. It gives up on a session at its first disagreement, and reports no damage beyond it.
 - `generate` replaces its output file, whole or not at all.
-- If `bench` can't write its report, it exits with 101. A closed pipe ends any command with 141.
+- Closing the pipe on its standard output ends any command with 141.

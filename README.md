@@ -25,7 +25,7 @@ Every frame is compared, and up to 1,000 accepted frames, drawn evenly from the 
 
 Sessions are streamed and shared among all cores, or as many as `STET_CORES` says. On four, gigabytes take about 10 MB of memory. `bench` takes about a second for each GB, besides the timing. `unpack` takes about 0.7 seconds to make a GB's 7 GB of CSV, so a pipe or a disk usually sets its pace.
 
-Each rejection is reported on standard error with its offset, and the rest of the session is still read. The exit code is 0 for a clean session, 1 if anything was rejected, 2 for a wrong command line or a file that can't be read or written, and 3 if the unpackers disagree.
+Each rejection is reported on standard error with its offset, and the rest of the session is still read. The exit code is 0 for a clean session, 1 if anything was rejected, 2 for a wrong command line, a file that can't be read or output that can't be written, and 3 if the unpackers disagree.
 
 ## The format
 A session is a file of frames, each a 13-byte header and a payload. Numbers are little-endian, and fields are packed lowest bit first.
@@ -74,6 +74,7 @@ Times are in ticks of the counter, which wraps every 4,096. A frame begins at th
 - Asking for one unpacker runs that one, and not the other.
 - The check on a frame's two answers passes only if they're identical.
 - A session's report and timings are only printed once its comparison has passed. After a disagreement, the outcome is the one with exit code 3, whatever the other sessions give.
+- It only ends as clean or damaged (0 or 1) once the system has taken its whole report.
 
 The proofs take the standard library's claims as given, and don't cover running out of memory.
 

@@ -106,11 +106,17 @@ fn run(command: Command) -> Outcome {
     after Console.print(_) returned _ { Stdout.flush returned :done }
   }
 
-  match command {
+  outcome = match command {
     :bench(files) => bench_sessions(files)
     :unpack(file, options) => print_samples(file, options)
     :generate(options) => generate(options)
   }
+
+  if outcome is :clean | :damaged and Stdout.flush() is :failed(reason) {
+    fail io.Error { path: "standard output", reason }
+  }
+
+  outcome
 }
 
 fn main() -> u8 {

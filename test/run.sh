@@ -42,11 +42,10 @@ expect_exit 2 sh -c '"$PROGRAM" unpack large > /dev/full'
 expect_text err 'the disk is full'
 
 : > empty
-expect_exit 101 sh -c '"$PROGRAM" bench empty > /dev/full'
-
-# Exit code 1 would say that the report is there, and only some of the session was rejected.
-expect_exit 2 sh -c '"$PROGRAM" bench junk > /dev/full'
-expect_text err 'the disk is full'
+for session in empty junk; do
+  expect_exit 2 sh -c '"$PROGRAM" bench "$0" > /dev/full' "$session"
+  expect_text err 'the disk is full'
+done
 
 { "$PROGRAM" unpack large || echo $? > code; } | head -n 1 > /dev/null
 [ "$(cat code)" = 141 ] || { echo "a closed pipe gave exit code $(cat code)"; exit 1; }
