@@ -60,6 +60,19 @@ test "a frame that lost its tail doesn't borrow from the next" {
   expect_only_the_middle_is_lost(encode(small_frame(2))[..each(1..16)])
 }
 
+// These are also the bytes that are left if the next frame loses its head. See NOTES.md.
+test "a lost tail that spells the start of a marker costs the next frame in its place" {
+  lost = each(1..4)
+  first = Frame { ..small_frame(1), payload: copy marker[..lost] }
+  size = header_size + lost
+  bytes = concat([encode(first)[..size - lost], encode(small_frame(2)), encode(small_frame(3))])
+  expect pieces_of(bytes) == [
+    Piece { offset: 0, size, content: :intact(first) },
+    Piece { offset: size, size: 16 - lost, content: :damaged(:no_marker) },
+    Piece { offset: size + 16 - lost, size: 16, content: :intact(small_frame(3)) },
+  ]
+}
+
 // The reader's buffer ends at a multiple of 4 KB.
 test "a marker is found across the end of the buffer" {
   split = each(1..4)
