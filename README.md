@@ -23,7 +23,7 @@ Unpacks the bit-packed sessions that a sensor hub records. It has a plain bit-by
 
 Every frame is compared, and up to 1,000 accepted frames, drawn evenly from the whole session, are then timed for half a second with each unpacker. The timings cover unpacking on one core, without reading or checksums, and the rate counts payload bytes. The plain unpacker builds each field one bit at a time, but the compiler vectorizes its loops, so it's a stiffer baseline than most bit readers.
 
-Sessions are streamed and shared among all cores, or as many as `STET_CORES` says. On four, gigabytes take about 10 MB of memory. `bench` takes about a second for each GB, besides the timing. `unpack` takes about 0.7 seconds to make a GB's 7 GB of CSV, so a pipe or a disk usually sets its pace.
+Sessions are streamed and shared among all cores, or as many as `STET_CORES` says. On four, gigabytes take about 10 MB of memory, or up to 80 MB for `bench` if the frames are as large as they can be. `bench` takes about a second for each GB, besides the timing. `unpack` takes about 0.7 seconds to make a GB's 7 GB of CSV, so a pipe or a disk usually sets its pace.
 
 Each rejection is reported on standard error with its offset, and the rest of the session is still read. The exit code is 0 for a clean session, 1 if anything was rejected, 2 for a wrong command line, a file that can't be read or output that can't be written, and 3 if the unpackers disagree.
 
@@ -50,6 +50,8 @@ Each sample is a 3-bit tag, a 12-bit counter delta and a value. Every bit after 
 
 Times are in ticks of the counter, which wraps every 4,096. A frame begins at the first time, from the end of the frame before (or from 0), at which the counter shows its header's reading. Each sample then adds its delta, where 0 means 4,096.
 
+The counter can't say how many turns went by in a frame that's rejected or missing, so **times after a lost frame may be early by a multiple of 4,096.** A frame that's missing altogether, or repeated, isn't reported. NOTES.md has these among its open questions.
+
 ## What's proved
 **Unpacking a frame,** for every count, reading and payload (src/model.stet says what the bits mean):
 - The table-driven unpacker gives the same samples and timestamps as the plain one, and the same rejections. Neither can crash or hang. All NaNs count as the same value.
@@ -59,11 +61,11 @@ Times are in ticks of the counter, which wraps every 4,096. A frame begins at th
 **Finding the frames,** for any file that doesn't change while it's read (src/layout.stet says what the bytes mean):
 - Each read of a batch carries on where the last one ended, and splits what it reads into intact frames and damage, with no gap or overlap. It only says that the session is over at the end of the file.
 - An intact frame has its marker, all its bytes and the right CRC-32C, and its count, reading and payload are those in the file.
-- Damage has the right reason, and reaches just to the next marker or the end, so no intact frame starts inside it. No bytes can crash the search for the next frame.
+- Damage has the right reason, and reaches just to the next marker or the end, so no intact frame starts inside it. One that starts inside the intact frame before it isn't looked for. No bytes can crash the search for the next frame.
 
 **A session's clock** (src/timeline.stet):
 - Batches join the session's timeline in the order in which they're numbered as they're read, and together give just what one clock would, wherever they were cut.
-- So timestamps rise strictly through the whole timeline, and their low 12 bits always match the hub's counter.
+- So timestamps rise strictly through the whole timeline, and their low 12 bits always match the hub's counter. That doesn't make them the true time after a lost frame.
 
 **The CSV:**
 - A batch's text has a row for each sample of its accepted frames, in order, and nothing else. Each of its other frames, and each stretch of damage, is listed as a rejection, with its offset and size.
@@ -74,7 +76,7 @@ Times are in ticks of the counter, which wraps every 4,096. A frame begins at th
 - Asking for one unpacker runs that one, and not the other.
 - The check on a frame's two answers passes only if they're identical.
 - A session's report and timings are only printed once its comparison has passed. After a disagreement, the outcome is the one with exit code 3, whatever the other sessions give.
-- It only ends as clean or damaged (0 or 1) once the system has taken its whole report.
+- The outcome is only one with exit code 0 or 1 if all that it printed was written.
 
 The proofs take the standard library's claims as given, and don't cover running out of memory.
 
