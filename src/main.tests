@@ -1,4 +1,5 @@
 // These tests run the real main on a simulated machine.
+import codec
 import cursor/low_bits
 import server/scenarios {
   CommandResult, check_all_or_nothing, read_file_bytes, run_command, write_file,
@@ -60,6 +61,10 @@ fn with_sessions(scene: fn()) {
     write_file("disputed", disputed_session())
     scene()
   })
+}
+
+fn write_hex(path: Str, frames: [Str]) {
+  write_file(path, codec.from_hex(frames.join("")) else panic("the frames are in hex"))
 }
 
 test "unpack prints every sample, with either unpacker" with scenarios {
@@ -156,6 +161,52 @@ test "bench has nothing to time in an empty session" with scenarios {
   with_sessions(() => {
     result = run_command("bench empty")
     expect result.exit_code == 0 and result.stdout.ends_with("frames timed     0\n")
+  })
+}
+
+test "bench counts empty frames and their turns, but doesn't time them" with scenarios {
+  with_sessions(() => {
+    write_hex("quiet.hub", [
+      "485542316e59104b000000507d",
+      "485542315b256a510000005007",
+      "485542315475560b030000605e000000",  // This one has padding.
+      "485542315c60165c0000001006",
+    ])
+
+    stdout = """
+      quiet.hub: the unpackers agree on every frame
+      frames accepted  4
+      rejections       0
+      samples          0
+      counter wraps    2
+      frames timed     0
+
+      """
+
+    expect run_command("bench quiet.hub") == CommandResult { stdout }
+  })
+}
+
+test "bench has nothing to time if the only frame with samples is rejected" with scenarios {
+  with_sessions(() => {
+    write_hex("short.hub", [
+      "485542316e59104b000000507d",
+      "485542311936073904000250020e000000",
+      "485542315b256a510000005007",
+    ])
+
+    stdout = """
+      short.hub: the unpackers agree on every frame
+      frames accepted  2
+      rejections       1
+      samples          0
+      counter wraps    1
+      frames timed     0
+
+      """
+
+    stderr = "hubbench: short.hub: rejected 17 bytes at offset 13: the frame's bits run short\n"
+    expect run_command("bench short.hub") == CommandResult { exit_code: 1, stdout, stderr }
   })
 }
 

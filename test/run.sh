@@ -50,6 +50,27 @@ done
 { "$PROGRAM" unpack large || echo $? > code; } | head -n 1 > /dev/null
 [ "$(cat code)" = 141 ] || { echo "a closed pipe gave exit code $(cat code)"; exit 1; }
 
+# Prints each frame of the session $1, with the file $2 after it.
+interleave() {
+  offset=0
+  while [ "$offset" -lt "$(wc -c < "$1")" ]; do
+    size=$(od -An -tu1 -j $((offset + 8)) -N 2 "$1" | awk '{ print 13 + $1 + 256 * $2 }')
+    tail -c +$((offset + 1)) "$1" | head -c "$size"
+    cat "$2"
+    offset=$((offset + size))
+  done
+}
+
+# The same 100 frames are timed, however many empty ones follow each.
+expect_exit 0 "$PROGRAM" generate --frames 100 --out busy
+for case in 0:100 100:10,100 10000:1,000,100; do
+  for _ in $(seq "${case%:*}"); do printf 'HUB1nY\020K\0\0\0P}'; done > gap
+  interleave busy gap > quiet
+  expect_exit 0 "$PROGRAM" bench quiet
+  expect_text out "frames accepted  ${case#*:}"
+  grep -qx 'frames timed     100' out || { echo "the wrong frames were timed: $(cat out)"; exit 1; }
+done
+
 # Cutting 100 bytes out of the middle of a frame loses that frame, and the timestamps still rise.
 expect_exit 0 "$PROGRAM" generate --frames 500 --out whole
 { head -c 400000 whole; tail -c +400101 whole; } > cut
