@@ -26,6 +26,7 @@ pub type Agreed {
   timed: List<Call> = [],
   rng: random.Rng,
 }
+  claim @timed.size <= 1000 and (every call in @timed { call.frame.count > 0 })
 
 // A disagreement in the frame that ends at `offset`.
 pub data Dispute { offset: Size, found: Disagreement }
@@ -58,6 +59,11 @@ pub fn compare(
 }
 
 fn check(earliest: Time, take entries: List<Entry>) -> Checked {
+  // Unless there's a dispute, it passes on just the frames that were accepted.
+  claim if result.dispute is none {
+    result.accepted.map(call => call.frame) == entries.filter_map(entry => accepted_frame(entry))
+  }
+
   first_offset = entries[0].offset + entries[0].size
   var session = Session.new(:plain, earliest)
   var checked = Checked { first_offset, earliest, end: earliest }
@@ -81,6 +87,10 @@ fn check(earliest: Time, take entries: List<Entry>) -> Checked {
 }
 
 fn Agreed.add(edit self, take checked: Checked, report: fn(Loss)) fails Dispute {
+  // Each frame that has a sample adds one to those that are timed, until there are 1,000.
+  spec offered = (old checked).accepted.count(call => call.frame.count > 0)
+  claim if succeeds { @timed.size == min(old @timed.size + offered, 1000) }
+
   // The plain unpacker took this batch's first time on trust. It has to be where its own clock had
   // got to, or a slip in handing on the clock would go unnoticed.
   if checked.earliest != @end {
@@ -136,4 +146,8 @@ pub fn Agreed.timings(self) -> Text? {
   }
 
   report.comparison_text(Unpacker.plain.label)
+}
+
+spec fn accepted_frame(entry: Entry) -> Frame? {
+  if entry.content is :unpacked(frame, :accepted(_)) { frame } else { none }
 }

@@ -27,6 +27,56 @@ test "a long session is compared whole, and timed on frames from all through it"
   }
 }
 
+type Kind = busy | empty | padded_empty | short | bad_padding | junk
+type Repeats = Int where 0 <= it <= 1200
+
+// Each run repeats one kind of frame, whose reading is the run's position. Only a busy frame is
+// accepted and has a sample.
+fn compare_runs(runs: [(Kind, Int)]) -> Agreed {
+  var bytes = List<u8>()
+  for reading, (kind, repeats) in runs {
+    busy = pack(reading, [RawSample { sensor: :light, delta: 1, field: 9 }])
+    piece = match kind {
+      :busy => recording.encode(busy)
+      :empty => recording.encode(pack(reading, []))
+      :padded_empty => recording.encode(Frame { count: 0, reading, payload: [0, 0, 0, 0] })
+      :short => recording.encode(Frame { ..busy, count: 2 })
+      :bad_padding => recording.encode(Frame { ..busy, payload: busy.payload + [1] })
+      :junk => copy "junk".bytes
+    }
+
+    for _ in 0..repeats { bytes.extend(piece) }
+  }
+
+  io.save("session", bytes)
+  compare(io.reader("session"), _ => {})
+}
+
+test "only accepted frames with samples are timed, up to 1,000" (drawn: [(Kind, Repeats); 6]) {
+  runs = drawn.map(((kind, repeats)) => (kind, Int(repeats)))
+  busy = runs.sum(((kind, repeats)) => if kind is :busy { repeats } else { 0 })
+  empty = runs.sum(((kind, repeats)) => if kind is :empty | :padded_empty { repeats } else { 0 })
+  agreed = compare_runs(runs)
+  expect agreed.frames == busy + empty and agreed.timed.size == min(busy, 1000)
+  expect agreed.timed.all(call => runs[call.frame.reading].0 is :busy)
+}
+
+test "frames are drawn evenly, wherever the empty ones lie" {
+  var runs = List.filled(4, (Kind.busy, 1000))
+  runs.insert(each(0..=4), (:empty, 20_000))
+  agreed = compare_runs(runs)
+  for reading, (kind, _) in runs {
+    drawn = agreed.timed.count(call => call.frame.reading == reading)
+    expect if kind is :busy { 200 < drawn < 300 } else { drawn == 0 }
+  }
+}
+
+test "an empty frame is compared, though it isn't timed" {
+  with Unpackers = Faulty { culprit: each(Unpacker.all), reading: 1, slip: :turn_late } {
+    expect compare_runs([(:busy, 1), (:empty, 1)]) fails Dispute { offset: 30, .. }
+  }
+}
+
 // A frame takes 17 bytes, so the second batch begins with frame 1,928.
 test "a slip by either unpacker is found, wherever it is in a batch" {
   reading = each(0, 1, 1927, 1928, 1999)
