@@ -21,7 +21,7 @@ Unpacks the bit-packed sessions that a sensor hub records. It has a plain bit-by
     plain  4.45 us  4.24 us    5.8%     100   392 MB/s
     table  1.41 us  1.32 us    8.9%     100  1.24 GB/s  3.14x faster
 
-Every frame is compared, and up to 1,000 accepted frames, drawn evenly from the whole session, are then timed for half a second with each unpacker. The timings cover unpacking on one core, without reading or checksums, and the rate counts payload bytes. The plain unpacker builds each field one bit at a time, but the compiler vectorizes its loops, so it's a stiffer baseline than most bit readers.
+Every frame is compared. Up to 1,000 of the accepted frames that have samples, drawn evenly from the whole session, are then timed for half a second with each unpacker. If there are none, the report ends at `frames timed     0`. The timings cover unpacking on one core, without reading or checksums, and the rate counts payload bytes. The plain unpacker builds each field one bit at a time, but the compiler vectorizes its loops, so it's a stiffer baseline than most bit readers.
 
 Sessions are streamed and shared among all cores, or as many as `STET_CORES` says. On four, gigabytes take about 10 MB of memory, or up to 80 MB for `bench` if the frames are as large as they can be. `bench` takes about a second for each GB, besides the timing. `unpack` takes about 0.7 seconds to make a GB's 7 GB of CSV, so a pipe or a disk usually sets its pace.
 

@@ -20,13 +20,15 @@ data Call { frame: Frame, earliest: Time }
 // What's known of a session on which the unpackers agree. Only `compare` makes one.
 pub type Agreed {
   frames: Size = 0,
+  frames_with_samples: Size = 0,
   samples: Size = 0,
   losses: Size = 0,
   end: Time,
   timed: List<Call> = [],
   rng: random.Rng,
 }
-  claim @timed.size <= 1000 and (every call in @timed { call.frame.count > 0 })
+  claim every call in @timed { call.frame.count > 0 }
+  claim @timed.size == min(@frames_with_samples, 1000)
 
 // A disagreement in the frame that ends at `offset`.
 pub data Dispute { offset: Size, found: Disagreement }
@@ -107,10 +109,14 @@ fn Agreed.add(edit self, take checked: Checked, report: fn(Loss)) fails Dispute 
     @frames += 1
     @samples += call.frame.count
 
-    // This is reservoir sampling, which gives every frame the same chance of being kept.
+    // An empty frame has nothing to unpack, so timing it would only measure the call.
+    if call.frame.count == 0 { continue }
+
+    // This is reservoir sampling, which gives each of the others the same chance of being kept.
+    @frames_with_samples += 1
     if @timed.size < max_timed_frames {
       @timed.push(call)
-    } else if edit @timed.get(@rng.below(@frames)) is some(slot) {
+    } else if edit @timed.get(@rng.below(@frames_with_samples)) is some(slot) {
       slot = call
     }
   }
