@@ -44,3 +44,12 @@ test "a disagreement names the first sample that differs" {
     fast: "light 0 at time 4101",
   }
 }
+
+test "a disagreement tells -0 from 0" {
+  zero = Sample { time: 136, sensor: :temperature, value: 0.0 }
+  minus_zero = Sample { ..zero, value: -0.0 }
+  expect require_same(accepted([minus_zero]), accepted([zero])) fails Disagreement {
+    plain: "temperature -0 at time 136",
+    fast: "temperature 0 at time 136",
+  }
+}

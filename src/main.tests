@@ -136,6 +136,81 @@ test "unpack prints a 16-bit float that isn't a finite number" with scenarios {
   })
 }
 
+test "unpack keeps the sign of a 16-bit float's zero, with either unpacker" with scenarios {
+  with_sessions(() => {
+    write_hex("zeros.hub", [
+      "48554231163e0e5008000270080e0000400b000000",
+      "4855423102153b3f040001100a1f000040",
+      "485542315e700056040001100e27000000",
+    ])
+
+    stdout = """
+      time,sensor,value
+      136,temperature,-0
+      138,temperature,0
+      164,humidity,-0
+      229,humidity,0
+
+      """
+
+    expect run_command("unpack zeros.hub") == CommandResult { stdout }
+    expect run_command("unpack zeros.hub --plain") == CommandResult { stdout }
+  })
+}
+
+test "-0 has a sign, but an integer's 0 and a NaN whose sign bit is set don't" with scenarios {
+  with_sessions(() => {
+    write_hex("signs.hub", [
+      "485542310e66792504000130020e00007f",
+      "485542315600533904000170060e00007e",
+      "485542315877713304000140120e00005e",
+      "48554231640f483904000170160e000140",
+      "48554231713b020f040001501a08000000",
+      "485542317c2c171004000160200c000000",
+      "485542314228687004000120260e000040",
+    ])
+
+    stdout = """
+      time,sensor,value
+      36,temperature,NaN
+      104,temperature,-Infinity
+      293,temperature,-1
+      360,temperature,-1.1920929e-7
+      422,accel_x,0
+      519,light,0
+      611,temperature,-0
+
+      """
+
+    expect run_command("unpack signs.hub") == CommandResult { stdout }
+  })
+}
+
+test "a repeated frame is accepted again, a turn later" with scenarios {
+  with_sessions(() => {
+    frame = "4855423119091515040001303f2e000040"
+    write_hex("twice.hub", [frame, frame])
+    expect run_command("unpack twice.hub")
+      == CommandResult { stdout: "time,sensor,value\n1016,temperature,-0\n5112,temperature,-0\n" }
+  })
+}
+
+test "where two frames would share a byte, the earlier one keeps it" with scenarios {
+  with_sessions(() => {
+    write_hex("shared.hub", [
+      "485542316a7b5c0104000120020e0000",  // Its last byte is the next one's first.
+      "48554231182261440300011014150028",
+      "485542314228687004000120260e000040",
+    ])
+
+    expect run_command("unpack shared.hub") == CommandResult {
+      exit_code: 1,
+      stdout: "time,sensor,value\n35,temperature,-0.00048828125\n611,temperature,-0\n",
+      stderr: "hubbench: shared.hub: rejected 15 bytes at offset 17: no frame starts there\n",
+    }
+  })
+}
+
 fn summary(name: Str, rejections: Int) -> Text {
   """
     {name}: the unpackers agree on every frame
