@@ -63,5 +63,7 @@ fn describe(answer: Answer) -> Text {
 }
 
 fn describe_sample(sample: Sample) -> Text {
-  "{sample.sensor.name} {sample.value} at time {sample.time}"
+  // Interpolation would print -0 as 0.
+  value = if sample.value.bits() == 0x8000_0000 { "-0" } else { "{sample.value}" }
+  "{sample.sensor.name} {value} at time {sample.time}"
 }

@@ -256,8 +256,8 @@ inline fn choose_pieces(tag: Tag, value: F32) -> (u32, u32) {
   integer_tail = magnitude % 1000 + (if thousands == 0 { 0 } else { first_padded_tail })
   half_tail = first_half_tail + u32(F16.from_f32(value).bits() & 0x7fff)
 
-  // Neither -0 nor a NaN prints a sign.
-  head = first_heads[tag] + 2 * thousands + (if value < 0.0 { 1 } else { 0 })
+  // The sign bit is set for -0. It's clear for every NaN, since `bits` gives them all one pattern.
+  head = first_heads[tag] + 2 * thousands + (value.bits() >> 31)
   (head, if is_half { half_tail } else { integer_tail })
 }
 

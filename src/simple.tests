@@ -47,7 +47,9 @@ fn decode(sensor: Sensor, field: Int) -> F32 {
 pub fn csv_rows(samples: [Sample]) -> Text {
   var rows = ""
   for sample in samples {
-    rows.add("{sample.time},{sample.sensor.name},{sample.value}\n")
+    is_minus_zero = sample.value == 0.0 and F32(1).copysign(sample.value) < 0.0
+    value = if is_minus_zero { "-0" } else { "{sample.value}" }
+    rows.add("{sample.time},{sample.sensor.name},{value}\n")
   }
 
   rows
