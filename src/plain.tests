@@ -23,6 +23,12 @@ test "a header's reading that's behind the clock is in the next turn" {
   expect unpack(worked_frame(), 4091).at(0).time == 8191
 }
 
+test "a sample has its own time, sensor and value, down to the sign of a zero" {
+  samples = unpack(Frame { count: 2, reading: 135, payload: [14, 0, 0, 0x40, 11, 0, 0, 0] }, 0)
+  expect samples.list().map(sample => (sample.time, sample.sensor, sample.value.bits()))
+    == [(136, :temperature, 0x8000_0000), (138, :temperature, 0)]
+}
+
 test "a payload that's cut anywhere runs short" {
   var cut = worked_frame()
   cut.payload.truncate(each(0..11))
