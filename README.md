@@ -28,7 +28,7 @@ Sessions are streamed and shared among all cores, or as many as `STET_CORES` say
 Each rejection is reported on standard error with its offset, and the rest of the session is still read. The exit code is 0 for a clean session, 1 if anything was rejected, 2 for a wrong command line, a file that can't be read or output that can't be written, and 3 if the unpackers disagree.
 
 ## The format
-A session is a file of frames, each a 13-byte header and a payload. Numbers are little-endian, and fields are packed lowest bit first.
+This is the hub's format, checksum included. A session is a file of frames, each a 13-byte header and a payload. Numbers are little-endian, and fields are packed lowest bit first.
 
 | Header field | Bits |
 |-|-|
@@ -50,7 +50,7 @@ Each sample is a 3-bit tag, a 12-bit counter delta and a value. Every bit after 
 
 Times are in ticks of the counter, which wraps every 4,096. A frame begins at the first time, from the end of the frame before (or from 0), at which the counter shows its header's reading. Each sample then adds its delta, where 0 means 4,096.
 
-The counter can't say how many turns went by in a frame that's rejected or missing, so **times after a lost frame may be early by a multiple of 4,096.** A frame that's missing altogether, or repeated, isn't reported. NOTES.md has these among its open questions.
+The counter can't say how many turns went by in a frame that's rejected or missing, and hubbench doesn't guess, so **times after a lost frame may be early by a multiple of 4,096.** Frames aren't numbered, so one that's missing altogether, or repeated, isn't reported. A repeated frame is accepted again, by the usual rule for the clock, which can make later times late by whole turns.
 
 ## What's proved
 **Unpacking a frame,** for every count, reading and payload (src/model.stet says what the bits mean):
