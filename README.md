@@ -75,6 +75,8 @@ The counter can't say how many turns went by in a frame that's rejected or missi
 **`bench`:**
 - Asking for one unpacker runs that one, and not the other.
 - The check on a frame's two answers passes only if they're identical.
+- A sample that's taken from an answer, as it is for a disagreement's message, has its own time, sensor and value, down to the sign of a zero.
+- Every frame that's kept for timing has a sample. Each accepted frame with samples, in a batch that passes its check, adds one to their number, up to 1,000, and no other frame does.
 - A session's report and timings are only printed once its comparison has passed. After a disagreement, the outcome is the one with exit code 3, whatever the other sessions give.
 - The outcome is only one with exit code 0 or 1 if all that it printed was written.
 
@@ -84,6 +86,8 @@ The proofs take the standard library's claims as given, and don't cover running 
 - The code that connects those parts (`batches.fold` and `printer.print`): that a session has one timeline, that every batch is handed on once and in order, that the cores never get stuck, and that a failed read or write is reported. Simulations vary the order of the cores, and make reads and writes fail. `bench` also checks the clock between batches on every session, against the plain unpacker's.
 - That each listed rejection is printed, and its wording.
 - That `bench` gives every frame to both unpackers and compares their answers, that each row of its timings is for the unpacker that it names, and that `unpack` uses the one you chose. These tests make one unpacker go wrong or seem slow, since the real two never differ. They also check a disagreement's whole message and its exit code.
+- That the timed frames are drawn evenly, and that the report gives their number.
+- That every finite value's bits can be read back from the CSV and from a disagreement's message, so that no two values of a sensor print the same, not even `-0` and `0`. The tests try every value of every sensor.
 - The sensor table, that all 65,536 16-bit floats have their IEEE values, the reports, the other exit codes and `generate`.
 - Speed and size: test/run.sh tries 100 MB, slow/load.sh times 1 GB, and slow/gigabytes.sh tries 3 GB.
 
