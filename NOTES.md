@@ -13,6 +13,10 @@ None.
 7. Exit code 0 or 1 means that I have all of the output.
 8. Every frame that's timed has a sample, and the number timed is the number of accepted frames with samples, up to 1,000.
 9. Two different finite values of a sensor never print the same, and -0 differs from 0.
+10. Every chosen sample is counted in exactly one row of the summary, and each row's figures are exactly those of its samples, on any number of cores.
+11. With any choice, `unpack` gives me just those rows of the full CSV that meet it, unchanged.
+12. Whatever I choose, the whole session is read and every rejection is reported.
+13. Memory doesn't grow with a session's length, even in a summary with `--every 1`.
 
 ## Other rules
 - Each file is a session of its own, and its clock starts again. An empty file is a clean session.
@@ -21,6 +25,9 @@ None.
 - Frames never share a byte. Where two would, as when a frame ends in `H` and loses just that byte, the earlier one keeps it, and what's left of the later one is reported as damage.
 - Values are printed as they were recorded, with no scaling. A 16-bit float has just enough digits to read back exactly as a 32-bit one, as in `0.099975586` or `5.9604645e-8`, and -0 prints as `-0`. One that isn't finite is a sample like any other, and prints as `NaN`, `Infinity` or `-Infinity`. A disagreement's message shows values just as the CSV does.
 - A file is read as far as the size that it had when it was opened. A pipe is read about 32 KB at a time, so rows from a live hub come late, and Ctrl-C drops those that are waiting.
+- If `--from` or `--to` is repeated, a sample has to meet each one, and no `--from` may be greater than any `--to`. If `--every` is repeated, the last one counts.
+- A summary prints a window's rows once the session's clock reaches the window's last tick, or the session ends. A rejection is reported after the rows of the windows that had ended by then, and before the rest. If a read fails, the window that was still open isn't printed.
+- A summary's row counts the rejections before its last chosen sample, whether or not that one is finite.
 - With several sessions, `bench` carries on after one that fails, and exits with the highest code. It gives up on a session at its first disagreement, and reports no damage beyond it.
 - `generate` replaces its output file, whole or not at all. If it's interrupted, a hidden `.saving~` file is left beside that one, until the next `generate` to the same name.
 - Closing the pipe on its standard output ends any command with 141.
