@@ -2,6 +2,9 @@ import cli
 import io
 import system
 import ./bench { Dispute }
+import ./choice { Choice }
+import ./counter { Time }
+import ./frame { Sensor }
 import ./printer
 import ./recording
 import ./synthetic
@@ -15,7 +18,23 @@ type Command =
 type Sessions = List<cli.File> where it.size > 0
 
 data UnpackOptions {
-  plain: Bool,  // use the bit-by-bit unpacker
+  plain: Bool,                // use the bit-by-bit unpacker
+  sensors: List<SensorName>,  // choose this sensor, spelled as in the CSV
+  from: List<Time>,           // choose times of T or later
+  to: List<Time>,             // choose times before T
+} where from.all(first => to.all(end => first <= end)), "--from is greater than --to"
+
+fn UnpackOptions.choice(self) -> Choice { Choice(@sensors.map(name => name.sensor), @from, @to) }
+
+// For a plain Sensor, std/cli would list and accept `accel-x`, which isn't how the CSV spells it.
+data SensorName { sensor: Sensor }
+
+SensorName is Shown, FromText {
+  misfit = "must be one of {Sensor.all.map(sensor => sensor.name).join(", ")}"
+
+  fn text(self) -> Text { @sensor.name }
+
+  fn read(text: Str) -> SensorName? { SensorName { sensor: try Sensor.from_name(text) } }
 }
 
 data GenerateOptions {
@@ -25,7 +44,11 @@ data GenerateOptions {
 }
 
 Command is cli.Cli
-UnpackOptions is cli.Cli
+
+UnpackOptions is cli.Cli {
+  sensors as "--sensor NAME", from as "--from T", to as "--to T"
+}
+
 GenerateOptions is cli.Cli { out as "-o --out FILE" }
 
 // How a command ended. A higher code is worse.
@@ -84,6 +107,7 @@ fn print_samples(file: cli.File, options: UnpackOptions) -> Outcome {
   losses = printer.print(
     io.reader(file.path()),
     if options.plain { :plain } else { :fast },
+    options.choice(),
     loss => complain("{file.text()}: {loss}"),
   )
 

@@ -211,6 +211,74 @@ test "where two frames would share a byte, the earlier one keeps it" with scenar
   })
 }
 
+// Seven samples of three sensors, from time 2,047 to a little past 8,250.
+const mixed_frames: List<Str> = [
+  "485542315e2a0b42290003007d45016d11004b00441f" + "00".repeat(32),
+  "485542316e605f7e170001000020007f0f" + "00".repeat(19),
+  "4855423119735c471500010001050029" + "00".repeat(18),
+  "485542311d05621e040001000230000500",
+  "485542317518571c0b000100035000020000000000000000",
+]
+
+const noise = "6e6f697365"
+
+test "unpack prints just the chosen rows, and reports damage beyond them" with scenarios {
+  with_sessions(() => {
+    write_hex("s.hub", mixed_frames + [noise])
+    choice = "--sensor accel_x --sensor battery --from 2048 --to 8230"
+    expect run_command("unpack s.hub {choice}{each("", " --plain")}") == CommandResult {
+      exit_code: 1,
+      stdout: "time,sensor,value\n2048,battery,88\n4100,accel_x,-258\n8208,battery,82\n",
+      stderr: "hubbench: s.hub: rejected 5 bytes at offset 165: no frame starts there\n",
+    }
+  })
+}
+
+test "a sample has to meet every option, in any order and however often" with scenarios {
+  (options, rows) = each(
+    ("--sensor battery", "8193,battery,100\n16385,battery,100\n"),
+    ("--from 12289", "12289,temperature,21.5\n16385,battery,100\n"),
+    ("--to 4097", "4095,accel_x,-1\n"),
+    (
+      "--sensor battery --to 12287 --sensor accel_x --sensor battery",
+      "4095,accel_x,-1\n8193,battery,100\n",
+    ),
+    ("--from 8193 --from 0 --to 8194 --to 4611686018427387904", "8193,battery,100\n"),
+    ("--sensor light", ""),
+    ("--from 4095 --to 4095", ""),
+    ("--to 0", ""),
+    ("--from 4611686018427387904", ""),
+  )
+
+  with_sessions(() => {
+    expect run_command("unpack damaged {options}")
+      == CommandResult { exit_code: 1, stdout: "time,sensor,value\n" + rows, stderr: damage_report }
+  })
+}
+
+fn expect_refused(command: Str, option: Str) {
+  result = run_command(command)
+  expect result.exit_code == 2 and result.stdout == "" and result.stderr.contains(option)
+}
+
+test "a wrong choice exits with 2, names its option and prints nothing" with scenarios {
+  command = "unpack"
+  with_sessions(() => {
+    write_hex("s.hub", mixed_frames)
+    expect_refused("{command} s.hub --from 4097 --to 4096", "--from")
+    expect_refused("{command} s.hub --from 9 --from 1 --to 5 --to 20", "--from")
+    for name in ["wind", "accel-x", "Light", "4", "light,battery"] {
+      expect_refused("{command} s.hub --sensor {name}", "--sensor")
+    }
+
+    for number in ["-1", "4611686018427387905", "99999999999999999999", "1.5", "1e3", "x", ""] {
+      for option in ["--from", "--to"] {
+        expect_refused("{command} s.hub {option} {number}", option)
+      }
+    }
+  })
+}
+
 fn summary(name: Str, rejections: Int) -> Text {
   """
     {name}: the unpackers agree on every frame

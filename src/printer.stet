@@ -1,7 +1,10 @@
-// Prints a session's samples as CSV. All cores make rows, and take turns to write them out.
+// Prints a session's chosen samples as CSV. All cores make rows, and take turns to write them out.
 import io
 import ./batches
+import ./choice { Choice }
 import ./csv_rows { Writer }
+import ./frame { Samples }
+import ./model
 import ./recording { Loss }
 import ./timeline { Batch, Entry }
 import ./unpackers { Unpacker }
@@ -13,14 +16,19 @@ type Page { rows: Writer, losses: List<(Size, Loss)> }
   }
 
 // Returns how many losses it reported.
-pub fn print(take input: io.Reader, unpacker: Unpacker, report: concurrent fn(Loss)) -> Int {
+pub fn print(
+  take input: io.Reader,
+  unpacker: Unpacker,
+  choice: Choice,
+  report: concurrent fn(Loss),
+) -> Int {
   write(csv_rows.heading)
   with SpareWriters = WriterPool {} {
     batches.fold(
       input,
       unpacker,
       0,
-      (take batch) => lay_out(batch),
+      (take batch) => lay_out(batch, choice),
       (edit losses, take page) => {
         page.print(report)
         losses += page.losses.size
@@ -30,16 +38,20 @@ pub fn print(take input: io.Reader, unpacker: Unpacker, report: concurrent fn(Lo
   }
 }
 
-fn lay_out(batch: Batch) -> Page {
-  // Each entry gives either a row for each of its samples, or a loss at that place in the rows.
-  claim result.rows.bytes() == rows_in(batch.entries, batch.entries.size)
-  claim places_of(result.losses) == losses_in(batch.entries, batch.entries.size)
+fn lay_out(take batch: Batch, choice: Choice) -> Page {
+  spec entries = (old batch).entries
+
+  // Each entry gives either a row for each of its chosen samples, or a loss at that place in the
+  // rows.
+  claim result.rows.bytes() == rows_in(entries, choice, entries.size)
+  claim places_of(result.losses) == losses_in(entries, choice, entries.size)
 
   var rows = SpareWriters.get(), losses = List<(Size, Loss)>()
-  for n, entry in batch.entries {
-    proof timeline.samples_are_plausible(batch, n)
-    if entry.content is :unpacked(_, :accepted(samples)) { rows.add(samples) }
+  spec whole = batch
+  for n, entry in take batch.into_entries() {
+    proof timeline.samples_are_plausible(whole, n)
     if entry.loss() is some(loss) { losses.push((rows.size, loss)) }
+    if take entry.content is :unpacked(_, :accepted(samples)) { rows.add(choice.pick(samples)) }
   }
 
   Page { rows, losses }
@@ -86,13 +98,25 @@ WriterPool is SpareWriters {
 }
 
 // The rows for the first `n` entries.
-spec fn rows_in(entries: [Entry], n: Int) -> [u8] {
+spec fn rows_in(entries: [Entry], choice: Choice, n: Int) -> [u8] {
   require n <= entries.size
   decreases n
 
   if n <= 0 { return [] }
-  :unpacked(_, :accepted(samples)) = entries[n - 1].content else return rows_in(entries, n - 1)
-  rows_in(entries, n - 1) + csv_rows.rows_for(samples, 0, samples.count())
+  :unpacked(_, :accepted(samples)) =
+    entries[n - 1].content else return rows_in(entries, choice, n - 1)
+  rows_in(entries, choice, n - 1) + chosen_rows(samples, choice, samples.count())
+}
+
+// Those of the full CSV's rows for the first `n` samples that meet the choice.
+spec fn chosen_rows(samples: Samples, choice: Choice, n: Int) -> [u8] {
+  require n <= samples.count()
+  decreases n
+
+  if n <= 0 { return [] }
+  is_chosen = choice.has(model.time_at(samples, n - 1), samples.tags[n - 1])
+  chosen_rows(samples, choice, n - 1)
+    + (if is_chosen { csv_rows.rows_for(samples, n - 1, n) } else { [] })
 }
 
 // Where a loss comes in the rows, and which of the session's bytes it's about.
@@ -103,13 +127,13 @@ spec fn places_of(losses: [(Size, Loss)]) -> [Place] {
 }
 
 // The places of those of the first `n` entries that aren't accepted frames.
-spec fn losses_in(entries: [Entry], n: Int) -> [Place] {
+spec fn losses_in(entries: [Entry], choice: Choice, n: Int) -> [Place] {
   require n <= entries.size
   decreases n
 
   if n <= 0 { return [] }
   entry = entries[n - 1]
-  if entry.content is :unpacked(_, :accepted(_)) { return losses_in(entries, n - 1) }
-  position = rows_in(entries, n - 1).size
-  losses_in(entries, n - 1) + [Place { position, offset: entry.offset, size: entry.size }]
+  if entry.content is :unpacked(_, :accepted(_)) { return losses_in(entries, choice, n - 1) }
+  position = rows_in(entries, choice, n - 1).size
+  losses_in(entries, choice, n - 1) + [Place { position, offset: entry.offset, size: entry.size }]
 }

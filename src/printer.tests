@@ -6,7 +6,7 @@ with Fs, Disk, FileInfo, FileControl = FakeDisk.new(), Stdout = FakeStdout.new()
 
 // Prints each loss among the rows, as `simple.unpack_session` does.
 fn print_session() -> Int {
-  print(io.reader("session"), :fast, loss => write("lost {loss.size} at {loss.offset}\n"))
+  print(io.reader("session"), :fast, Choice(), loss => write("lost {loss.size} at {loss.offset}\n"))
 }
 
 // Returns what it should print as. Each batch has a frame, some junk, another frame and more junk.
@@ -37,7 +37,7 @@ test "the cores may make their pages in any order" {
 test "a read or a write that fails isn't taken for the end of the session" {
   rows = save_session(4).lines().filter(line => not line.starts_with("lost")).join("\n") + "\n"
   simulate(() => {
-    losses = print(io.reader("session"), :fast, _ => {}) catch io.Error(_) {
+    losses = print(io.reader("session"), :fast, Choice(), _ => {}) catch io.Error(_) {
       expect Stdout.out == rows.bytes.first_items(Stdout.out.size)
       return
     }

@@ -55,6 +55,17 @@ pub fn csv_rows(samples: [Sample]) -> Text {
   rows
 }
 
+pub fn is_chosen(
+  sample: Sample,
+  sensors: [Sensor],
+  from: [counter.Time],
+  to: [counter.Time],
+) -> Bool {
+  (sensors.is_empty() or sensors.has(sample.sensor))
+    and from.all(time => sample.time >= time)
+    and to.all(time => sample.time < time)
+}
+
 // Unpacks a whole session in order. Each line is a sample's row, or the offset and size of a loss.
 pub fn unpack_session(bytes: [u8]) -> Text {
   io.save("simple", bytes)
