@@ -78,6 +78,26 @@ test "the cores may take their turns in any order" {
   simulate(only: [], () => { expect unpack_file(:fast, 1) == expected })
 }
 
+test "each batch knows how many losses came before it" {
+  _ = save_awkward_session()
+  batch_size = each(1, 30)
+  simulate(only: [], () => {
+    total = fold(
+      io.reader("session"),
+      :fast,
+      0,
+      (take batch) => batch,
+      (edit losses, take batch) => {
+        expect batch.earlier_losses == losses
+        losses += batch.entries.count(entry => entry.loss() is not none)
+      },
+      batch_size,
+    )
+
+    expect total == 4
+  })
+}
+
 data Stop {}
 
 test "a failure ends the fold, though later batches are waiting for the clock" {

@@ -15,6 +15,8 @@ import ./unpackers { Unpacker }
 pub data Entry { offset: Size, size: Size, content: Content }
 pub type Content = unpacked(Frame, Answer) | damaged(Damage)
 
+pub fn Entry.is_loss(self) -> Bool { @content is not :unpacked(_, :accepted(_)) }
+
 // Says why these bytes gave no samples, unless they're a frame that was accepted.
 pub fn Entry.loss(self) -> Loss? {
   claim (result is none) == (@content is :unpacked(_, :accepted(_)))
@@ -60,7 +62,9 @@ pub fn Draft.of(take pieces: List<Piece>, unpacker: Unpacker) -> Draft {
 }
 
 // The session's clock showed `earliest` before the first entry, and `end` after the last.
+// `earlier_losses` counts those of all the batches before it.
 pub type Batch {
+  pub readonly earlier_losses: Size,
   pub readonly earliest: Time,
   pub readonly end: Time,
   pub readonly entries: List<Entry>,
@@ -77,25 +81,27 @@ pub spec fn Batch.is_from(self, draft: Draft) -> Bool {
 }
 
 // `history` has the entries of every batch so far.
-pub type Timeline { time: Time, pub readonly history: ProofOnly<List<Entry>> }
+pub type Timeline { time: Time, losses: Size, pub readonly history: ProofOnly<List<Entry>> }
   // Together they're just what one clock would give, running from the session's start.
   claim is_timed(@history, 0, @time)
+  claim @losses == @history.count(entry => entry.is_loss())
 
 pub fn Timeline.new() -> Timeline {
   claim result.history.size == 0
 
-  Timeline { time: 0, history: proof_only([]) }
+  Timeline { time: 0, losses: 0, history: proof_only([]) }
 }
 
 pub fn Timeline.append(edit self, take draft: Draft) -> Batch {
   claim result.earliest == old @time and result.end == @time
+  claim result.earlier_losses == (old @history).count(entry => entry.is_loss())
   claim identical(@history, old @history + result.entries)
   claim result.is_from(draft)
 
   spec drafted = draft.entries
   Draft { entries: undelayed, start, end: last } = take draft
   var entries = undelayed
-  earliest = @time
+  (earliest, earlier_losses) = (@time, @losses)
   delay = if start is some(first) { counter.time_of_reading(first, earliest) - first } else { 0 }
   for n in 0..entries.size {
     // Nothing changes but the samples' start.
@@ -108,7 +114,8 @@ pub fn Timeline.append(edit self, take draft: Draft) -> Batch {
   proof delay_gives_true_times(drafted, entries, earliest, delay)
   proof timed_entries_join(@history, entries, 0, earliest)
   (@time, @history) = (end, proof_only(@history + entries))
-  Batch { earliest, end, entries }
+  @losses += entries.count(entry => entry.is_loss())
+  Batch { earlier_losses, earliest, end, entries }
 }
 
 // A session's timestamps rise strictly, wherever its batches were cut. Sample `m` of entry `i` is
