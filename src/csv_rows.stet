@@ -101,6 +101,13 @@ pub fn Writer.add(edit self, samples: Samples) {
   }
 }
 
+// Adds a value just as a row shows it, without the rest of the row.
+pub fn add_value(edit out: List<u8>, tag: Tag, value: F32) {
+  (head, tail) = choose_pieces(tag, value)
+  out.extend(heads.texts[head][Sensor.all[tag].name.size + 2..heads.sizes[head]])
+  out.extend(tails.texts[tail][..tails.sizes[tail] - 1])
+}
+
 // Some samples whose times differ only in their last `digit_count` digits. It's usually a whole
 // frame. `first_ending` is the number that those digits make in the first sample's time.
 data Run { from: Size, to: Size, leading: Text, digit_count: DigitCount, first_ending: u32 }

@@ -7,13 +7,18 @@ import ./counter { Time }
 import ./frame { Sensor }
 import ./printer
 import ./recording
+import ./summary
 import ./synthetic
+import ./unpackers { Unpacker }
+import ./windows
 
 // Unpacks a sensor hub's sessions, and benchmarks the table-driven unpacker against the plain one.
 type Command =
   | bench(sessions: Sessions)                 // check that both unpackers agree, and time them
   | unpack(session: cli.File, UnpackOptions)  // print a session's samples as CSV
-  | generate(GenerateOptions)                 // write a made-up session
+  // print each sensor's count, range and mean as CSV
+  | summary(session: cli.File, UnpackOptions, SummaryOptions)
+  | generate(GenerateOptions)  // write a made-up session
 
 type Sessions = List<cli.File> where it.size > 0
 
@@ -23,6 +28,10 @@ data UnpackOptions {
   from: List<Time>,           // choose times of T or later
   to: List<Time>,             // choose times before T
 } where from.all(first => to.all(end => first <= end)), "--from is greater than --to"
+
+fn UnpackOptions.unpacker(self) -> Unpacker {
+  if @plain { :plain } else { :fast }
+}
 
 fn UnpackOptions.choice(self) -> Choice { Choice(@sensors.map(name => name.sensor), @from, @to) }
 
@@ -37,6 +46,12 @@ SensorName is Shown, FromText {
   fn read(text: Str) -> SensorName? { SensorName { sensor: try Sensor.from_name(text) } }
 }
 
+data SummaryOptions {
+  every: Every?,  // cut time into windows of N ticks
+}
+
+type Every = Int where 1 <= it <= 1 << 62
+
 data GenerateOptions {
   out: cli.File,          // where to write it
   frames: Size = 10_000,  // how many frames, of about 1.8 KB each
@@ -49,6 +64,7 @@ UnpackOptions is cli.Cli {
   sensors as "--sensor NAME", from as "--from T", to as "--to T"
 }
 
+SummaryOptions is cli.Cli
 GenerateOptions is cli.Cli { out as "-o --out FILE" }
 
 // How a command ended. A higher code is worse.
@@ -106,8 +122,20 @@ fn bench_sessions(files: Sessions) -> Outcome {
 fn print_samples(file: cli.File, options: UnpackOptions) -> Outcome {
   losses = printer.print(
     io.reader(file.path()),
-    if options.plain { :plain } else { :fast },
+    options.unpacker(),
     options.choice(),
+    loss => complain("{file.text()}: {loss}"),
+  )
+
+  if losses == 0 { :clean } else { :damaged }
+}
+
+fn print_summary(file: cli.File, options: UnpackOptions, every: Every?) -> Outcome {
+  losses = summary.print(
+    io.reader(file.path()),
+    options.unpacker(),
+    options.choice(),
+    every else windows.whole_session,
     loss => complain("{file.text()}: {loss}"),
   )
 
@@ -133,6 +161,7 @@ fn run(command: Command) -> Outcome {
   outcome = match command {
     :bench(files) => bench_sessions(files)
     :unpack(file, options) => print_samples(file, options)
+    :summary(file, options, cut) => print_summary(file, options, cut.every)
     :generate(options) => generate(options)
   }
 

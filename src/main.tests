@@ -262,7 +262,7 @@ fn expect_refused(command: Str, option: Str) {
 }
 
 test "a wrong choice exits with 2, names its option and prints nothing" with scenarios {
-  command = "unpack"
+  command = each("unpack", "summary")
   with_sessions(() => {
     write_hex("s.hub", mixed_frames)
     expect_refused("{command} s.hub --from 4097 --to 4096", "--from")
@@ -279,7 +279,138 @@ test "a wrong choice exits with 2, names its option and prints nothing" with sce
   })
 }
 
-fn summary(name: Str, rejections: Int) -> Text {
+const summary_heading = "start,sensor,count,nonfinite,min,mean,max,rejections\n"
+
+fn summary_of(rows: [Str]) -> Text { summary_heading + rows.map(row => "{row}\n").join("") }
+
+test "without --every, the session is one window" with scenarios {
+  stdout = summary_of([
+    "0,accel_x,3,0,-258,-81.333333,10,0",
+    "0,light,1,0,1000,1000.000000,1000,0",
+    "0,battery,3,0,82,86.666667,90,0",
+  ])
+
+  with_sessions(() => {
+    write_hex("s.hub", mixed_frames)
+    expect run_command("summary s.hub") == CommandResult { stdout }
+    expect run_command("summary s.hub --every 4611686018427387904") == CommandResult { stdout }
+    expect run_command("summary empty") == CommandResult { stdout: summary_heading }
+  })
+}
+
+test "windows begin at multiples of N, wherever frames begin or the counter wraps" with scenarios {
+  stdout = summary_of([
+    "0,battery,1,0,90,90.000000,90,0",
+    "2048,battery,1,0,88,88.000000,88,0",
+    "4096,accel_x,1,0,-258,-258.000000,-258,0",
+    "4096,light,1,0,1000,1000.000000,1000,0",
+    "8192,accel_x,2,0,4,7.000000,10,0",
+    "8192,battery,1,0,82,82.000000,82,0",
+  ])
+
+  with_sessions(() => {
+    write_hex("s.hub", mixed_frames)
+    expect run_command("summary s.hub --every 2048") == CommandResult { stdout }
+  })
+}
+
+test "a summary of zeros, halves, and values that are tiny, huge or not finite" with scenarios {
+  stdout = summary_of([
+    "0,temperature,2,0,-0,0.000000,0,0",
+    "0,humidity,2,2,,,,0",
+    "1000,temperature,2,1,-0.0078125,-0.007813,-0.0078125,0",
+    "1000,humidity,1,0,-1.1920929e-7,0.000000,-1.1920929e-7,0",
+    "2000,temperature,3,0,-49152,0.002604,49152,0",
+  ])
+
+  with_sessions(() => {
+    write_hex("s.hub", [
+      "4855423123407a6b08000100011600000000000000",
+      "48554231133c0c15280001000216000040" + "00".repeat(36),
+      "4855423134364c3608000100031700003f00000000",
+      "485542310f707e6509000100041700003e0000000000",
+      "48554231564a2d3e240001003f16000050" + "00".repeat(32),
+      "48554231106f480e15000100401600007e" + "00".repeat(17),
+      "4855423165062e6d0600010041170001400000",
+      "4855423168316d5d2f0001007d1600003d" + "00".repeat(43),
+      "48554231560e541a060001007e160000100000",
+      "48554231115023280a0001007f1600007d000000000000",
+    ])
+
+    expect run_command("summary s.hub --every 1000") == CommandResult { stdout }
+  })
+}
+
+test "each row counts the rejections before its own last sample" with scenarios {
+  stdout = summary_of([
+    "0,accel_x,1,0,-258,-258.000000,-258,0",
+    "0,light,1,0,1000,1000.000000,1000,0",
+    "0,battery,2,0,88,89.000000,90,0",
+    "5000,accel_x,2,0,4,7.000000,10,2",
+    "5000,battery,1,0,82,82.000000,82,1",
+  ])
+
+  with_sessions(() => {
+    (frames, short) = (mixed_frames, "485542315541247b040002400220003200")
+    write_hex("s.hub", [
+      frames[0],
+      frames[1],
+      short,
+      frames[2],
+      frames[3],
+      noise,
+      frames[4],
+      "48554231",
+    ])
+    stderr = run_command("unpack s.hub").stderr
+    expect stderr.lines().count(line => line.contains("rejected")) == 3
+    expect run_command("summary s.hub --every 5000{each("", " --plain")}")
+      == CommandResult { exit_code: 1, stdout, stderr }
+  })
+}
+
+test "a summary covers just the chosen samples, and its windows don't move" with scenarios {
+  stdout = summary_of([
+    "0,accel_x,1,0,-258,-258.000000,-258,0",
+    "0,battery,1,0,88,88.000000,88,0",
+    "5000,accel_x,1,0,10,10.000000,10,0",
+    "5000,battery,1,0,82,82.000000,82,0",
+  ])
+
+  with_sessions(() => {
+    write_hex("s.hub", mixed_frames)
+    choice = "--sensor battery --sensor accel_x --sensor battery --from 2048 --to 8250"
+    expect run_command("summary s.hub --every 5000 {choice}") == CommandResult { stdout }
+    expect run_command("summary s.hub --from 4096 --to 4096")
+      == CommandResult { stdout: summary_heading }
+    expect run_command("summary damaged --to 1")
+      == CommandResult { exit_code: 1, stdout: summary_heading, stderr: damage_report }
+  })
+}
+
+test "summary uses the table-driven unpacker, unless it's given --plain" with scenarios {
+  culprit = each(Unpacker.all)
+  with Unpackers = Faulty { culprit, reading: 4090 } {
+    with_sessions(() => {
+      right = "0,accel_x,2,0,-1,-1.000000,-1,0"
+      expect run_command("summary good").stdout.contains(right) == (culprit is :plain)
+      expect run_command("summary good --plain").stdout.contains(right) == (culprit is :fast)
+    })
+  }
+}
+
+test "a wrong --every or a missing file exits with 2, and prints no summary" with scenarios {
+  with_sessions(() => {
+    for number in ["0", "-1", "4611686018427387905", "1.5", "x", ""] {
+      expect_refused("summary good --every {number}", "--every")
+    }
+
+    expect_refused("unpack good --every 1", "--every")
+    expect_refused("summary x", "x: no such file or folder")
+  })
+}
+
+fn bench_report(name: Str, rejections: Int) -> Text {
   """
     {name}: the unpackers agree on every frame
     frames accepted  2
@@ -295,7 +426,7 @@ test "bench sums up a session, and then times both unpackers" with scenarios {
   with_sessions(() => {
     result = run_command("bench good")
     expect result.exit_code == 0 and result.stderr == ""
-    expect result.stdout.starts_with(summary("good", rejections: 0))
+    expect result.stdout.starts_with(bench_report("good", rejections: 0))
     expect result.stdout.contains("\nplain ") and result.stdout.contains("\ntable ")
   })
 }
@@ -357,8 +488,8 @@ test "bench starts each session afresh, and exits with the worst outcome" with s
   with_sessions(() => {
     result = run_command("bench damaged good")
     expect result.exit_code == 1 and result.stderr == damage_report
-    expect result.stdout.starts_with(summary("damaged", rejections: 5))
-    expect result.stdout.contains(summary("good", rejections: 0))
+    expect result.stdout.starts_with(bench_report("damaged", rejections: 5))
+    expect result.stdout.contains(bench_report("good", rejections: 0))
 
     after_missing = run_command("bench x damaged")
     expect after_missing.exit_code == 2
@@ -477,6 +608,8 @@ test "lost output gives exit code 2, unless the unpackers disagree"
   (command, usual_code) = each(
     ("unpack good", 0),
     ("unpack damaged", 1),
+    ("summary good", 0),
+    ("summary damaged --every 5000", 1),
     ("bench good", 0),
     ("bench damaged", 1),
     ("bench damaged good", 1),

@@ -30,7 +30,7 @@ pub fn print(
       0,
       (take batch) => lay_out(batch, choice),
       (edit losses, take page) => {
-        page.print(report)
+        print_with_losses(page.rows.bytes(), page.losses, report)
         losses += page.losses.size
         SpareWriters.put(take page.rows)
       },
@@ -58,23 +58,23 @@ fn lay_out(take batch: Batch, choice: Choice) -> Page {
 }
 
 // Reports each loss between the rows on either side of it.
-fn Page.print(self, report: fn(Loss)) fails io.Error {
-  claim if succeeds { io.printed() == @rows.bytes() } except [report]
+pub fn print_with_losses(rows: [u8], losses: [(Size, Loss)], report: fn(Loss)) fails io.Error {
+  claim if succeeds { io.printed() == rows } except [report]
 
   var written = 0
-  for n, (position, loss) in @losses {
-    invariant written == (if n == 0 { 0 } else { @losses[n - 1].0 })
-    invariant io.printed() == @rows.bytes()[..written]
+  for n, (position, loss) in losses {
+    invariant written == (if n == 0 { 0 } else { losses[n - 1].0 })
+    invariant io.printed() == rows[..written]
 
-    write(@rows.bytes()[written..position])
+    write(rows[written..position])
     written = position
     report(loss)
   }
 
-  write(@rows.bytes()[written..])
+  write(rows[written..])
 }
 
-fn write(bytes: [u8]) { io.with_stdout(add => add(bytes)) }
+pub fn write(bytes: [u8]) { io.with_stdout(add => add(bytes)) }
 
 // A new writer would have to clear its buffer, which takes longer than printing to an old one.
 port SpareWriters {

@@ -1,0 +1,100 @@
+// Prints a session's summary as CSV.
+import io
+import ./batches
+import ./choice { Choice }
+import ./csv_rows
+import ./frame { Sensor }
+import ./printer
+import ./recording { Loss }
+import ./unpackers { Unpacker }
+import ./windows { Length, Row, Summary, Tally }
+
+const heading = "start,sensor,count,nonfinite,min,mean,max,rejections\n"
+
+// The text of a tally's rows, and its losses among them, each with the size of the text before it.
+type Page { tally: Tally, text: List<u8>, losses: List<(Size, Loss)> }
+
+// Returns how many losses it reported.
+pub fn print(
+  take input: io.Reader,
+  unpacker: Unpacker,
+  choice: Choice,
+  length: Length,
+  report: concurrent fn(Loss),
+  batch_size: Size = batches.usual_size,
+) -> Int {
+  require batch_size > 0
+
+  printer.write(heading)
+  (summary, losses) = batches.fold(
+    input,
+    unpacker,
+    (Summary(length), 0),
+    (take batch) => lay_out(Tally.of(batch, choice, length)),
+    (edit state, take page) => {
+      for loss in page.tally.early_losses { report(loss) }
+      print_rows(state.0.join(page.tally))
+      printer.print_with_losses(page.text, page.losses, report)
+      state.1 += page.tally.early_losses.size + page.losses.size
+    },
+    batch_size,
+  )
+
+  print_rows(summary.last_rows())
+  losses
+}
+
+fn lay_out(take tally: Tally) -> Page {
+  var text = List<u8>(), losses = List<(Size, Loss)>(), done = 0
+  for (rows_before, loss) in tally.losses {
+    add_rows(edit text, tally.rows[done..rows_before])
+    done = rows_before
+    losses.push((text.size, loss))
+  }
+
+  add_rows(edit text, tally.rows[done..])
+  Page { tally, text, losses }
+}
+
+fn print_rows(rows: [Row]) {
+  var text = List<u8>()
+  add_rows(edit text, rows)
+  printer.write(text)
+}
+
+fn add_rows(edit text: List<u8>, rows: [Row]) {
+  for row in rows {
+    add_number(edit text, row.start, ',')
+    text.extend(Sensor.all[row.tag].name)
+    text.push(',')
+    add_number(edit text, row.figures.count, ',')
+    add_number(edit text, row.figures.nonfinite, ',')
+    if row.figures.spread() is some(spread) {
+      csv_rows.add_value(edit text, row.tag, spread.min)
+      text.push(',')
+      add_millionths(edit text, spread.mean_millionths)
+      text.push(',')
+      csv_rows.add_value(edit text, row.tag, spread.max)
+      text.push(',')
+    } else {
+      text.extend(",,,")
+    }
+
+    add_number(edit text, row.figures.rejections, '\n')
+  }
+}
+
+fn add_number(edit text: List<u8>, number: Int, separator: u8) {
+  text.extend_number(number, 10)
+  text.push(separator)
+}
+
+fn add_millionths(edit text: List<u8>, millionths: Int) {
+  if millionths < 0 { text.push('-') }
+  text.extend_number(millionths.abs() / 1_000_000, 10)
+
+  // A leading 1 keeps the fraction's zeros, and then makes way for the point.
+  point = text.size
+  text.extend_number(1_000_000 + millionths.abs() % 1_000_000, 10)
+  text[point] = '.'
+}
