@@ -28,6 +28,17 @@ test "rows and losses come in the session's order, though writers are used again
   expect Stdout.out.utf8() == expected[..]
 }
 
+test "a choice keeps just its own rows, and every loss in its place" {
+  _ = save_session(40)
+  (from, to) = (each(0, 6000, 200_000), each(200_000, 300_001, 1 << 62))
+  _ = print(io.reader("session"), :fast, Choice([:light], [from], [to]), loss => {
+    write("lost {loss.size} at {loss.offset}\n")
+  })
+
+  expected = simple.unpack_chosen(io.read("session"), sample => from <= sample.time < to)
+  expect Stdout.out.utf8() == (csv_rows.heading + expected)[..]
+}
+
 test "the cores may make their pages in any order" {
   expected = save_session(4)
   expect simulate(only: [], () => print_session()) == 8

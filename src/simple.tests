@@ -1,4 +1,4 @@
-// The program as it was before it was tuned, for tests to compare the real one with.
+// The program as it would be if it weren't tuned, for tests to compare the real one with.
 import half { F16 }
 import io
 import ./counter
@@ -44,12 +44,16 @@ fn decode(sensor: Sensor, field: Int) -> F32 {
   }
 }
 
+fn is_minus_zero(value: F32) -> Bool { value == 0.0 and F32(1).copysign(value) < 0.0 }
+
+fn value_text(value: F32) -> Text {
+  if is_minus_zero(value) { "-0" } else { "{value}" }
+}
+
 pub fn csv_rows(samples: [Sample]) -> Text {
   var rows = ""
   for sample in samples {
-    is_minus_zero = sample.value == 0.0 and F32(1).copysign(sample.value) < 0.0
-    value = if is_minus_zero { "-0" } else { "{sample.value}" }
-    rows.add("{sample.time},{sample.sensor.name},{value}\n")
+    rows.add("{sample.time},{sample.sensor.name},{value_text(sample.value)}\n")
   }
 
   rows
@@ -66,25 +70,105 @@ pub fn is_chosen(
     and to.all(time => sample.time < time)
 }
 
-// Unpacks a whole session in order. Each line is a sample's row, or the offset and size of a loss.
-pub fn unpack_session(bytes: [u8]) -> Text {
+// An accepted frame, with the clock after it, or a line that gives the offset and size of a loss.
+type Event = accepted(List<Sample>, Int) | lost(Text)
+
+fn read_session(bytes: [u8]) -> List<Event> {
   io.save("simple", bytes)
-  var input = io.reader("simple"), time = 0, lines = ""
+  var input = io.reader("simple"), time = 0, events = List<Event>()
   while recording.next_piece(edit input) is some(piece) {
-    loss = "lost {piece.size} at {piece.offset}\n"
+    loss = Event.lost("lost {piece.size} at {piece.offset}\n")
     :intact(frame) = piece.content else {
-      lines.add(loss)
+      events.push(loss)
       continue
     }
 
     samples = unpack(frame, time) catch _ {
-      lines.add(loss)
+      events.push(loss)
       continue
     }
 
     time = samples.last()?.time else counter.time_of_reading(frame.reading, time)
-    lines.add(csv_rows(samples))
+    events.push(:accepted(samples, time))
+  }
+
+  events
+}
+
+// Unpacks a whole session in order. Each line is a sample's row, or the offset and size of a loss.
+pub fn unpack_session(bytes: [u8]) -> Text { unpack_chosen(bytes, _ => true) }
+
+pub fn unpack_chosen(bytes: [u8], is_wanted: fn(Sample) -> Bool) -> Text {
+  var lines = ""
+  for event in read_session(bytes) {
+    match event {
+      :accepted(samples, _) => lines.add(csv_rows(samples.filter(is_wanted)))
+      :lost(line) => lines.add(line)
+    }
   }
 
   lines
+}
+
+// A chosen sample, with its window's start and the number of rejections before it.
+data Placed { sample: Sample, start: Int, rejections: Int }
+
+// Each line is a summary's row, or a loss, which follows the rows of the windows that have ended.
+pub fn summarize(bytes: [u8], length: Int?, is_wanted: fn(Sample) -> Bool) -> Text {
+  var lines = "", waiting = List<Placed>(), rejections = 0, clock = 0
+  for event in read_session(bytes) {
+    match event {
+      :accepted(samples, end) => {
+        clock = end
+        for sample in samples.filter(is_wanted) {
+          start = if length is some(n) { sample.time / n * n } else { 0 }
+          waiting.push(Placed { sample, start, rejections })
+        }
+      }
+      :lost(line) => {
+        ended = waiting.count(placed => length is some(n) and placed.start + (n - 1) <= clock)
+        lines.add(summary_rows(waiting[..ended]) + line)
+        waiting.remove_range(0, ended)
+        rejections += 1
+      }
+    }
+  }
+
+  lines + summary_rows(waiting)
+}
+
+fn summary_rows(all: [Placed]) -> Text {
+  var rows = ""
+  groups = all.group_by(placed => (placed.start, Int(placed.sample.sensor)))
+  for (start, tag) in groups.keys().sorted() {
+    group = groups.get((start, tag)) else panic("it's one of the keys")
+    finite = group
+      .map(placed => placed.sample.value)
+      .filter(value => value.is_finite())
+      .sorted_by(value => (value, not is_minus_zero(value)))
+
+    cells = if finite.is_empty() {
+      ",,"
+    } else {
+      "{value_text(finite[0])},{mean_text(finite)},{value_text(finite[finite.size - 1])}"
+    }
+
+    rows.add("{start},{Sensor.all[tag].name},{group.size},{group.size - finite.size},{cells},")
+    rows.add("{group[group.size - 1].rejections}\n")
+  }
+
+  rows
+}
+
+// Any value is a whole number of 2^-30ths, which an F64 holds exactly.
+fn mean_text(values: [F32]) -> Text {
+  var sum = i128(0)
+  for value in values {
+    sum += (F64(value) * F64(1 << 30)).to_int() else panic("it's finite")
+  }
+
+  (dividend, divisor) = (sum.abs() * 1_000_000, i128(values.size) * (1 << 30))
+  rounded = Int(dividend / divisor) + Int(2 * (dividend % divisor) >= divisor)
+  sign = if sum < 0 and rounded > 0 { "-" } else { "" }
+  "{sign}{rounded / 1_000_000}.{(rounded % 1_000_000).zero_pad(6)}"
 }

@@ -1,0 +1,148 @@
+import random
+import system { FakeDisk, FakeStdout }
+import ./counter { Ticks, Time }
+import ./frame { Frame }
+import ./packer { RawSample, pack }
+import ./simple
+
+with Fs, Disk, FileInfo, FileControl = FakeDisk.new(), Stdout = FakeStdout.new()
+
+// Prints each loss among the rows, as `simple.summarize` does.
+fn printed(choice: Choice, length: Int?, batch_size: Size) -> Text {
+  before = Stdout.out.size
+  losses = print(
+    io.reader("session"),
+    :fast,
+    choice,
+    length else windows.whole_session,
+    loss => printer.write("lost {loss.size} at {loss.offset}\n"),
+    batch_size,
+  )
+
+  text = Stdout.out[before..].utf8_lossy()
+  expect losses == text.count("lost")
+  text
+}
+
+fn expect_simple_summary(
+  length: Int?,
+  batch_size: Size,
+  sensors: [Sensor] = [],
+  from: [Time] = [],
+  to: [Time] = [],
+) {
+  expected = simple.summarize(io.read("session"), length, sample => {
+    simple.is_chosen(sample, sensors, from, to)
+  })
+
+  expect printed(Choice(sensors, from, to), length, batch_size) == heading + expected
+}
+
+type Part = good(Ticks, List<RawSample>) | short(Ticks) | junk
+
+fn save_session(parts: [Part]) {
+  io.save("session", parts.flat_map(part => match part {
+    :good(reading, samples) => recording.encode(pack(reading, samples))
+    :short(reading) => recording.encode(Frame { count: 1, reading, payload: [] })
+    :junk => concat(["junk"])
+  }))
+}
+
+test "any session, in windows and batches of any size" (parts: List<Part>, length: u16?, size: u8) {
+  save_session(parts)
+  expect_simple_summary(length.map(n => Int(n) + 1), Int(size) + 1)
+}
+
+test "long sessions with any values, and any choice" (seed: Int, sensors: List<Sensor>) {
+  var rng = random.new(seed), parts = List<Part>()
+  for _ in 0..20 {
+    longest_delta = 1 << rng.between(1, 12)
+    samples = List.filled_by(rng.below(1 << rng.between(0, 8)), _ => RawSample {
+      sensor: Sensor.all[rng.below(8)],
+      delta: rng.below(longest_delta),
+      field: i32(rng.below(1 << 19)),
+    })
+
+    parts.push(
+      if rng.chance(0.2) { :short(rng.below(4096)) } else { :good(rng.below(4096), samples) }
+    )
+  }
+
+  save_session(parts)
+  (length, batch_size) = (1 + rng.below(1 << rng.between(0, 20)), rng.between(1, 1000))
+  from = rng.below(100_000)
+  expect_simple_summary(length, batch_size)
+  expect_simple_summary(length, batch_size, sensors, [from], [from + rng.below(500_000)])
+}
+
+// Frames end just before, on and after the last tick of small windows, some with losses behind
+// them.
+fn save_awkward_session() {
+  light = RawSample { sensor: :light, delta: 1, field: 9 }
+  nan = RawSample { sensor: :humidity, delta: 1, field: 0x7e00 }
+  save_session([
+    :junk,
+    :good(0, [nan, light]),
+    :short(9),
+    :good(2, [RawSample { ..light, field: 4 }]),
+    :junk,
+    :good(3, [nan]),
+    :good(5, []),
+    :short(0),
+    :good(5, [light, RawSample { ..nan, field: 0x8000 }, light]),
+    :junk,
+    :good(4095, []),
+    :short(7),
+    :good(4095, [light]),
+    :junk,
+  ])
+}
+
+test "a batch may end after any piece, and a window at any tick" {
+  save_awkward_session()
+  length: Int? = each(1, 2, 3, 4, 5, 6, 7, 8, 9, 4095, 4096, 4097, 1 << 62, none)
+  for batch_size in 1..200 by 6 { expect_simple_summary(length, batch_size) }
+}
+
+test "a loss follows the rows of the windows that have ended, and no others" {
+  light = RawSample { sensor: :light, delta: 1, field: 9 }
+  save_session([:good(7, [light]), :junk, :good(9, []), :junk, :good(9, [light]), :junk])
+  expect printed(Choice(), 10, each(1, 1000)).lines()[1..] == [
+    "lost 4 at 17",
+    "0,light,1,0,9,9.000000,9,0",
+    "lost 4 at 34",
+    "lost 4 at 55",
+    "10,light,1,0,9,9.000000,9,2",
+  ]
+}
+
+test "the cores may make their tallies in any order" {
+  save_awkward_session()
+  length = each(1, 4, 5000)
+  expected = heading + simple.summarize(io.read("session"), length, _ => true)
+  expect simulate(only: [], () => printed(Choice(), length, 1)) == expected
+}
+
+test "a read or a write that fails leaves no row with only some of its samples" {
+  save_awkward_session()
+  io.save("session", io.read("session") + List.filled(100_000, u8(0)) + io.read("session"))
+  lines = simple.summarize(io.read("session"), 6000, _ => true).lines()
+  rows = heading + lines.filter(line => not line.starts_with("lost")).join("\n") + "\n"
+  simulate(() => {
+    _ = print(io.reader("session"), :fast, Choice(), 6000, _ => {}, 40) catch io.Error(_) {
+      expect Stdout.out == rows.bytes.first_items(Stdout.out.size)
+      return
+    }
+
+    expect Stdout.out == rows.bytes
+  })
+}
+
+test "every value of every sensor is its own min, mean and max" {
+  sensor = each(Sensor.all)
+  for fields in List.filled_by(1 << sensor.width, field => field).chunks(4000) {
+    frame = pack(0, fields.map(field => RawSample { sensor, delta: 1, field: i32(field) }))
+    io.save("session", recording.encode(frame))
+    expect_simple_summary(1, batches.usual_size)
+  }
+}
