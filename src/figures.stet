@@ -1,14 +1,18 @@
 // What a summary says about some of a sensor's samples. Every figure is kept exactly, so it makes
 // no difference how the samples were shared out before their figures were merged.
+import ./frame { Tag, tag_bits }
 
 // The smallest 16-bit float is 2^-24, so any finite value is a whole number of these units.
 const units_in_one = 1 << 24
 
+// Vector code prepares this many values at a time.
+const lanes = 64
+
 // `sum` is in units. It, `lowest` and `highest` cover the finite values. Those two hold
 // `ordered_bits`, which put -0 below 0.
 pub type Figures {
-  pub readonly count: Size = 0,
-  pub readonly nonfinite: Size = 0,
+  pub readonly count: Int = 0,
+  pub readonly nonfinite: Int = 0,
   pub readonly rejections: Size = 0,
   sum: i128 = 0,
   lowest: u32 = u32.max_value(),
@@ -17,14 +21,34 @@ pub type Figures {
 
 pub fn Figures.new() -> Figures { Figures {} }
 
-// Adds a later sample, which has this many rejections before it.
-pub fn Figures.add(edit self, value: F32, rejections: Size) {
+// Each sensor's figures.
+pub type ByTag = [Figures; 1 << tag_bits]
+
+// Adds some later samples, which all have this many rejections before them.
+pub simd fn add_samples(edit by_tag: ByTag, tags: [Tag], values: [F32], rejections: Size) {
+  require tags.size == values.size
+
+  var ranks = [u32(0); lanes], units = [0; lanes]
+  for first in 0..values.size by lanes {
+    end = min(first + lanes, values.size)
+    (some_tags, some_values) = (tags[first..end], values[first..end])
+    for k, value in some_values {
+      (ranks[k], units[k]) = (value.ordered_bits(), units_of(value))
+    }
+
+    for k, tag in some_tags {
+      by_tag[tag].add(some_values[k], ranks[k], units[k], rejections)
+    }
+  }
+}
+
+inline fn Figures.add(edit self, value: F32, rank: u32, units: Int, rejections: Size) {
   @count += 1
   @rejections = rejections
   if value.is_finite() {
-    @sum += units_of(value)
-    @lowest = min(@lowest, value.ordered_bits())
-    @highest = max(@highest, value.ordered_bits())
+    @sum += units
+    @lowest = min(@lowest, rank)
+    @highest = max(@highest, rank)
   } else {
     @nonfinite += 1
   }
@@ -40,9 +64,12 @@ pub fn Figures.merge(edit self, later: Figures) {
   @highest = max(@highest, later.highest)
 }
 
-// Multiplying by a power of two never rounds.
-fn units_of(value: F32) -> Int {
-  (value * F32(units_in_one)).to_int() else panic("a sensor's finite values have at most 24 bits")
+// Vectors only convert floats to 32-bit integers, so this takes two steps, and neither rounds. The
+// clamps only change a value that isn't finite, whose result is unused.
+inline fn units_of(value: F32) -> Int {
+  whole = i32(value.to_int_clamped(-(1 << 24), 1 << 24))
+  fraction = (value - F32(whole)) * F32(units_in_one)
+  Int(whole) * units_in_one + i32(fraction.to_int_clamped(-units_in_one, units_in_one))
 }
 
 // The figures for the finite values. The mean is rounded to millionths.

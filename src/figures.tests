@@ -2,9 +2,15 @@ import half { F16 }
 
 const tiniest = F16.from_bits(1).to_f32()
 
+fn Figures.add_values(edit self, values: [F32], rejections: Size) {
+  var by_tag: ByTag = [self; 8]
+  add_samples(edit by_tag, List<Tag>.filled(values.size, 6), values, rejections)
+  self = by_tag[6]
+}
+
 fn figures_of(values: [F32]) -> Figures {
   var figures = Figures()
-  for value in values { figures.add(value, 0) }
+  figures.add_values(values, 0)
   figures
 }
 
@@ -51,13 +57,25 @@ test "every finite 16-bit float is summed exactly, and is ordered from -65,504 t
   }
 }
 
+test "every integer that a sensor can give is summed exactly" {
+  for n in -4096..1 << 19 { expect units_of(F32(n)) == n * (1 << 24) }
+}
+
+test "counts around a block's size" {
+  count = each(1, 63, 64, 65, 128, 129, 4095)
+  figures = figures_of(List.filled_by(count, n => F32(n + 1)))
+  expect figures.count == count
+  expect figures.spread()
+    == Spread { min: 1.0, mean_millionths: (count + 1) * 500_000, max: F32(count) }
+}
+
 test "merging gives the same figures, wherever the samples were cut" (samples: List<(u16, u8)>) {
   for cut in 0..=samples.size {
     var whole = Figures(), earlier = Figures(), later = Figures()
     for n, (bits, rejections) in samples {
-      whole.add(F16.from_bits(bits).to_f32(), rejections)
+      whole.add_values([F16.from_bits(bits).to_f32()], rejections)
       edit part = if n < cut { earlier } else { later }
-      part.add(F16.from_bits(bits).to_f32(), rejections)
+      part.add_values([F16.from_bits(bits).to_f32()], rejections)
     }
 
     earlier.merge(later)
@@ -79,7 +97,7 @@ test "a mean stays exact for billions of samples, though huge and tiny values ar
   // Their mean is exactly 0.0078125, and one more tiny value among billions tips it either way.
   for (extra, expected) in [(0.0078125 + tiniest, 7813), (0.0078125 - tiniest, 7812)] {
     var figures = doubled([65_504.0], doublings)
-    figures.add(extra, 0)
+    figures.add_values([extra], 0)
     figures.merge(doubled([0.0234375], doublings))
     figures.merge(doubled([-65_504.0], doublings))
     expect figures.count == 3 * (1 << doublings) + 1

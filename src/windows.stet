@@ -5,7 +5,7 @@
 // The windows at its two ends may reach into other batches, so the Summary joins those in order.
 import ./choice { Choice }
 import ./counter { Time }
-import ./figures { Figures }
+import ./figures { ByTag, Figures, add_samples }
 import ./frame { Samples, Tag, tag_bits }
 import ./recording { Loss }
 import ./timeline { Batch }
@@ -18,8 +18,7 @@ pub type Length = Int where 1 <= it <= whole_session
 
 pub data Row { start: Int, tag: Tag, figures: Figures }
 
-// It has figures for each tag.
-type Window { start: Int, figures: [Figures; 1 << tag_bits] }
+type Window { start: Int, figures: ByTag }
 
 // Returns an empty window.
 fn window_at(time: Int, length: Length) -> Window {
@@ -76,10 +75,22 @@ fn Tally.add_loss(edit self, take loss: Loss) {
 }
 
 fn Tally.add(edit self, samples: Samples, rejections: Size) {
-  for n in 0..samples.count() {
-    @move_to(samples.start + Int(samples.ticks[n]))
-    @open.figures[samples.tags[n]].add(samples.values[n], rejections)
+  var from = 0
+  while from < samples.count() {
+    decreases samples.count() - from
+
+    @move_to(samples.start + Int(samples.ticks[from]))
+    to = end_of_run(samples, from, @length - (samples.start - @open.start))
+    add_samples(edit @open.figures, samples.tags[from..to], samples.values[from..to], rejections)
+    from = to
   }
+}
+
+// Returns the first sample after `from` whose tick isn't below `limit`, or else their count.
+fn end_of_run(samples: Samples, from: Size, limit: Int) -> Size {
+  later = samples.ticks[from + 1..]
+  if Int(later.last() else 0) < limit { return samples.count() }
+  from + 1 + later.partition_point(tick => Int(tick) < limit)
 }
 
 // Ends the open window if `time` is past it.
