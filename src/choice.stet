@@ -1,12 +1,22 @@
 // Which of a session's samples the user wants.
 import ./counter { Time }
 import ./frame { Samples, Sensor, Tag, by_tag, tag_bits }
+import ./model
 
 // `sensors` has an entry for each tag. `to` is the first time that's too late.
 pub type Choice { sensors: [Bool; 1 << tag_bits], from: Time, to: Int }
 
-// A sample has to be from one of the sensors, unless there are none, and to meet every bound.
 pub fn Choice.new(sensors: [Sensor] = [], from: [Time] = [], to: [Time] = []) -> Choice {
+  // A sample has to be from one of the sensors, unless there are none, and to meet every bound.
+  claim every time: Time {
+    every tag: Tag {
+      result.has(time, tag)
+        == ((sensors.size == 0 or sensors.has(Sensor.all[tag]))
+          and (every first in from { time >= first })
+          and (every end in to { time < end }))
+    }
+  }
+
   Choice {
     sensors: by_tag(sensor => sensors.is_empty() or sensors.has(sensor)),
     from: from.max() else 0,
@@ -16,12 +26,43 @@ pub fn Choice.new(sensors: [Sensor] = [], from: [Time] = [], to: [Time] = []) ->
 
 // Drops the samples that aren't chosen.
 pub fn Choice.pick(self, take samples: Samples) -> Samples {
-  has_all = @sensors.all(is_chosen => is_chosen) and @from <= samples.start and samples.end() < @to
-  if has_all { return samples }
+  proved require model.are_plausible(samples)
+  claim never panics
+  claim @is_pick(result, old samples) and model.are_plausible(result)
+  claim model.end_of(result) <= model.end_of(old samples)
 
+  has_all = @sensors.all(is_chosen => is_chosen) and @from <= samples.start and samples.end() < @to
+  if has_all {
+    prove every n in 0..=samples.count() { @count_in(samples, n) == n }
+    return samples
+  }
+
+  spec all = samples
   Samples { start, ticks: all_ticks, tags: all_tags, values: all_values } = take samples
   var ticks = all_ticks, tags = all_tags, values = all_values, kept = 0
   for n in 0..ticks.size {
+    // The chosen samples so far are at the front, and those from `n` on haven't been touched.
+    invariant kept == @count_in(all, n)
+    invariant every i in n..all.count() {
+      ticks[i] == all.ticks[i] and tags[i] == all.tags[i] and identical(values[i], all.values[i])
+    }
+
+    invariant every i in 0..n {
+      if @has_sample(all, i) {
+        k = @count_in(all, i)
+        k < kept
+          and ticks[k] == all.ticks[i]
+          and tags[k] == all.tags[i]
+          and identical(values[k], all.values[i])
+      }
+    }
+
+    invariant every k in 0..kept {
+      ticks[k] <= model.ticks_after(all, n)
+        and model.can_hold(Sensor.all[tags[k]], values[k])
+        and (every m in 0..k { ticks[m] < ticks[k] })
+    }
+
     // Sensors come in no order, so a branch would often be mispredicted.
     (tick, tag, value) = (ticks[n], tags[n], values[n])
     (ticks[kept], tags[kept], values[kept]) = (tick, tag, value)
@@ -36,3 +77,33 @@ pub fn Choice.pick(self, take samples: Samples) -> Samples {
 }
 
 pub spec fn Choice.has(self, time: Int, tag: Tag) -> Bool { @sensors[tag] and @from <= time < @to }
+
+pub spec fn Choice.has_sample(self, samples: Samples, n: Int) -> Bool {
+  require 0 <= n < samples.count()
+
+  @has(model.time_at(samples, n), samples.tags[n])
+}
+
+// How many of the first `n` samples are chosen.
+pub spec fn Choice.count_in(self, samples: Samples, n: Int) -> Int {
+  require n <= samples.count()
+  decreases n
+  claim 0 <= result <= max(n, 0)
+
+  if n <= 0 { 0 } else { @count_in(samples, n - 1) + Int(@has_sample(samples, n - 1)) }
+}
+
+// Whether `picked` has just the chosen samples, unchanged and in their order.
+pub spec fn Choice.is_pick(self, picked: Samples, samples: Samples) -> Bool {
+  picked.start == samples.start
+    and picked.count() == @count_in(samples, samples.count())
+    and (every n in 0..samples.count() {
+      if @has_sample(samples, n) {
+        k = @count_in(samples, n)
+        k < picked.count()
+          and picked.ticks[k] == samples.ticks[n]
+          and picked.tags[k] == samples.tags[n]
+          and identical(picked.values[k], samples.values[n])
+      }
+    })
+}

@@ -4,7 +4,6 @@ import ./batches
 import ./choice { Choice }
 import ./csv_rows { Writer }
 import ./frame { Samples }
-import ./model
 import ./recording { Loss }
 import ./timeline { Batch, Entry }
 import ./unpackers { Unpacker }
@@ -49,9 +48,17 @@ fn lay_out(take batch: Batch, choice: Choice) -> Page {
   var rows = SpareWriters.get(), losses = List<(Size, Loss)>()
   spec whole = batch
   for n, entry in take batch.into_entries() {
+    invariant rows.bytes() == rows_in(entries, choice, n)
+    invariant places_of(losses) == losses_in(entries, choice, n)
+
     proof timeline.samples_are_plausible(whole, n)
     if entry.loss() is some(loss) { losses.push((rows.size, loss)) }
-    if take entry.content is :unpacked(_, :accepted(samples)) { rows.add(choice.pick(samples)) }
+    if take entry.content is :unpacked(_, :accepted(samples)) {
+      spec all = samples
+      picked = choice.pick(samples)
+      proof picked_rows_are_chosen(picked, all, choice, all.count())
+      rows.add(picked)
+    }
   }
 
   Page { rows, losses }
@@ -114,9 +121,18 @@ spec fn chosen_rows(samples: Samples, choice: Choice, n: Int) -> [u8] {
   decreases n
 
   if n <= 0 { return [] }
-  is_chosen = choice.has(model.time_at(samples, n - 1), samples.tags[n - 1])
+  is_chosen = choice.has_sample(samples, n - 1)
   chosen_rows(samples, choice, n - 1)
     + (if is_chosen { csv_rows.rows_for(samples, n - 1, n) } else { [] })
+}
+
+proof fn picked_rows_are_chosen(picked: Samples, samples: Samples, choice: Choice, n: Int) {
+  require choice.is_pick(picked, samples), 0 <= n <= samples.count()
+  decreases n
+  claim choice.count_in(samples, n) <= picked.count()
+    and csv_rows.rows_for(picked, 0, choice.count_in(samples, n)) == chosen_rows(samples, choice, n)
+
+  if n > 0 { picked_rows_are_chosen(picked, samples, choice, n - 1) }
 }
 
 // Where a loss comes in the rows, and which of the session's bytes it's about.

@@ -54,7 +54,9 @@ pub fn Tally.of(take batch: Batch, choice: Choice, length: Length) -> Tally {
   (earliest, end) = (batch.earliest, batch.end)
   var tally = Tally { length, earliest, end, open: window_at(earliest + 1, length) }
   var rejections = batch.earlier_losses
-  for entry in take batch.into_entries() {
+  spec whole = batch
+  for n, entry in take batch.into_entries() {
+    proof timeline.samples_are_plausible(whole, n)
     if entry.loss() is some(loss) {
       tally.add_loss(loss)
       rejections += 1
