@@ -1,6 +1,9 @@
 // What a summary says about some of a sensor's samples. Every figure is kept exactly, so it makes
 // no difference how the samples were shared out before their figures were merged.
-import ./frame { Tag, tag_bits }
+part proofs/figures
+
+import ./frame { Samples, Tag, tag_bits }
+import ./points { Point, point_at, points_of }
 
 // The smallest 16-bit float is 2^-24, so any finite value is a whole number of these units.
 const units_in_one = 1 << 24
@@ -19,25 +22,52 @@ pub type Figures {
   highest: u32 = 0,
 }
 
-pub fn Figures.new() -> Figures { Figures {} }
+pub fn Figures.new() -> Figures {
+  claim result.totals() == no_totals()
+
+  Figures {}
+}
 
 // Each sensor's figures.
 pub type ByTag = [Figures; 1 << tag_bits]
 
 // Adds some later samples, which all have this many rejections before them.
-pub simd fn add_samples(edit by_tag: ByTag, tags: [Tag], values: [F32], rejections: Size) {
-  require tags.size == values.size
+pub simd fn add_samples(
+  edit by_tag: ByTag,
+  samples: Samples,
+  from: Size,
+  to: Size,
+  rejections: Size,
+) {
+  require from <= to <= samples.count()
+  claim are_added(by_tag, old by_tag, points_of(samples, rejections, from, to))
 
   var ranks = [u32(0); lanes], units = [0; lanes]
-  for first in 0..values.size by lanes {
-    end = min(first + lanes, values.size)
-    (some_tags, some_values) = (tags[first..end], values[first..end])
-    for k, value in some_values {
+  for first in from..to by lanes {
+    invariant are_added(by_tag, old by_tag, points_of(samples, rejections, from, first))
+
+    end = min(first + lanes, to)
+    (tags, values) = (samples.tags[first..end], samples.values[first..end])
+    for k, value in values {
+      invariant every i in 0..k {
+        ranks[i] == values[i].ordered_bits() and units[i] == units_of(values[i])
+      }
+
       (ranks[k], units[k]) = (value.ordered_bits(), units_of(value))
     }
 
-    for k, tag in some_tags {
-      by_tag[tag].add(some_values[k], ranks[k], units[k], rejections)
+    for k, tag in tags {
+      invariant are_added(by_tag, old by_tag, points_of(samples, rejections, from, first + k))
+
+      spec before = by_tag
+      by_tag[tag].add(values[k], ranks[k], units[k], rejections)
+      proof point_is_added(
+        by_tag,
+        before,
+        old by_tag,
+        points_of(samples, rejections, from, first + k),
+        point_at(samples, rejections, first + k),
+      )
     }
   }
 }
@@ -56,6 +86,8 @@ inline fn Figures.add(edit self, value: F32, rank: u32, units: Int, rejections: 
 
 // Adds the figures of some later samples.
 pub fn Figures.merge(edit self, later: Figures) {
+  claim @totals() == (old self).totals().plus(later.totals())
+
   @count += later.count
   @nonfinite += later.nonfinite
   if later.count > 0 { @rejections = later.rejections }
@@ -77,6 +109,9 @@ pub data Spread { min: F32, mean_millionths: Int, max: F32 }
 
 // Returns none if no value was finite.
 pub fn Figures.spread(self) -> Spread? {
+  claim (result is none) == (@count <= @nonfinite)
+  claim if result is some(spread) { is_spread(spread, @totals()) }
+
   finite = @count - @nonfinite
   if finite <= 0 { return none }
 

@@ -4,7 +4,9 @@ const tiniest = F16.from_bits(1).to_f32()
 
 fn Figures.add_values(edit self, values: [F32], rejections: Size) {
   var by_tag: ByTag = [self; 8]
-  add_samples(edit by_tag, List<Tag>.filled(values.size, 6), values, rejections)
+  ticks = List.filled_by(values.size, n => u32(n + 1))
+  samples = Samples { start: 0, ticks, tags: List<Tag>.filled(values.size, 6), values }
+  add_samples(edit by_tag, samples, 0, values.size, rejections)
   self = by_tag[6]
 }
 

@@ -83,7 +83,7 @@ fn Tally.add(edit self, samples: Samples, rejections: Size) {
 
     @move_to(samples.start + Int(samples.ticks[from]))
     to = end_of_run(samples, from, @length - (samples.start - @open.start))
-    add_samples(edit @open.figures, samples.tags[from..to], samples.values[from..to], rejections)
+    add_samples(edit @open.figures, samples, from, to, rejections)
     from = to
   }
 }
