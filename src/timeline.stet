@@ -165,6 +165,29 @@ pub proof fn samples_are_plausible(batch: Batch, n: Size) {
   }
 }
 
+// What the session's clock showed before entry `n`.
+pub spec fn Batch.clock_before(self, n: Int) -> Int {
+  require 0 <= n <= @entries.size
+
+  clock_after(@entries[..n], @earliest)
+}
+
+pub proof fn samples_follow_the_clock(batch: Batch, n: Size) {
+  require n < batch.entries.size
+  claim if batch.entries[n].content is :unpacked(_, :accepted(samples)) {
+    batch.clock_before(n) <= samples.start
+      and (every tick in samples.ticks { tick > 0 })
+      and batch.clock_before(n + 1) == model.end_of(samples)
+  } else {
+    batch.clock_before(n + 1) == batch.clock_before(n)
+  }
+
+  entry_is_answered(batch.entries, batch.earliest, n)
+  if batch.entries[n].content is :unpacked(frame, :accepted(samples)) {
+    model.ticks_rise(samples, frame.payload)
+  }
+}
+
 // Whether the entries are what one clock gives for their frames, as it runs from `earliest` to
 // `end`. Only a frame that's accepted moves it.
 pub spec fn is_timed(entries: [Entry], earliest: Int, end: Int) -> Bool {
