@@ -15,3 +15,7 @@ grep -q 'frames accepted  1,700,000' "$folder/report"
 samples=$(sed -n 's/^samples *//p' "$folder/report" | tr -d ,)
 rows=$("$PROGRAM" unpack "$folder/session" | wc -l)
 [ "$rows" -eq $((samples + 1)) ]
+
+# A summary's counts add up to the same number.
+counted=$("$PROGRAM" summary "$folder/session" --every 1000000 | awk -F, '{ n += $3 } END { print n }')
+[ "$counted" -eq "$samples" ]

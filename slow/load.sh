@@ -15,13 +15,17 @@ done
 # Runs a command, which has to report damage, and prints its time and its peak memory.
 measure() {
   code=0
-  env time -q -f "$1: %e s, %U s of CPU, %M KB" "$PROGRAM" "$1" "$session" 2> "$folder/err" || code=$?
+  env time -q -f "$*: %e s, %U s of CPU, %M KB" "$PROGRAM" "$@" "$session" 2> "$folder/err" || code=$?
   tail -n 1 "$folder/err" >&2
   [ "$code" -eq 1 ]
 }
 
 measure bench
 measure unpack > /dev/null
+measure unpack --sensor light > /dev/null
+measure summary > /dev/null
+measure summary --every 240000 > /dev/null  # A window has about 2,000 samples.
+measure summary --every 1 > /dev/null
 
 sum=$("$PROGRAM" unpack "$session" 2> /dev/null | cksum)
 [ "$sum" = "4140447594 7008264598" ] || { echo "the CSV has changed: $sum"; exit 1; }
