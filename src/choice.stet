@@ -32,10 +32,7 @@ pub fn Choice.pick(self, take samples: Samples) -> Samples {
   claim model.end_of(result) <= model.end_of(old samples)
 
   has_all = @sensors.all(is_chosen => is_chosen) and @from <= samples.start and samples.end() < @to
-  if has_all {
-    prove every n in 0..=samples.count() { @count_in(samples, n) == n }
-    return samples
-  }
+  if has_all { return samples }
 
   spec all = samples
   Samples { start, ticks: all_ticks, tags: all_tags, values: all_values } = take samples

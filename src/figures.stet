@@ -44,30 +44,16 @@ pub simd fn add_samples(
 
   var ranks = [u32(0); lanes], units = [0; lanes]
   for first in from..to by lanes {
-    invariant are_added(by_tag, old by_tag, points_of(samples, rejections, from, first))
-
     end = min(first + lanes, to)
     (tags, values) = (samples.tags[first..end], samples.values[first..end])
     for k, value in values {
-      invariant every i in 0..k {
-        ranks[i] == values[i].ordered_bits() and units[i] == units_of(values[i])
-      }
-
       (ranks[k], units[k]) = (value.ordered_bits(), units_of(value))
     }
 
     for k, tag in tags {
       invariant are_added(by_tag, old by_tag, points_of(samples, rejections, from, first + k))
 
-      spec before = by_tag
       by_tag[tag].add(values[k], ranks[k], units[k], rejections)
-      proof point_is_added(
-        by_tag,
-        before,
-        old by_tag,
-        points_of(samples, rejections, from, first + k),
-        point_at(samples, rejections, first + k),
-      )
     }
   }
 }

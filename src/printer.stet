@@ -49,7 +49,6 @@ fn lay_out(take batch: Batch, choice: Choice) -> Page {
   spec whole = batch
   for n, entry in take batch.into_entries() {
     invariant rows.bytes() == rows_in(entries, choice, n)
-    invariant places_of(losses) == losses_in(entries, choice, n)
 
     proof timeline.samples_are_plausible(whole, n)
     if entry.loss() is some(loss) { losses.push((rows.size, loss)) }

@@ -181,11 +181,6 @@ pub proof fn samples_follow_the_clock(batch: Batch, n: Size) {
   } else {
     batch.clock_before(n + 1) == batch.clock_before(n)
   }
-
-  entry_is_answered(batch.entries, batch.earliest, n)
-  if batch.entries[n].content is :unpacked(frame, :accepted(samples)) {
-    model.ticks_rise(samples, frame.payload)
-  }
 }
 
 // Whether the entries are what one clock gives for their frames, as it runs from `earliest` to

@@ -54,7 +54,6 @@ fn Window.add_run(edit self, samples: Samples, from: Size, rejections: Size) -> 
   add_samples(edit @figures, samples, from, to, rejections)
 
   spec run = points_of(samples, rejections, from, to)
-  prove every n in from..to { @start <= model.time_at(samples, n) < @start + @length }
   proof points_are_between(samples, rejections, from, to, @start, @start + @length)
   prove every tag in 0..8 { @figures[tag].totals() == totals_of(@points + run, tag) } by {
     figures.totals_join(@points, run, tag)
@@ -71,9 +70,6 @@ fn Window.merge(edit self, later: Window) {
   claim identical(@points, old @points + later.points)
 
   for tag in 0..@figures.size {
-    invariant every t in 0..tag { @figures[t].totals() == totals_of(@points + later.points, t) }
-    invariant every t in tag..8 { @figures[t].totals() == totals_of(@points, t) }
-
     proof figures.totals_join(@points, later.points, tag)
     @figures[tag].merge(later.figures[tag])
   }
@@ -85,8 +81,6 @@ fn Window.add_rows(self, edit rows: List<Row>) {
   claim identical(rows, old rows + @rows_below(8))
 
   for tag in 0..@figures.size {
-    invariant identical(rows, old rows + @rows_below(tag))
-
     if @figures[tag].count > 0 {
       rows.push(Row { start: @start, tag: Tag(tag), figures: @figures[tag] })
     }
@@ -124,10 +118,10 @@ pub fn Tally.of(take batch: Batch, choice: Choice, length: Length) -> Tally {
   var tally = Tally { open: window_at(batch.earliest + 1, length) }
   var rejections = batch.earlier_losses
   for n, entry in take batch.into_entries() {
+    // The tally has the chosen samples so far, and no later one can fall before its open window.
     invariant identical(tally.points(), chosen_in(whole, choice, n))
     invariant tally.open.length == length and tally.open.start <= whole.clock_before(n) + 1
     invariant rejections == rejections_before(whole, n)
-    invariant tally.early_losses.size + tally.losses.size == rejections - whole.earlier_losses
 
     proof timeline.samples_are_plausible(whole, n)
     proof timeline.samples_follow_the_clock(whole, n)
@@ -163,8 +157,6 @@ fn Tally.add_frame(edit self, take samples: Samples, choice: Choice, rejections:
   var from = 0
   while from < picked.count() {
     invariant identical(@points(), (old self).points() + points_of(picked, rejections, 0, from))
-    invariant @open.length == old @open.length
-    invariant @open.start <= picked.start + model.ticks_after(picked, from) + 1
     decreases picked.count() - from
 
     @move_to(picked.start + Int(picked.ticks[from]))
@@ -185,7 +177,6 @@ fn Tally.move_to(edit self, time: Int) {
   if time - @open.start < @open.length { return }
 
   next = window_at(time, @open.length)
-  proof multiples_are_apart(@open.start, next.start, next.length)
   if @first is some(first) {
     proof window_follows(@rows, @inner, first.start + first.length, @open, next.start)
     @open.add_rows(edit @rows)

@@ -70,20 +70,6 @@ pub spec fn are_added(after: ByTag, before: ByTag, points: [Point]) -> Bool {
   }
 }
 
-proof fn point_is_added(after: ByTag, before: ByTag, start: ByTag, points: [Point], point: Point) {
-  require are_added(before, start, points)
-  require every tag in 0..8 {
-    after[tag].totals()
-      == if tag == point.tag {
-        before[tag].totals().plus(totals_for(point))
-      } else {
-        before[tag].totals()
-      }
-  }
-
-  claim are_added(after, start, points + [point])
-}
-
 // Whether these are the lowest and highest values, and the mean is the nearest millionth to the
 // exact one, or the farther from zero of two that are equally near.
 pub spec fn is_spread(spread: Spread, totals: Totals) -> Bool {

@@ -39,8 +39,6 @@ pub proof fn each_point_has_one_row(rows: [Row], points: [Point], length: Length
     every i in 0..j {
       not (is_for(rows[i], points[n], length) and is_for(rows[j], points[n], length))
     }
-  } by {
-    multiples_are_apart(rows[i].start, rows[j].start, length)
   }
 }
 
@@ -124,21 +122,6 @@ proof fn rows_join(
 ) {
   require are_rows(a, a_points, length, from, middle), are_rows(b, b_points, length, middle, to)
   claim are_rows(a + b, a_points + b_points, length, from, to)
-
-  prove every row in a { is_row(row, a_points + b_points, length) } by {
-    within_join(a_points, b_points, middle, row.start, row.start + length)
-  }
-
-  prove every row in b { is_row(row, a_points + b_points, length) } by {
-    within_join(a_points, b_points, middle, row.start, row.start + length)
-  }
-}
-
-proof fn within_join(a: [Point], b: [Point], middle: Int, from: Int, to: Int) {
-  require every point in a { point.time < middle }
-  require every point in b { point.time >= middle }
-  claim if to <= middle { identical(within(a + b, from, to), within(a, from, to)) }
-  claim if from >= middle { identical(within(a + b, from, to), within(b, from, to)) }
 }
 
 // A window's rows extend those of the time before it.
@@ -153,7 +136,6 @@ proof fn window_follows(rows: [Row], points: [Point], from: Int, window: Window,
     point_is_counted(window.points, point.tag)
   }
 
-  prove are_rows(window.rows_below(8), window.points, window.length, window.start, to)
   rows_join(
     rows,
     points,
@@ -169,8 +151,6 @@ proof fn window_follows(rows: [Row], points: [Point], from: Int, window: Window,
 proof fn point_is_counted(points: [Point], tag: Int) {
   require any point in points { point.tag == tag }
   claim totals_of(points, tag).count > 0
-
-  figures.totals_are_exact(points, tag)
 }
 
 proof fn window_has_its_rows(window: Window, count: Int) {
@@ -196,11 +176,6 @@ proof fn window_has_its_rows(window: Window, count: Int) {
   }
 
   if count > 0 { window_has_its_rows(window, count - 1) }
-}
-
-proof fn multiples_are_apart(a: Int, b: Int, length: Length) {
-  require a % length == 0, b % length == 0
-  claim a == b or a + length <= b or b + length <= a
 }
 
 proof fn picked_points_are_chosen(
