@@ -6,6 +6,7 @@ Unpacks the bit-packed sessions that a sensor hub records. It has a plain bit-by
     tmp/hubbench generate --out tmp/demo.hub    # makes up a session of 18 MB
     tmp/hubbench bench tmp/demo.hub             # compares and times them; takes several files too
     tmp/hubbench unpack tmp/demo.hub | head     # prints time,sensor,value; --plain uses the reference
+    tmp/hubbench summary tmp/demo.hub           # prints each sensor's count, range and mean
 
 `bench` prints a report like this:
 
@@ -23,9 +24,35 @@ Unpacks the bit-packed sessions that a sensor hub records. It has a plain bit-by
 
 Every frame is compared. Up to 1,000 of the accepted frames that have samples, drawn evenly from the whole session, are then timed for half a second with each unpacker. If there are none, the report ends at `frames timed     0`. The timings cover unpacking on one core, without reading or checksums, and the rate counts payload bytes. The plain unpacker builds each field one bit at a time, but the compiler vectorizes its loops, so it's a stiffer baseline than most bit readers.
 
-Sessions are streamed and shared among all cores, or as many as `STET_CORES` says. On four, gigabytes take about 10 MB of memory, or up to 80 MB for `bench` if the frames are as large as they can be. `bench` takes about a second for each GB, besides the timing. `unpack` takes about 0.7 seconds to make a GB's 7 GB of CSV, so a pipe or a disk usually sets its pace.
+Sessions are streamed and shared among all cores, or as many as `STET_CORES` says. On four, gigabytes take about 10 MB of memory, or up to 80 MB for `bench` if the frames are as large as they can be. `bench` takes about a second for each GB, besides the timing. `unpack` takes about 0.7 seconds to make a GB's 7 GB of CSV, so a pipe or a disk usually sets its pace. A summary takes about as long if its windows have thousands of samples. With `--every 1` it takes about 15 seconds for each GB, and 40 MB.
 
 Each rejection is reported on standard error with its offset, and the rest of the session is still read. The exit code is 0 for a clean session, 1 if anything was rejected, 2 for a wrong command line, a file that can't be read or output that can't be written, and 3 if the unpackers disagree.
+
+## Summaries
+`summary SESSION --every N` cuts time into windows of N ticks, each beginning at a multiple of N. Without `--every`, the session is one window, beginning at 0. There's a row for each window and sensor that has a chosen sample, in order of window and then of tag:
+
+    start,sensor,count,nonfinite,min,mean,max,rejections
+    0,temperature,2,0,-0,0.000000,0,0
+    0,humidity,2,2,,,,0
+    1000,temperature,2,1,-0.0078125,-0.007813,-0.0078125,0
+
+- `count` is the number of samples, and `nonfinite` is how many of those are NaN or infinite.
+- `min`, `mean` and `max` cover the finite values, and are empty if there are none. `min` and `max` print as `unpack` prints values, and -0 is below 0.
+- `mean` is the exact mean, rounded once to six places, with halves going away from zero. It has no sign if it rounds to zero.
+- `rejections` is how many come earlier in the file than the row's last sample. If it isn't 0, the row's times may be early by whole turns.
+
+Rejections, exit codes, pipes and `--plain` work as they do for `unpack`.
+
+## Choosing samples
+`unpack` and `summary` both take these options, and a sample has to meet all that are given.
+
+| Option | Chooses |
+|-|-|
+| `--sensor NAME` | That sensor, spelled as in the CSV. Repeat it to choose several |
+| `--from T` | Times of T or later |
+| `--to T` | Times before T |
+
+Choosing never changes a time, a value or where a window begins, and the whole session is still read, with every rejection reported. T is from 0 to 2^62, and N from 1. Any other number, an unknown sensor, or a `--from` that's greater than `--to` is a wrong command line.
 
 ## The format
 This is the hub's format, checksum included. A session is a file of frames, each a 13-byte header and a payload. Numbers are little-endian, and fields are packed lowest bit first.
@@ -67,10 +94,19 @@ The counter can't say how many turns went by in a frame that's rejected or missi
 - Batches join the session's timeline in the order in which they're numbered as they're read, and together give just what one clock would, wherever they were cut.
 - So timestamps rise strictly through the whole timeline, and their low 12 bits always match the hub's counter. That doesn't make them the true time after a lost frame.
 
-**The CSV:**
-- A batch's text has a row for each sample of its accepted frames, in order, and nothing else. Each of its other frames, and each stretch of damage, is listed as a rejection, with its offset and size.
+**Choosing** (src/choice.stet): a sample is chosen just when its sensor is one of those named, or none was, and its time meets every `--from` and `--to`.
+
+**`unpack`'s CSV:**
+- A batch's text has a row for each chosen sample of its accepted frames, in order, and nothing else. Each is the row that the full CSV has for it. Each of the batch's other frames, and each stretch of damage, is listed as a rejection, with its offset and size.
 - A row is the sample's exact time in decimal, and then text from tables that depends only on its sensor and value. That the text is right is only tested, though on every value of every sensor.
 - The code that makes a frame's rows can't crash or hang on any samples that a batch can hold, and it's never given others.
+
+**A summary's rows,** before they're turned into text (src/proofs/windows.stet and src/proofs/figures.stet say what they mean):
+- Wherever the batches were cut, each of their chosen samples is counted in exactly one row, which is the one for its sensor and window. Windows begin at multiples of N, rows are in order, and none is empty.
+- A row's counts, its sum and its lowest and highest finite values are those of just its own samples. That goes by a value's size in units of 2^-24 and the library's order of floats, which are only tested.
+- The mean is that sum divided by the number of finite values, rounded once to the nearest millionth, with halves going away from zero.
+- A row's `rejections` is the number before its last sample, in its own batch and all earlier ones. A batch lists as many rejections as it has, whatever is chosen.
+- That each batch begins in the window where the last one ended is checked on every batch. The summary's code isn't proved never to crash.
 
 **`bench`:**
 - Asking for one unpacker runs that one, and not the other.
@@ -83,12 +119,15 @@ The counter can't say how many turns went by in a frame that's rejected or missi
 The proofs take the standard library's claims as given, and don't cover running out of memory.
 
 ## What's only tested
-- The code that connects those parts (`batches.fold` and `printer.print`): that a session has one timeline, that every batch is handed on once and in order, that the cores never get stuck, and that a failed read or write is reported. Simulations vary the order of the cores, and make reads and writes fail. `bench` also checks the clock between batches on every session, against the plain unpacker's.
+- The code that connects those parts (`batches.fold`, `printer.print` and `summary.print`): that a session has one timeline, that every batch is handed on once and in order, that the cores never get stuck, and that a failed read or write is reported. Simulations vary the order of the cores, and make reads and writes fail. `bench` also checks the clock between batches on every session, against the plain unpacker's.
 - That each listed rejection is printed, and its wording.
+- Reading the options, and refusing wrong ones.
+- A summary's text, that each of its rows is printed once, and where its rejections come among them. Tests compare whole summaries with a plain model's, and test/summary.sh with awk's on 1, 3 and 8 cores.
+- That every finite value of every sensor is a whole number of the summary's units, and prints as its own min, mean and max, and that all finite 16-bit floats are ordered rightly, with -0 below 0.
 - That `bench` gives every frame to both unpackers and compares their answers, that each row of its timings is for the unpacker that it names, and that `unpack` uses the one you chose. These tests make one unpacker go wrong or seem slow, since the real two never differ. They also check a disagreement's whole message and its exit code.
 - That the timed frames are drawn evenly, and that the report gives their number.
 - That every finite value's bits can be read back from the CSV and from a disagreement's message, so that no two values of a sensor print the same, not even `-0` and `0`. The tests try every value of every sensor.
 - The sensor table, that all 65,536 16-bit floats have their IEEE values, the reports, the other exit codes and `generate`.
-- Speed and size: test/run.sh tries 100 MB, slow/load.sh times 1 GB, and slow/gigabytes.sh tries 3 GB.
+- Speed and size: test/run.sh and test/summary.sh try 100 MB, slow/load.sh shows the time and memory for 1 GB, and slow/gigabytes.sh tries 3 GB.
 
 That a session's time stays within 2^62 ticks, which would take petabytes to pass, is checked at run time.
