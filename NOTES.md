@@ -1,11 +1,11 @@
 # Notes
 
 ## Open questions
-None.
+- **Are more than six places all right above 1 MHz?** The ticket for `--hz` asks for six places, and for rates up to 100,000,000. But above 1,000,000, six places can print different ticks as the same time: at 100,000,000, ticks 1 to 49 are all `0.000000`. That breaks rule 2, so for now those rates get seven or eight places (see "Other rules"). The alternatives are to refuse those rates, or to let times repeat.
 
 ## Rules that must always hold
 1. The fast unpacker gives me the same samples and timestamps as the plain one, and rejects the same frames.
-2. My timestamps rise strictly through a session, however often the counter wraps, and always match the hub's counter.
+2. My timestamps rise strictly through a session, however often the counter wraps, and always match the hub's counter. They still rise strictly when they're printed in seconds.
 3. A frame gives me exactly as many samples as its header declares, with the values that were packed.
 4. A frame whose bits run short, or whose padding isn't zero, gives me nothing and doesn't move the clock. Any other intact frame is accepted.
 5. Damage never crashes the tool. Bytes that aren't part of an intact frame are always reported, and never cost me an intact frame, unless it overlaps the one before.
@@ -17,6 +17,8 @@ None.
 11. With any choice, `unpack` gives me just those rows of the full CSV that meet it, unchanged.
 12. Whatever I choose, the whole session is read and every rejection is reported.
 13. Memory doesn't grow with a session's length, even in a summary with `--every 1`.
+14. A time in seconds is its exact ticks divided by the rate, rounded once, so it never drifts, however long the session is.
+15. `--hz` changes only the first column. I get the same rows, in the same order.
 
 ## Other rules
 - Each file is a session of its own, and its clock starts again. An empty file is a clean session.
@@ -25,7 +27,8 @@ None.
 - Frames never share a byte. Where two would, as when a frame ends in `H` and loses just that byte, the earlier one keeps it, and what's left of the later one is reported as damage.
 - Values are printed as they were recorded, with no scaling. A 16-bit float has just enough digits to read back exactly as a 32-bit one, as in `0.099975586` or `5.9604645e-8`, and -0 prints as `-0`. One that isn't finite is a sample like any other, and prints as `NaN`, `Infinity` or `-Infinity`. A disagreement's message shows values just as the CSV does.
 - A file is read as far as the size that it had when it was opened. A pipe is read about 32 KB at a time, so rows from a live hub come late, and Ctrl-C drops those that are waiting.
-- If `--from` or `--to` is repeated, a sample has to meet each one, and no `--from` may be greater than any `--to`. If `--every` is repeated, the last one counts.
+- If `--from` or `--to` is repeated, a sample has to meet each one, and no `--from` may be greater than any `--to`. If `--every` or `--hz` is repeated, the last one counts.
+- Seconds have six places, unless two different times could then print the same. `unpack` has seven if `--hz` is above 1,000,000, and eight if it's above 10,000,000. `summary` has seven if a window is shorter than a microsecond, and eight if it's shorter than a tenth of one. That goes by the command line and not by the samples, so every row has as many places.
 - A summary prints a window's rows once the session's clock reaches the window's last tick, or the session ends. A rejection is reported after the rows of the windows that had ended by then, and before the rest. If a read fails, the window that was still open isn't printed.
 - A summary's row counts the rejections before its last chosen sample, whether or not that one is finite.
 - With several sessions, `bench` carries on after one that fails, and exits with the highest code. It gives up on a session at its first disagreement, and reports no damage beyond it.
