@@ -50,6 +50,20 @@ fn value_text(value: F32) -> Text {
   if is_minus_zero(value) { "-0" } else { "{value}" }
 }
 
+// The long division goes on past six places while the last one is worth more than `step` ticks.
+pub fn time_text(ticks: Int, rate: Int?, step: Int = 1) -> Text {
+  divisor = rate else return "{ticks}"
+  var whole = ticks / divisor, rest = ticks % divisor, fraction = 0, places = 0
+  while places < 6 or i128(step) * 10.pow(places) < divisor {
+    (fraction, rest) = (10 * fraction + 10 * rest / divisor, 10 * rest % divisor)
+    places += 1
+  }
+
+  if 2 * rest >= divisor { fraction += 1 }
+  if fraction == 10.pow(places) { (whole, fraction) = (whole + 1, 0) }
+  "{whole}.{fraction.zero_pad(places)}"
+}
+
 pub fn csv_rows(samples: [Sample]) -> Text {
   var rows = ""
   for sample in samples {
