@@ -13,6 +13,7 @@ part proofs/csv_rows
 import half { F16 }
 import ./frame { Samples, Sensor, Tag, by_tag, half_flags }
 import ./model
+import ./seconds { Scale }
 
 pub const heading = "time,sensor,value\n"
 
@@ -99,6 +100,19 @@ pub fn Writer.add(edit self, samples: Samples) {
     proof rows_join(samples, 0, from, run.to)
     from = run.to
   }
+}
+
+// Adds a row for each sample, with its time in seconds.
+pub fn Writer.add_in_seconds(edit self, samples: Samples, scale: Scale) {
+  @buffer.truncate(@size)
+  for n, tick in samples.ticks {
+    scale.add_time(edit @buffer, samples.start + Int(tick))
+    (head, tail) = choose_pieces(samples.tags[n], samples.values[n])
+    @buffer.extend(heads.texts[head][..heads.sizes[head]])
+    @buffer.extend(tails.texts[tail][..tails.sizes[tail]])
+  }
+
+  @size = @buffer.size
 }
 
 // Adds a value just as a row shows it, without the rest of the row.

@@ -1,12 +1,17 @@
 import ./counter { Ticks, Time }
 import ./fast
 import ./packer { RawSample, RawSamples, pack }
+import ./seconds { Rate }
 import ./simple
 
-fn expect_simple_rows(samples: Samples) {
+fn expect_simple_rows(samples: Samples, rate: Rate = 32_768) {
   var writer = Writer.new()
   writer.add(samples)
   expect writer.bytes().utf8() == simple.csv_rows(samples.list())[..]
+
+  writer.clear()
+  writer.add_in_seconds(samples, Scale(rate))
+  expect writer.bytes().utf8() == simple.csv_rows(samples.list(), rate)[..]
 }
 
 fn expect_fields(sensor: Sensor, fields: [Int]) {
@@ -16,8 +21,8 @@ fn expect_fields(sensor: Sensor, fields: [Int]) {
   }
 }
 
-test "any frame at any time" (reading: Ticks, packed: RawSamples, earliest: Time) {
-  expect_simple_rows(fast.unpack(pack(reading, packed), earliest))
+test "any frame at any time" (reading: Ticks, packed: RawSamples, earliest: Time, rate: Rate) {
+  expect_simple_rows(fast.unpack(pack(reading, packed), earliest), rate)
 }
 
 test "every value of every sensor" {

@@ -7,6 +7,7 @@ import ./counter { Time }
 import ./frame { Sensor }
 import ./printer
 import ./recording
+import ./seconds { Rate }
 import ./summary
 import ./synthetic
 import ./unpackers { Unpacker }
@@ -27,6 +28,7 @@ data UnpackOptions {
   sensors: List<SensorName>,  // choose this sensor, spelled as in the CSV
   from: List<Time>,           // choose times of T or later
   to: List<Time>,             // choose times before T
+  hz: Rate?,                  // print times in seconds, at R ticks a second
 } where from.all(first => to.all(end => first <= end)), "--from is greater than --to"
 
 fn UnpackOptions.unpacker(self) -> Unpacker {
@@ -61,7 +63,7 @@ data GenerateOptions {
 Command is cli.Cli
 
 UnpackOptions is cli.Cli {
-  sensors as "--sensor NAME", from as "--from T", to as "--to T"
+  sensors as "--sensor NAME", from as "--from T", to as "--to T", hz as "--hz R"
 }
 
 SummaryOptions is cli.Cli
@@ -124,6 +126,7 @@ fn print_samples(file: cli.File, options: UnpackOptions) -> Outcome {
     io.reader(file.path()),
     options.unpacker(),
     options.choice(),
+    options.hz,
     loss => complain("{file.text()}: {loss}"),
   )
 
@@ -136,6 +139,7 @@ fn print_summary(file: cli.File, options: UnpackOptions, every: Every?) -> Outco
     options.unpacker(),
     options.choice(),
     every else windows.whole_session,
+    options.hz,
     loss => complain("{file.text()}: {loss}"),
   )
 

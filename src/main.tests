@@ -410,6 +410,151 @@ test "a wrong --every or a missing file exits with 2, and prints no summary" wit
   })
 }
 
+// Six samples, from time 5 to 10,000.
+const timed_frames: List<Str> = [
+  "485542315737642219000100002c0014" + "00".repeat(22),
+  "485542314b7e6c130e000110017d072d" + "00".repeat(11),
+  "485542315b7960070f0001001046173027" + "00".repeat(11),
+  "48554231772e7147070001503f7c601600000000",
+  "485542316c426f541200014000080006" + "00".repeat(15),
+  "48554231214450041100010071040019" + "00".repeat(14),
+]
+
+test "with --hz, unpack's times are in seconds" with scenarios {
+  stdout = """
+    time,sensor,value
+    0.005000,light,40
+    0.256000,battery,90
+    1.000000,temperature,25.5
+    4.100000,light,44
+    4.101000,accel_x,12
+    10.000000,light,50
+
+    """
+
+  with_sessions(() => {
+    write_hex("s.hub", timed_frames)
+    expect run_command("unpack s.hub --hz 1000") == CommandResult { stdout }
+  })
+}
+
+test "seconds are rounded to six places, with halves going up" with scenarios {
+  stdout = """
+    time,sensor,value
+    0.000031,light,2
+    0.007813,light,4
+    0.023438,light,6
+    0.125000,battery,88
+    0.250000,light,4
+    0.375000,light,6
+    0.500000,light,8
+    0.625000,light,10
+    0.750000,light,12
+    0.875000,light,14
+    1.000000,light,16
+    1.000031,light,18
+
+    """
+
+  with_sessions(() => {
+    write_hex("s.hub", [
+      "48554231520a412408000100000c00010000000000",
+      "48554231054a4c5225000110017c0702" + "00".repeat(34),
+      "48554231742f5d151000010010041003" + "00".repeat(13),
+      "485542311c17404a0f0001003005682c" + "00".repeat(12),
+      "485542315f5133122b00010000040002" + "00".repeat(40),
+      "48554231450352101c00010000040003" + "00".repeat(25),
+      "48554231673b69390e00010000040004" + "00".repeat(11),
+      "48554231004e232b040001000004000500",
+      "4855423141767c3e1600010000040006" + "00".repeat(19),
+      "4855423141474c4e1700010000040007" + "00".repeat(20),
+      "48554231094006620b000100000400080000000000000000",
+      "485542314d12474408000100000c00090000000000",
+    ])
+
+    expect run_command("unpack s.hub --hz 32768") == CommandResult { stdout }
+  })
+}
+
+test "the last --hz counts, and --from and --to are still in ticks" with scenarios {
+  with_sessions(() => {
+    write_hex("s.hub", timed_frames)
+    expect run_command("unpack s.hub --hz 1000 --hz 3 --plain --sensor light --from 6 --to 10001")
+      == CommandResult { stdout: "time,sensor,value\n1366.666667,light,44\n3333.333333,light,50\n" }
+  })
+}
+
+test "with --hz, windows start in seconds, and --every is still in ticks" with scenarios {
+  stdout = summary_of([
+    "0.000000,light,1,0,40,40.000000,40,0",
+    "0.000000,battery,1,0,90,90.000000,90,0",
+    "0.000000,temperature,1,0,25.5,25.500000,25.5,0",
+    "0.122070,accel_x,1,0,12,12.000000,12,0",
+    "0.122070,light,1,0,44,44.000000,44,0",
+    "0.244141,light,1,0,50,50.000000,50,0",
+  ])
+
+  with_sessions(() => {
+    write_hex("s.hub", timed_frames)
+    expect run_command("summary s.hub --every 4000 --hz 32768") == CommandResult { stdout }
+    expect run_command("summary s.hub --hz 1 --sensor light")
+      == CommandResult { stdout: summary_of(["0.000000,light,3,0,40,44.666667,50,0"]) }
+  })
+}
+
+test "--hz leaves rejections and exit codes as they are" with scenarios {
+  stdout = """
+    time,sensor,value
+    5.000000,light,40
+    256.000000,battery,90
+    1000.000000,temperature,25.5
+    4100.000000,light,44
+    4101.000000,accel_x,12
+    10000.000000,light,50
+
+    """
+
+  stderr = "hubbench: s.hub: rejected 4 bytes at offset 38: no frame starts there\n"
+  with_sessions(() => {
+    write_hex("s.hub", [timed_frames[0], codec.hex("junk")] + timed_frames[1..])
+    expect run_command("unpack s.hub --hz 1") == CommandResult { exit_code: 1, stdout, stderr }
+
+    summarized = run_command("summary s.hub --hz 1")
+    expect summarized.exit_code == 1 and summarized.stderr == stderr
+  })
+}
+
+test "times get more places only where six could make two of them the same" with scenarios {
+  (command, times) = each(
+    ("unpack --hz 1000000", ["0.004100", "0.004101"]),
+    ("unpack --hz 10000000", ["0.0004100", "0.0004101"]),
+    ("unpack --hz 100000000", ["0.00004100", "0.00004101"]),
+    ("summary --hz 100000000 --every 1", ["0.00004100", "0.00004101"]),
+    ("summary --hz 100000000 --every 10", ["0.0000410", "0.0000410"]),
+    ("summary --hz 100000000 --every 100", ["0.000041", "0.000041"]),
+    ("summary --hz 100000000", ["0.000000", "0.000000"]),
+  )
+
+  with_sessions(() => {
+    write_hex("s.hub", timed_frames)
+    rows = run_command("{command} s.hub --from 4100 --to 4102").stdout
+    expect rows.lines()[1..].map(row => row.cut(',').0) == times
+  })
+}
+
+test "a wrong --hz exits with 2, names its option and prints nothing" with scenarios {
+  command = each("unpack", "summary")
+  with_sessions(() => {
+    write_hex("s.hub", timed_frames[..1])
+    for number in ["0", "100000001", "-1", "99999999999999999999", "1.5", "1e3", "x", ""] {
+      expect_refused("{command} s.hub --hz {number}", "--hz")
+    }
+
+    expect_refused("bench s.hub --hz 1", "--hz")
+    expect_refused("generate -o made --hz 1", "--hz")
+  })
+}
+
 fn bench_report(name: Str, rejections: Int) -> Text {
   """
     {name}: the unpackers agree on every frame

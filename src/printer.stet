@@ -5,6 +5,7 @@ import ./choice { Choice }
 import ./csv_rows { Writer }
 import ./frame { Samples }
 import ./recording { Loss }
+import ./seconds { Rate, Scale }
 import ./timeline { Batch, Entry }
 import ./unpackers { Unpacker }
 
@@ -14,20 +15,22 @@ type Page { rows: Writer, losses: List<(Size, Loss)> }
     (if n == 0 { 0 } else { @losses[n - 1].0 }) <= @losses[n].0 <= @rows.size
   }
 
-// Returns how many losses it reported.
+// Times are in seconds if there's a rate. Returns how many losses it reported.
 pub fn print(
   take input: io.Reader,
   unpacker: Unpacker,
   choice: Choice,
+  rate: Rate?,
   report: concurrent fn(Loss),
 ) -> Int {
+  scale = rate.map(hz => Scale(hz))
   write(csv_rows.heading)
   with SpareWriters = WriterPool {} {
     batches.fold(
       input,
       unpacker,
       0,
-      (take batch) => lay_out(batch, choice),
+      (take batch) => lay_out(batch, choice, scale),
       (edit losses, take page) => {
         print_with_losses(page.rows.bytes(), page.losses, report)
         losses += page.losses.size
@@ -37,7 +40,7 @@ pub fn print(
   }
 }
 
-fn lay_out(take batch: Batch, choice: Choice) -> Page {
+fn lay_out(take batch: Batch, choice: Choice, scale: Scale?) -> Page {
   spec entries = (old batch).entries
 
   // Each entry gives either a row for each of its chosen samples, or a loss at that place in the
@@ -56,7 +59,11 @@ fn lay_out(take batch: Batch, choice: Choice) -> Page {
       spec all = samples
       picked = choice.pick(samples)
       proof picked_rows_are_chosen(picked, all, choice, all.count())
-      rows.add(picked)
+      if scale is some(in_seconds) {
+        rows.add_in_seconds(picked, in_seconds)
+      } else {
+        rows.add(picked)
+      }
     }
   }
 

@@ -6,7 +6,13 @@ with Fs, Disk, FileInfo, FileControl = FakeDisk.new(), Stdout = FakeStdout.new()
 
 // Prints each loss among the rows, as `simple.unpack_session` does.
 fn print_session() -> Int {
-  print(io.reader("session"), :fast, Choice(), loss => write("lost {loss.size} at {loss.offset}\n"))
+  print(
+    io.reader("session"),
+    :fast,
+    Choice(),
+    none,
+    loss => write("lost {loss.size} at {loss.offset}\n"),
+  )
 }
 
 // Returns what it should print as. Each batch has a frame, some junk, another frame and more junk.
@@ -28,14 +34,15 @@ test "rows and losses come in the session's order, though writers are used again
   expect Stdout.out.utf8() == expected[..]
 }
 
-test "a choice keeps just its own rows, and every loss in its place" {
+test "a choice keeps just its own rows, and every loss in its place, in ticks or seconds" {
   _ = save_session(40)
   (from, to) = (each(0, 6000, 200_000), each(200_000, 300_001, 1 << 62))
-  _ = print(io.reader("session"), :fast, Choice([:light], [from], [to]), loss => {
+  rate: Rate? = each(none, 32_768)
+  _ = print(io.reader("session"), :fast, Choice([:light], [from], [to]), rate, loss => {
     write("lost {loss.size} at {loss.offset}\n")
   })
 
-  expected = simple.unpack_chosen(io.read("session"), sample => from <= sample.time < to)
+  expected = simple.unpack_chosen(io.read("session"), sample => from <= sample.time < to, rate)
   expect Stdout.out.utf8() == (csv_rows.heading + expected)[..]
 }
 
@@ -48,7 +55,7 @@ test "the cores may make their pages in any order" {
 test "a read or a write that fails isn't taken for the end of the session" {
   rows = save_session(4).lines().filter(line => not line.starts_with("lost")).join("\n") + "\n"
   simulate(() => {
-    losses = print(io.reader("session"), :fast, Choice(), _ => {}) catch io.Error(_) {
+    losses = print(io.reader("session"), :fast, Choice(), none, _ => {}) catch io.Error(_) {
       expect Stdout.out == rows.bytes.first_items(Stdout.out.size)
       return
     }

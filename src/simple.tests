@@ -64,10 +64,10 @@ pub fn time_text(ticks: Int, rate: Int?, step: Int = 1) -> Text {
   "{whole}.{fraction.zero_pad(places)}"
 }
 
-pub fn csv_rows(samples: [Sample]) -> Text {
+pub fn csv_rows(samples: [Sample], rate: Int? = none) -> Text {
   var rows = ""
   for sample in samples {
-    rows.add("{sample.time},{sample.sensor.name},{value_text(sample.value)}\n")
+    rows.add("{time_text(sample.time, rate)},{sample.sensor.name},{value_text(sample.value)}\n")
   }
 
   rows
@@ -112,11 +112,11 @@ fn read_session(bytes: [u8]) -> List<Event> {
 // Unpacks a whole session in order. Each line is a sample's row, or the offset and size of a loss.
 pub fn unpack_session(bytes: [u8]) -> Text { unpack_chosen(bytes, _ => true) }
 
-pub fn unpack_chosen(bytes: [u8], is_wanted: fn(Sample) -> Bool) -> Text {
+pub fn unpack_chosen(bytes: [u8], is_wanted: fn(Sample) -> Bool, rate: Int? = none) -> Text {
   var lines = ""
   for event in read_session(bytes) {
     match event {
-      :accepted(samples, _) => lines.add(csv_rows(samples.filter(is_wanted)))
+      :accepted(samples, _) => lines.add(csv_rows(samples.filter(is_wanted), rate))
       :lost(line) => lines.add(line)
     }
   }
@@ -128,7 +128,12 @@ pub fn unpack_chosen(bytes: [u8], is_wanted: fn(Sample) -> Bool) -> Text {
 data Placed { sample: Sample, start: Int, rejections: Int }
 
 // Each line is a summary's row, or a loss, which follows the rows of the windows that have ended.
-pub fn summarize(bytes: [u8], length: Int?, is_wanted: fn(Sample) -> Bool) -> Text {
+pub fn summarize(
+  bytes: [u8],
+  length: Int?,
+  is_wanted: fn(Sample) -> Bool,
+  rate: Int? = none,
+) -> Text {
   var lines = "", waiting = List<Placed>(), rejections = 0, clock = 0
   for event in read_session(bytes) {
     match event {
@@ -141,17 +146,17 @@ pub fn summarize(bytes: [u8], length: Int?, is_wanted: fn(Sample) -> Bool) -> Te
       }
       :lost(line) => {
         ended = waiting.count(placed => length is some(n) and placed.start + (n - 1) <= clock)
-        lines.add(summary_rows(waiting[..ended]) + line)
+        lines.add(summary_rows(waiting[..ended], length, rate) + line)
         waiting.remove_range(0, ended)
         rejections += 1
       }
     }
   }
 
-  lines + summary_rows(waiting)
+  lines + summary_rows(waiting, length, rate)
 }
 
-fn summary_rows(all: [Placed]) -> Text {
+fn summary_rows(all: [Placed], length: Int?, rate: Int?) -> Text {
   var rows = ""
   groups = all.group_by(placed => (placed.start, Int(placed.sample.sensor)))
   for (start, tag) in groups.keys().sorted() {
@@ -167,7 +172,8 @@ fn summary_rows(all: [Placed]) -> Text {
       "{value_text(finite[0])},{mean_text(finite)},{value_text(finite[finite.size - 1])}"
     }
 
-    rows.add("{start},{Sensor.all[tag].name},{group.size},{group.size - finite.size},{cells},")
+    rows.add(time_text(start, rate, step: length else Int.max_value()))
+    rows.add(",{Sensor.all[tag].name},{group.size},{group.size - finite.size},{cells},")
     rows.add("{group[group.size - 1].rejections}\n")
   }
 

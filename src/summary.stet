@@ -6,6 +6,7 @@ import ./csv_rows
 import ./frame { Sensor }
 import ./printer
 import ./recording { Loss }
+import ./seconds { Rate, Scale }
 import ./unpackers { Unpacker }
 import ./windows { Length, Row, Summary, Tally }
 
@@ -14,57 +15,65 @@ const heading = "start,sensor,count,nonfinite,min,mean,max,rejections\n"
 // The text of a tally's rows, and its losses among them, each with the size of the text before it.
 type Page { tally: Tally, text: List<u8>, losses: List<(Size, Loss)> }
 
-// Returns how many losses it reported.
+// Windows' starts are in seconds if there's a rate. Returns how many losses it reported.
 pub fn print(
   take input: io.Reader,
   unpacker: Unpacker,
   choice: Choice,
   length: Length,
+  rate: Rate?,
   report: concurrent fn(Loss),
   batch_size: Size = batches.usual_size,
 ) -> Int {
   require batch_size > 0
 
+  scale = rate.map(hz => Scale(hz, step: length))
   printer.write(heading)
   (summary, losses) = batches.fold(
     input,
     unpacker,
     (Summary(length), 0),
-    (take batch) => lay_out(Tally.of(batch, choice, length)),
+    (take batch) => lay_out(Tally.of(batch, choice, length), scale),
     (edit state, take page) => {
       for loss in page.tally.early_losses { report(loss) }
-      print_rows(state.0.join(page.tally))
+      print_rows(state.0.join(page.tally), scale)
       printer.print_with_losses(page.text, page.losses, report)
       state.1 += page.tally.early_losses.size + page.losses.size
     },
     batch_size,
   )
 
-  print_rows(summary.last_rows())
+  print_rows(summary.last_rows(), scale)
   losses
 }
 
-fn lay_out(take tally: Tally) -> Page {
+fn lay_out(take tally: Tally, scale: Scale?) -> Page {
   var text = List<u8>(), losses = List<(Size, Loss)>(), done = 0
   for (rows_before, loss) in tally.losses {
-    add_rows(edit text, tally.rows[done..rows_before])
+    add_rows(edit text, tally.rows[done..rows_before], scale)
     done = rows_before
     losses.push((text.size, loss))
   }
 
-  add_rows(edit text, tally.rows[done..])
+  add_rows(edit text, tally.rows[done..], scale)
   Page { tally, text, losses }
 }
 
-fn print_rows(rows: [Row]) {
+fn print_rows(rows: [Row], scale: Scale?) {
   var text = List<u8>()
-  add_rows(edit text, rows)
+  add_rows(edit text, rows, scale)
   printer.write(text)
 }
 
-fn add_rows(edit text: List<u8>, rows: [Row]) {
+fn add_rows(edit text: List<u8>, rows: [Row], scale: Scale?) {
   for row in rows {
-    add_number(edit text, row.start, ',')
+    if scale is some(in_seconds) {
+      in_seconds.add_time(edit text, row.start)
+      text.push(',')
+    } else {
+      add_number(edit text, row.start, ',')
+    }
+
     text.extend(Sensor.all[row.tag].name)
     text.push(',')
     add_number(edit text, row.figures.count, ',')

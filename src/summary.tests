@@ -8,13 +8,14 @@ import ./simple
 with Fs, Disk, FileInfo, FileControl = FakeDisk.new(), Stdout = FakeStdout.new()
 
 // Prints each loss among the rows, as `simple.summarize` does.
-fn printed(choice: Choice, length: Int?, batch_size: Size) -> Text {
+fn printed(choice: Choice, length: Int?, batch_size: Size, rate: Rate? = none) -> Text {
   before = Stdout.out.size
   losses = print(
     io.reader("session"),
     :fast,
     choice,
     length else windows.whole_session,
+    rate,
     loss => printer.write("lost {loss.size} at {loss.offset}\n"),
     batch_size,
   )
@@ -30,12 +31,16 @@ fn expect_simple_summary(
   sensors: [Sensor] = [],
   from: [Time] = [],
   to: [Time] = [],
+  rate: Rate? = none,
 ) {
-  expected = simple.summarize(io.read("session"), length, sample => {
-    simple.is_chosen(sample, sensors, from, to)
-  })
+  expected = simple.summarize(
+    io.read("session"),
+    length,
+    sample => simple.is_chosen(sample, sensors, from, to),
+    rate,
+  )
 
-  expect printed(Choice(sensors, from, to), length, batch_size) == heading + expected
+  expect printed(Choice(sensors, from, to), length, batch_size, rate) == heading + expected
 }
 
 type Part = good(Ticks, List<RawSample>) | short(Ticks) | junk
@@ -104,6 +109,12 @@ test "a batch may end after any piece, and a window at any tick" {
   for batch_size in 1..200 by 6 { expect_simple_summary(length, batch_size) }
 }
 
+test "every window's start is in seconds, wherever its batch ends" (rate: Rate, size: u8) {
+  save_awkward_session()
+  length: Int? = each(1, 7, 4096, none)
+  expect_simple_summary(length, Int(size) + 1, rate: rate)
+}
+
 test "a loss follows the rows of the windows that have ended, and no others" {
   light = RawSample { sensor: :light, delta: 1, field: 9 }
   save_session([:good(7, [light]), :junk, :good(9, []), :junk, :good(9, [light]), :junk])
@@ -129,7 +140,7 @@ test "a read or a write that fails leaves no row with only some of its samples" 
   lines = simple.summarize(io.read("session"), 6000, _ => true).lines()
   rows = heading + lines.filter(line => not line.starts_with("lost")).join("\n") + "\n"
   simulate(() => {
-    _ = print(io.reader("session"), :fast, Choice(), 6000, _ => {}, 40) catch io.Error(_) {
+    _ = print(io.reader("session"), :fast, Choice(), 6000, none, _ => {}, 40) catch io.Error(_) {
       expect Stdout.out == rows.bytes.first_items(Stdout.out.size)
       return
     }
