@@ -11,6 +11,7 @@
 part proofs/csv_rows
 
 import half { F16 }
+import ./decimals { last_digits, long_decimal }
 import ./frame { Samples, Sensor, Tag, by_tag, half_flags }
 import ./model
 import ./seconds { Scale }

@@ -1,17 +1,11 @@
 // Shows a time in seconds. Each is worked out from its own ticks, in whole numbers, so none drifts.
+import ./decimals { Precision }
 
 // How many ticks the counter makes in a second.
 pub type Rate = Int where 1 <= it <= 100_000_000
 
 // How a column of times is shown.
 pub type Scale { rate: Rate, precision: Precision }
-
-// The last decimal place cuts a second into this many parts.
-table Precision | parts: Int {
-  six_places    | 1_000_000
-  seven_places  | 10_000_000
-  eight_places  | 100_000_000
-}
 
 // `step` is the fewest ticks by which two times in the column can differ. They get six places,
 // unless it takes more to tell them apart, since times have to rise strictly.
@@ -32,9 +26,5 @@ pub fn Scale.add_time(self, edit text: List<u8>, ticks: Int) {
   fraction = (2 * rest * parts + @rate) / (2 * @rate)
   carries = fraction == parts
   text.extend_number(whole + Int(carries), 10)
-
-  // A leading 1 keeps the fraction's zeros, and then makes way for the point.
-  point = text.size
-  text.extend_number(if carries { parts } else { parts + fraction }, 10)
-  text[point] = '.'
+  decimals.add_fraction(edit text, if carries { 0 } else { fraction }, @precision)
 }

@@ -3,6 +3,7 @@ import io
 import ./batches
 import ./choice { Choice }
 import ./csv_rows
+import ./decimals
 import ./frame { Sensor }
 import ./printer
 import ./recording { Loss }
@@ -101,9 +102,5 @@ fn add_number(edit text: List<u8>, number: Int, separator: u8) {
 fn add_millionths(edit text: List<u8>, millionths: Int) {
   if millionths < 0 { text.push('-') }
   text.extend_number(millionths.abs() / 1_000_000, 10)
-
-  // A leading 1 keeps the fraction's zeros, and then makes way for the point.
-  point = text.size
-  text.extend_number(1_000_000 + millionths.abs() % 1_000_000, 10)
-  text[point] = '.'
+  decimals.add_fraction(edit text, millionths.abs() % 1_000_000, :six_places)
 }

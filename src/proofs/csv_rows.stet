@@ -20,13 +20,6 @@ spec fn eight_digits(n: Int) -> [u8] {
   last_digits(n, 8)
 }
 
-spec fn last_digits(n: Int, count: Int) -> [u8] {
-  decreases count
-  claim result.size == max(count, 0)
-
-  if count <= 0 { [] } else { last_digits(n / 10, count - 1) + [u8(48 + n.floor_mod(10))] }
-}
-
 proof fn time_has_digits(leading: Int, ending: Int, count: Int) {
   require leading >= 0, 1 <= count <= 8, 0 <= ending < 10.power(count)
   require if leading > 0 { count == 8 } else { count == 1 or ending >= 10.power(count - 1) }
@@ -39,15 +32,6 @@ proof fn time_has_digits(leading: Int, ending: Int, count: Int) {
     short_decimal(ending, count)
     fewer_digits(ending, 8, count)
   }
-}
-
-proof fn long_decimal(leading: Int, ending: Int, count: Int) {
-  require leading > 0, 0 <= count <= 8, 0 <= ending < 10.power(count)
-  decreases count
-  claim signed_decimal(leading * 10.power(count) + ending)
-    == signed_decimal(leading) + last_digits(ending, count)
-
-  if count > 0 { long_decimal(leading, ending / 10, count - 1) }
 }
 
 proof fn short_decimal(n: Int, count: Int) {
