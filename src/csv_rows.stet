@@ -87,12 +87,12 @@ pub fn Writer.add(edit self, samples: Samples) {
   proved require model.are_plausible(samples)
   claim never panics
   claim terminates
-  claim @bytes() == (old self).bytes() + rows_for(samples, 0, samples.count())
+  claim @bytes() == (old self).bytes() + rows_for(samples, 0, samples.count(), none)
 
   var from = 0
   while from < samples.count() {
     // The rows so far are those of the samples before `from`.
-    invariant @bytes() == (old self).bytes() + rows_for(samples, 0, from)
+    invariant @bytes() == (old self).bytes() + rows_for(samples, 0, from, none)
     decreases samples.count() - from
 
     run = run_from(samples, from)
@@ -105,8 +105,15 @@ pub fn Writer.add(edit self, samples: Samples) {
 
 // Adds a row for each sample, with its time in seconds.
 pub fn Writer.add_in_seconds(edit self, samples: Samples, scale: Scale) {
+  proved require model.are_plausible(samples)
+  claim never panics
+  claim terminates
+  claim @bytes() == (old self).bytes() + rows_for(samples, 0, samples.count(), scale)
+
   @buffer.truncate(@size)
   for n, tick in samples.ticks {
+    invariant @buffer == (old self).bytes() + rows_for(samples, 0, n, scale)
+
     scale.add_time(edit @buffer, samples.start + Int(tick))
     (head, tail) = choose_pieces(samples.tags[n], samples.values[n])
     @buffer.extend(heads.texts[head][..heads.sizes[head]])
@@ -163,13 +170,13 @@ simd fn write_run(edit out: [u8], samples: Samples, run: Run) -> Int {
   proved require model.are_plausible(samples) and is_run(run, samples)
   claim never panics
   claim 0 <= result <= row_room * (run.to - run.from)
-  claim out[..result] == rows_for(samples, run.from, run.to)
+  claim out[..result] == rows_for(samples, run.from, run.to, none)
 
   (leading, leading_size, digit_count) = (piece_of(run.leading), run.leading.size, run.digit_count)
   (first_ending, first_tick) = (run.first_ending, samples.ticks[run.from])
   var at = 0
   for first in run.from..run.to by lanes {
-    invariant out[..at] == rows_for(samples, run.from, first)
+    invariant out[..at] == rows_for(samples, run.from, first, none)
 
     end = min(first + lanes, run.to)
     ticks = lanes_of(samples.ticks[first..end])
@@ -183,7 +190,7 @@ simd fn write_run(edit out: [u8], samples: Samples, run: Run) -> Int {
     digits = spell(endings)
     for k in 0..end - first {
       invariant 0 <= at <= row_room * (first - run.from + k)
-      invariant out[..at] == rows_for(samples, run.from, first + k)
+      invariant out[..at] == rows_for(samples, run.from, first + k, none)
 
       // Each write leaves the bytes before `at` alone, and its own excess lies beyond the new `at`.
       spec before = out[..at]
@@ -291,14 +298,16 @@ inline fn Pieces.write(self, id: u32, edit out: [u8]) -> Int {
   @sizes[id]
 }
 
-// The rows for some of the samples. Each is the time in decimal, and then the other cells.
-pub spec fn rows_for(samples: Samples, from: Int, to: Int) -> [u8] {
+// The rows for some of the samples. Each is the time, in ticks or else in seconds, and then the
+// other cells.
+pub spec fn rows_for(samples: Samples, from: Int, to: Int, scale: Scale?) -> [u8] {
   require from >= 0, to <= samples.count()
   decreases to - from
 
   if to <= from { return [] }
-  rows_for(samples, from, to - 1)
-    + signed_decimal(model.time_at(samples, to - 1))
+  time = model.time_at(samples, to - 1)
+  rows_for(samples, from, to - 1, scale)
+    + (if scale is some(in_seconds) { in_seconds.text_for(time) } else { signed_decimal(time) })
     + cells_for(samples.tags[to - 1], samples.values[to - 1])
 }
 

@@ -45,20 +45,20 @@ fn lay_out(take batch: Batch, choice: Choice, scale: Scale?) -> Page {
 
   // Each entry gives either a row for each of its chosen samples, or a loss at that place in the
   // rows.
-  claim result.rows.bytes() == rows_in(entries, choice, entries.size)
-  claim places_of(result.losses) == losses_in(entries, choice, entries.size)
+  claim result.rows.bytes() == rows_in(entries, choice, scale, entries.size)
+  claim places_of(result.losses) == losses_in(entries, choice, scale, entries.size)
 
   var rows = SpareWriters.get(), losses = List<(Size, Loss)>()
   spec whole = batch
   for n, entry in take batch.into_entries() {
-    invariant rows.bytes() == rows_in(entries, choice, n)
+    invariant rows.bytes() == rows_in(entries, choice, scale, n)
 
     proof timeline.samples_are_plausible(whole, n)
     if entry.loss() is some(loss) { losses.push((rows.size, loss)) }
     if take entry.content is :unpacked(_, :accepted(samples)) {
       spec all = samples
       picked = choice.pick(samples)
-      proof picked_rows_are_chosen(picked, all, choice, all.count())
+      proof picked_rows_are_chosen(picked, all, choice, scale, all.count())
       if scale is some(in_seconds) {
         rows.add_in_seconds(picked, in_seconds)
       } else {
@@ -111,34 +111,43 @@ WriterPool is SpareWriters {
 }
 
 // The rows for the first `n` entries.
-spec fn rows_in(entries: [Entry], choice: Choice, n: Int) -> [u8] {
+spec fn rows_in(entries: [Entry], choice: Choice, scale: Scale?, n: Int) -> [u8] {
   require n <= entries.size
   decreases n
 
   if n <= 0 { return [] }
   :unpacked(_, :accepted(samples)) =
-    entries[n - 1].content else return rows_in(entries, choice, n - 1)
-  rows_in(entries, choice, n - 1) + chosen_rows(samples, choice, samples.count())
+    entries[n - 1].content else return rows_in(entries, choice, scale, n - 1)
+  rows_in(entries, choice, scale, n - 1) + chosen_rows(samples, choice, scale, samples.count())
 }
 
 // Those of the full CSV's rows for the first `n` samples that meet the choice.
-spec fn chosen_rows(samples: Samples, choice: Choice, n: Int) -> [u8] {
+spec fn chosen_rows(samples: Samples, choice: Choice, scale: Scale?, n: Int) -> [u8] {
   require n <= samples.count()
   decreases n
 
   if n <= 0 { return [] }
   is_chosen = choice.has_sample(samples, n - 1)
-  chosen_rows(samples, choice, n - 1)
-    + (if is_chosen { csv_rows.rows_for(samples, n - 1, n) } else { [] })
+  chosen_rows(samples, choice, scale, n - 1)
+    + (if is_chosen { csv_rows.rows_for(samples, n - 1, n, scale) } else { [] })
 }
 
-proof fn picked_rows_are_chosen(picked: Samples, samples: Samples, choice: Choice, n: Int) {
+proof fn picked_rows_are_chosen(
+  picked: Samples,
+  samples: Samples,
+  choice: Choice,
+  scale: Scale?,
+  n: Int,
+) {
   require choice.is_pick(picked, samples), 0 <= n <= samples.count()
   decreases n
   claim choice.count_in(samples, n) <= picked.count()
-    and csv_rows.rows_for(picked, 0, choice.count_in(samples, n)) == chosen_rows(samples, choice, n)
+    and csv_rows.rows_for(picked, 0, choice.count_in(samples, n), scale)
+      == chosen_rows(samples, choice, scale, n)
 
-  if n > 0 { picked_rows_are_chosen(picked, samples, choice, n - 1) }
+  if n > 0 {
+    picked_rows_are_chosen(picked, samples, choice, scale, n - 1)
+  }
 }
 
 // Where a loss comes in the rows, and which of the session's bytes it's about.
@@ -149,13 +158,14 @@ spec fn places_of(losses: [(Size, Loss)]) -> [Place] {
 }
 
 // The places of those of the first `n` entries that aren't accepted frames.
-spec fn losses_in(entries: [Entry], choice: Choice, n: Int) -> [Place] {
+spec fn losses_in(entries: [Entry], choice: Choice, scale: Scale?, n: Int) -> [Place] {
   require n <= entries.size
   decreases n
 
   if n <= 0 { return [] }
   entry = entries[n - 1]
-  if entry.content is :unpacked(_, :accepted(_)) { return losses_in(entries, choice, n - 1) }
-  position = rows_in(entries, choice, n - 1).size
-  losses_in(entries, choice, n - 1) + [Place { position, offset: entry.offset, size: entry.size }]
+  if entry.content is :unpacked(_, :accepted(_)) { return losses_in(entries, choice, scale, n - 1) }
+  position = rows_in(entries, choice, scale, n - 1).size
+  losses_in(entries, choice, scale, n - 1)
+    + [Place { position, offset: entry.offset, size: entry.size }]
 }

@@ -11,6 +11,10 @@ pub type Scale { rate: Rate, precision: Precision }
 // unless it takes more to tell them apart, since times have to rise strictly.
 pub fn Scale.new(rate: Rate, step: Int = 1) -> Scale {
   require step >= 1
+  claim never panics
+  claim result.rate == rate
+  claim result.precision.places
+    == if rate <= 1_000_000 * step { 6 } else if rate <= 10_000_000 * step { 7 } else { 8 }
 
   steps_in_second = rate.ceil_div(step)
   precision = Precision.all.first_where(option => option.parts >= steps_in_second) else never
@@ -20,11 +24,45 @@ pub fn Scale.new(rate: Rate, step: Int = 1) -> Scale {
 // Adds the time in seconds, rounded to the last place, with halves going up.
 pub fn Scale.add_time(self, edit text: List<u8>, ticks: Int) {
   require ticks >= 0
+  claim never panics
+  claim text == old text + @text_for(ticks)
 
   // The whole seconds are set aside first, since ticks times parts might not fit in an Int.
   (whole, rest, parts) = (ticks / @rate, ticks % @rate, @precision.parts)
   fraction = (2 * rest * parts + @rate) / (2 * @rate)
+  proof whole_seconds_need_no_rounding(self, whole, rest)
+  prove @rounded(ticks) == whole * parts + fraction and 0 <= fraction <= parts
   carries = fraction == parts
+  prove @rounded(ticks) / parts == whole + Int(carries) by { cases @precision }
+  prove @rounded(ticks) % parts == (if carries { 0 } else { fraction }) by { cases @precision }
   text.extend_number(whole + Int(carries), 10)
   decimals.add_fraction(edit text, if carries { 0 } else { fraction }, @precision)
+}
+
+// The whole seconds, a point, and then every decimal place.
+pub spec fn Scale.text_for(self, ticks: Int) -> [u8] {
+  (number, parts) = (@rounded(ticks), @precision.parts)
+  signed_decimal(number / parts) + ['.'] + decimals.last_digits(number % parts, @precision.places)
+}
+
+// The number that's shown, without its point.
+spec fn Scale.rounded(self, ticks: Int) -> Int {
+  // It's the nearest to the exact time, or the later of two that are equally near.
+  claim if ticks >= 0 {
+    -@rate < 2 * (result * @rate - ticks * 10.power(@precision.places)) <= @rate
+  }
+
+  (2 * ticks * @precision.parts + @rate) / (2 * @rate)
+}
+
+// Rounding never makes a later time look the same as an earlier one, or come before it.
+pub proof fn times_still_rise(rate: Rate, step: Int, earlier: Int, later: Int) {
+  require step >= 1, earlier >= 0, later >= earlier + step
+  claim Scale(rate, step).rounded(earlier) < Scale(rate, step).rounded(later)
+}
+
+proof fn whole_seconds_need_no_rounding(scale: Scale, whole: Int, rest: Int) {
+  require whole >= 0, rest >= 0
+  claim scale.rounded(whole * scale.rate + rest)
+    == whole * scale.precision.parts + scale.rounded(rest)
 }

@@ -53,8 +53,8 @@ proof fn fewer_digits(n: Int, more: Int, count: Int) {
 proof fn rows_join(samples: Samples, from: Int, middle: Int, to: Int) {
   require 0 <= from <= middle <= to <= samples.count()
   decreases to - middle
-  claim rows_for(samples, from, to)
-    == rows_for(samples, from, middle) + rows_for(samples, middle, to)
+  claim rows_for(samples, from, to, none)
+    == rows_for(samples, from, middle, none) + rows_for(samples, middle, to, none)
 
   if to > middle { rows_join(samples, from, middle, to - 1) }
 }
