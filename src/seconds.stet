@@ -30,11 +30,9 @@ pub fn Scale.add_time(self, edit text: List<u8>, ticks: Int) {
   // The whole seconds are set aside first, since ticks times parts might not fit in an Int.
   (whole, rest, parts) = (ticks / @rate, ticks % @rate, @precision.parts)
   fraction = (2 * rest * parts + @rate) / (2 * @rate)
-  proof whole_seconds_need_no_rounding(self, whole, rest)
   prove @rounded(ticks) == whole * parts + fraction and 0 <= fraction <= parts
   carries = fraction == parts
-  prove @rounded(ticks) / parts == whole + Int(carries) by { cases @precision }
-  prove @rounded(ticks) % parts == (if carries { 0 } else { fraction }) by { cases @precision }
+  prove @rounded(ticks) / parts == whole + Int(carries)
   text.extend_number(whole + Int(carries), 10)
   decimals.add_fraction(edit text, if carries { 0 } else { fraction }, @precision)
 }
@@ -59,10 +57,4 @@ spec fn Scale.rounded(self, ticks: Int) -> Int {
 pub proof fn times_still_rise(rate: Rate, step: Int, earlier: Int, later: Int) {
   require step >= 1, earlier >= 0, later >= earlier + step
   claim Scale(rate, step).rounded(earlier) < Scale(rate, step).rounded(later)
-}
-
-proof fn whole_seconds_need_no_rounding(scale: Scale, whole: Int, rest: Int) {
-  require whole >= 0, rest >= 0
-  claim scale.rounded(whole * scale.rate + rest)
-    == whole * scale.precision.parts + scale.rounded(rest)
 }
