@@ -23,9 +23,11 @@ measure() {
 measure bench
 measure unpack > /dev/null
 measure unpack --sensor light > /dev/null
+measure unpack --hz 32768 > /dev/null
 measure summary > /dev/null
 measure summary --every 240000 > /dev/null  # A window has about 2,000 samples.
 measure summary --every 1 > /dev/null
+measure summary --every 1 --hz 32768 > /dev/null
 
 sum=$("$PROGRAM" unpack "$session" 2> /dev/null | cksum)
 [ "$sum" = "4140447594 7008264598" ] || { echo "the CSV has changed: $sum"; exit 1; }
