@@ -24,7 +24,7 @@ Unpacks the bit-packed sessions that a sensor hub records. It has a plain bit-by
 
 Every frame is compared. Up to 1,000 of the accepted frames that have samples, drawn evenly from the whole session, are then timed for half a second with each unpacker. If there are none, the report ends at `frames timed     0`. The timings cover unpacking on one core, without reading or checksums, and the rate counts payload bytes. The plain unpacker builds each field one bit at a time, but the compiler vectorizes its loops, so it's a stiffer baseline than most bit readers.
 
-Sessions are streamed and shared among all cores, or as many as `STET_CORES` says. On four, gigabytes take about 10 MB of memory, or up to 80 MB for `bench` if the frames are as large as they can be. `bench` takes about a second for each GB, besides the timing. `unpack` takes about 0.7 seconds to make a GB's 7 GB of CSV, so a pipe or a disk usually sets its pace. A summary takes about as long if its windows have thousands of samples. With `--every 1` it takes about 15 seconds for each GB, and 40 MB.
+Sessions are streamed and shared among all cores, or as many as `STET_CORES` says. On four, gigabytes take about 10 MB of memory, or up to 80 MB for `bench` if the frames are as large as they can be. `bench` takes about a second for each GB, besides the timing. `unpack` takes about 0.7 seconds to make a GB's 7 GB of CSV, so a pipe or a disk usually sets its pace. With `--hz` it takes about 4 seconds. A summary takes about 0.7 seconds too if its windows have thousands of samples. With `--every 1` it takes about 15 seconds for each GB, and 40 MB.
 
 Each rejection is reported on standard error with its offset, and the rest of the session is still read. The exit code is 0 for a clean session, 1 if anything was rejected, 2 for a wrong command line, a file that can't be read or output that can't be written, and 3 if the unpackers disagree.
 
@@ -53,6 +53,13 @@ Rejections, exit codes, pipes and `--plain` work as they do for `unpack`.
 | `--to T` | Times before T |
 
 Choosing never changes a time, a value or where a window begins, and the whole session is still read, with every rejection reported. T is from 0 to 2^62, and N from 1. Any other number, an unknown sensor, or a `--from` that's greater than `--to` is a wrong command line.
+
+## Times in seconds
+`unpack` and `summary` both take `--hz R`, where R is how many ticks the counter makes in a second, from 1 to 100,000,000. The first column is then in seconds, and nothing else changes. `--from`, `--to` and `--every` are still in ticks.
+
+Each time is its exact ticks divided by R, rounded once to six places, with halves going up. With `--hz 32768`, tick 256 is `0.007813`, and tick 65536 is `2.000000`.
+
+**Above 1 MHz there may be more places,** since six could print different times as the same. `unpack` has seven if R is above 1,000,000, and eight if it's above 10,000,000. `summary` has seven if a window is shorter than a microsecond, and eight if it's shorter than a tenth of one.
 
 ## The format
 This is the hub's format, checksum included. A session is a file of frames, each a 13-byte header and a payload. Numbers are little-endian, and fields are packed lowest bit first.
@@ -96,9 +103,14 @@ The counter can't say how many turns went by in a frame that's rejected or missi
 
 **Choosing** (src/choice.stet): a sample is chosen just when its sensor is one of those named, or none was, and its time meets every `--from` and `--to`.
 
+**Seconds** (src/seconds.stet), for every time and rate:
+- A time's text is its exact ticks divided by the rate, rounded once to the nearest last place, with halves going up. It has the whole seconds, a point and every place, and making it can't crash.
+- There are six places, or seven or eight in just the cases above. That goes by the least gap between times that the command passes in, which is only tested.
+- Of two times that are at least that gap apart, the later is shown as the greater number.
+
 **`unpack`'s CSV:**
 - A batch's text has a row for each chosen sample of its accepted frames, in order, and nothing else. Each is the row that the full CSV has for it. Each of the batch's other frames, and each stretch of damage, is listed as a rejection, with its offset and size.
-- A row is the sample's exact time in decimal, and then text from tables that depends only on its sensor and value. That the text is right is only tested, though on every value of every sensor.
+- A row is the sample's exact time in decimal, or with `--hz` that time in seconds, and then text from tables that depends only on its sensor and value. So `--hz` changes only the first column, of the same rows in the same order. That the tables' text is right is only tested, though on every value of every sensor.
 - The code that makes a frame's rows can't crash or hang on any samples that a batch can hold, and it's never given others.
 
 **A summary's rows,** before they're turned into text (src/proofs/windows.stet and src/proofs/figures.stet say what they mean):
@@ -122,12 +134,13 @@ The proofs take the standard library's claims as given, and don't cover running 
 - The code that connects those parts (`batches.fold`, `printer.print` and `summary.print`): that a session has one timeline, that every batch is handed on once and in order, that the cores never get stuck, and that a failed read or write is reported. Simulations vary the order of the cores, and make reads and writes fail. `bench` also checks the clock between batches on every session, against the plain unpacker's.
 - That each listed rejection is printed, and its wording.
 - Reading the options, and refusing wrong ones.
+- That `--hz` reaches each command's rows, with a gap of one tick for `unpack` and one window for `summary`, and that it changes only a summary's first column. Tests compare both commands with a plain model's long division, and test/seconds.sh with awk's on 1, 3 and 8 cores.
 - A summary's text, that each of its rows is printed once, and where its rejections come among them. Tests compare whole summaries with a plain model's, and test/summary.sh with awk's on 1, 3 and 8 cores.
 - That every finite value of every sensor is a whole number of the summary's units, and prints as its own min, mean and max, and that all finite 16-bit floats are ordered rightly, with -0 below 0.
 - That `bench` gives every frame to both unpackers and compares their answers, that each row of its timings is for the unpacker that it names, and that `unpack` uses the one you chose. These tests make one unpacker go wrong or seem slow, since the real two never differ. They also check a disagreement's whole message and its exit code.
 - That the timed frames are drawn evenly, and that the report gives their number.
 - That every finite value's bits can be read back from the CSV and from a disagreement's message, so that no two values of a sensor print the same, not even `-0` and `0`. The tests try every value of every sensor.
 - The sensor table, that all 65,536 16-bit floats have their IEEE values, the reports, the other exit codes and `generate`.
-- Speed and size: test/run.sh and test/summary.sh try 100 MB, slow/load.sh shows the time and memory for 1 GB, and slow/gigabytes.sh tries 3 GB.
+- Speed and size: the scripts in test/ try 100 MB, slow/load.sh shows the time and memory for 1 GB, and slow/gigabytes.sh tries 3 GB.
 
 That a session's time stays within 2^62 ticks, which would take petabytes to pass, is checked at run time.
