@@ -87,57 +87,61 @@ Times are in ticks of the counter, which wraps every 4,096. A frame begins at th
 The counter can't say how many turns went by in a frame that's rejected or missing, and hubbench doesn't guess, so **times after a lost frame may be early by a multiple of 4,096.** Frames aren't numbered, so one that's missing altogether, or repeated, isn't reported. A repeated frame is accepted again, by the usual rule for the clock, which can make later times late by whole turns.
 
 ## What's proved
+A session is read in *batches*, each about 32 KB of frames, which the cores share. The proofs below are about the program's parts. Reading the options, passing batches between the parts and printing their rows are only tested.
+
 **Unpacking a frame,** for every count, reading and payload (src/model.stet says what the bits mean):
 - The table-driven unpacker gives the same samples and timestamps as the plain one, and the same rejections. Neither can crash or hang. All NaNs count as the same value.
 - A frame that passed its checksum is rejected if its bits run short or its padding isn't zero, and for no other reason. It then gives no samples and doesn't move the clock.
-- Otherwise it gives exactly the declared count of samples, with the sensors and values that its bits hold. That goes by the sensor table in src/frame.stet and the library's 16-bit floats, which are only tested.
+- Otherwise it gives exactly the declared count of samples, with the sensors and values that its bits hold. The sensors' widths and encodings, and the decoding of 16-bit floats, are only tested.
 
 **Finding the frames,** for any file that doesn't change while it's read (src/layout.stet says what the bytes mean):
-- Each read of a batch carries on where the last one ended, and splits what it reads into intact frames and damage, with no gap or overlap. It only says that the session is over at the end of the file.
+- As long as no read fails, each batch begins where the last one ended, and is split into intact frames and damage, with no gap or overlap. Reading doesn't stop before the end of the file.
 - An intact frame has its marker, all its bytes and the right CRC-32C, and its count, reading and payload are those in the file.
-- Damage has the right reason, and reaches just to the next marker or the end, so no intact frame starts inside it. One that starts inside the intact frame before it isn't looked for. No bytes can crash the search for the next frame.
+- Damage has the right reason, and reaches just to the next marker or the end, so no intact frame starts inside it. A frame that starts inside an intact one isn't looked for.
+- No bytes can crash the search for the next frame.
 
 **A session's clock** (src/timeline.stet):
-- Batches join the session's timeline in the order in which they're numbered as they're read, and together give just what one clock would, wherever they were cut.
-- So timestamps rise strictly through the whole timeline, and their low 12 bits always match the hub's counter. That doesn't make them the true time after a lost frame.
+- Batches are given their times in the order in which they were read. Wherever they were cut, the times are those that one clock would give, running through the whole session.
+- So timestamps rise strictly, within a batch and from each to the next, and their low 12 bits always match the hub's counter. That doesn't make them the true time after a lost frame.
 
 **Choosing** (src/choice.stet): a sample is chosen just when its sensor is one of those named, or none was, and its time meets every `--from` and `--to`.
 
 **Seconds** (src/seconds.stet), for every time and rate:
 - A time's text is its exact ticks divided by the rate, rounded once to the nearest last place, with halves going up. It has the whole seconds, a point and every place, and making it can't crash.
-- There are six places, or seven or eight in just the cases above. That goes by the least gap between times that the command passes in, which is only tested.
-- Of two times that are at least that gap apart, the later is shown as the greater number.
+- Given the shortest step between two times, there are six places, or seven if that step is under a microsecond, or eight if it's under a tenth of one. That `unpack` gives one tick as its step, and `summary` one window, is only tested.
+- Of two times that are at least a step apart, the later is shown as the greater number.
 
 **`unpack`'s CSV:**
-- A batch's text has a row for each chosen sample of its accepted frames, in order, and nothing else. Each is the row that the full CSV has for it. Each of the batch's other frames, and each stretch of damage, is listed as a rejection, with its offset and size.
-- A row is the sample's exact time in decimal, or with `--hz` that time in seconds, and then text from tables that depends only on its sensor and value. So `--hz` changes only the first column, of the same rows in the same order. That the tables' text is right is only tested, though on every value of every sensor.
-- The code that makes a frame's rows can't crash or hang on any samples that a batch can hold, and it's never given others.
+- A batch's text has a row for each chosen sample of its accepted frames, in order, and nothing else. Choosing doesn't change a row.
+- Each of its other frames, and each stretch of damage, is listed as a rejection, with its offset and size.
+- A row begins with the sample's exact time, or with `--hz` that time in seconds. The rest depends only on its sensor and value, so `--hz` changes only the first column. That the sensor and value are spelled rightly is only tested, though on every value of every sensor.
+- Making a frame's rows can't crash or hang.
 
 **A summary's rows,** before they're turned into text (src/proofs/windows.stet and src/proofs/figures.stet say what they mean):
 - Wherever the batches were cut, each of their chosen samples is counted in exactly one row, which is the one for its sensor and window. Windows begin at multiples of N, rows are in order, and none is empty.
-- A row's counts, its sum and its lowest and highest finite values are those of just its own samples. That goes by a value's size in units of 2^-24 and the library's order of floats, which are only tested.
+- A row's counts, its sum and its lowest and highest finite values are those of just its own samples. That each value goes into the sum without rounding, and that values are compared rightly, are only tested.
 - The mean is that sum divided by the number of finite values, rounded once to the nearest millionth, with halves going away from zero.
 - A row's `rejections` is the number before its last sample, in its own batch and all earlier ones. A batch lists as many rejections as it has, whatever is chosen.
 - That each batch begins in the window where the last one ended is checked on every batch. The summary's code isn't proved never to crash.
 
 **`bench`:**
 - Asking for one unpacker runs that one, and not the other.
-- The check on a frame's two answers passes only if they're identical.
-- A sample that's taken from an answer, as it is for a disagreement's message, has its own time, sensor and value, down to the sign of a zero.
-- Every frame that's kept for timing has a sample. Each accepted frame with samples, in a batch that passes its check, adds one to their number, up to 1,000, and no other frame does.
-- A session's report and timings are only printed once its comparison has passed. After a disagreement, the outcome is the one with exit code 3, whatever the other sessions give.
-- The outcome is only one with exit code 0 or 1 if all that it printed was written.
+- The check on a frame's two answers passes just when they're identical.
+- A session's report and timings are only printed once its comparison has passed. If the comparison ends in a disagreement, the exit code is 3, whatever the other sessions give. That every frame is checked, and that a failed check ends the comparison, are only tested.
+- A sample that's looked up for a disagreement's message has its own time, sensor and value, down to the sign of a zero.
+- Every frame that's kept for timing has a sample. While the unpackers agree, each accepted frame with samples adds one to the number kept, up to 1,000, and no other frame does.
+- The exit code is 0 or 1 only if the whole report was written to standard output. For the other commands, that's only tested. In any command, rejections that can't be written to standard error are lost, and the code is still 1.
 
 The proofs take the standard library's claims as given, and don't cover running out of memory.
 
 ## What's only tested
-- The code that connects those parts (`batches.fold`, `printer.print` and `summary.print`): that a session has one timeline, that every batch is handed on once and in order, that the cores never get stuck, and that a failed read or write is reported. Simulations vary the order of the cores, and make reads and writes fail. `bench` also checks the clock between batches on every session, against the plain unpacker's.
+- The code that connects those parts (`batches.fold`, `printer.print` and `summary.print`): that a session has one timeline, that every batch is handed on once and in order, that the cores never get stuck, and that a failed read, or a failed write to standard output, is reported. Simulations vary the order of the cores, and make reads and writes fail. `bench` also checks the clock between batches on every session, against the plain unpacker's.
 - That each listed rejection is printed, and its wording.
 - Reading the options, and refusing wrong ones.
-- That `--hz` reaches each command's rows, with a gap of one tick for `unpack` and one window for `summary`, and that it changes only a summary's first column. Tests compare both commands with a plain model's long division, and test/seconds.sh with awk's on 1, 3 and 8 cores.
+- That `--hz` reaches each command's rows, with the right step, and that it changes only a summary's first column. Tests compare both commands with a plain model's long division, and test/seconds.sh with awk's on 1, 3 and 8 cores.
 - A summary's text, that each of its rows is printed once, and where its rejections come among them. Tests compare whole summaries with a plain model's, and test/summary.sh with awk's on 1, 3 and 8 cores.
-- That every finite value of every sensor is a whole number of the summary's units, and prints as its own min, mean and max, and that all finite 16-bit floats are ordered rightly, with -0 below 0.
-- That `bench` gives every frame to both unpackers and compares their answers, that each row of its timings is for the unpacker that it names, and that `unpack` uses the one you chose. These tests make one unpacker go wrong or seem slow, since the real two never differ. They also check a disagreement's whole message and its exit code.
+- That every finite value of every sensor is summed without rounding and prints as its own min, mean and max, and that all finite 16-bit floats are ordered rightly, with -0 below 0.
+- That `bench` gives every frame to both unpackers, compares their answers and stops if they differ, that each row of its timings is for the unpacker that it names, and that `unpack` uses the one you chose. These tests make one unpacker go wrong or seem slow, since the real two never differ. They also check a disagreement's whole message and its exit code.
 - That the timed frames are drawn evenly, and that the report gives their number.
 - That every finite value's bits can be read back from the CSV and from a disagreement's message, so that no two values of a sensor print the same, not even `-0` and `0`. The tests try every value of every sensor.
 - The sensor table, that all 65,536 16-bit floats have their IEEE values, the reports, the other exit codes and `generate`.
