@@ -42,3 +42,26 @@ README.md or NOTES.md names each of these gaps. I saw each one, and each could h
 - **Ctrl-C on a live pipe drops up to about 32 KB of frames.** With ten.hub in a pipe that stayed open, that was every row.
 - **Above 1 MHz, seconds have more than the ticket's six places.** With `--hz 16000000`, tick 1 is `0.00000006`. This is the open question in NOTES.md.
 - **A wrong `--hz` or `--every` is ignored if a right one follows.** `--hz abc --hz 5` exits with 0, though the ticket calls any such value a wrong command line. It also says that the last one counts.
+
+## 2027-01-07, at dc3707a
+A second review of the same code, looking where the first didn't. I found one small bug, which costs only time, and no wrong answer or lost data. The three bugs above are still open.
+
+### What I tried
+- Output to pipes, sockets and terminals that were blocking or not, read slowly, and shared with standard error. Input in scraps of 1 to 700 bytes, and from a cold cache. Every row and rejection came, in order. A socket as `/dev/stdin` is refused, with exit code 2.
+- Reads, writes, syncs and renames that were made to fail or be interrupted, and limits on open files and file size. Each run recovered with the same rows, or stopped with a message and a code above 1. That code is 102, which README.md doesn't list, if the cores can't be started.
+- `generate` to links, devices and a pipe into `summary`, with extreme seeds, and killed midway. `unpack` appending to its own input. `bench` on 3,000 files.
+- Content that resembles frames: bare markers, headers alone, logs that mention `HUB1`, and a newline after every frame. With 2.5 million rejections in 10 MB, it takes under 4 seconds.
+- `bench`'s timings on sessions sorted by frame size, eight copies at once, a busy machine, both unpackers under valgrind, and 3,000 runs of one damaged session on 1 to 12 cores, which all gave the same output.
+
+### Bugs
+**1. With `STET_CORES` far above the machine's cores, a second's work takes many minutes.** It takes an unusual setting, but README.md offers that setting with no warning.
+
+    tmp/main generate --frames 560000 --out g.hub    # 1 GB
+    time STET_CORES=256 tmp/main unpack g.hub > /dev/null
+
+- Right: seconds. On this machine's four cores it takes 0.9 seconds, or 3 with `STET_CORES=1`, and SPEC.md says that unpacking gigabytes must be fast.
+- Seen: 5 seconds with 32, 12 to 15 with 64, and 31 with 128. With 256 I stopped it after 400 seconds. In another run it read 14 MB a second at first, and then fell to 0.5 MB a second. `summary` and `bench` slow down too. I couldn't try a machine that really has that many cores.
+
+### For the owner to decide
+NOTES.md names this gap, and the list above doesn't have it.
+- **A quiet hub that sends an empty frame at each wrap of its counter loses those turns, with exit code 0.** Take a sample at 100, an empty frame with reading 0 at each of the next 1,000 wraps, and a sample at 4,096,100. `unpack` prints the second at 4,196, and `bench` counts 1 wrap and no rejections. Empty frames have to be *less* than a turn apart: with two in each turn, the time is right. Does any of your hubs send just one?
