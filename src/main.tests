@@ -7,6 +7,7 @@ import server/scenarios {
 import system { FakeDisk, FakeEnv, FakeLog }
 import ./faulty { Faulty, Slip }
 import ./frame { Frame }
+import ./mishaps { Change, Meddler }
 import ./packer { RawSample, pack }
 import ./unpackers { Unpacker, Unpackers }
 
@@ -771,5 +772,57 @@ test "lost output gives exit code 2, unless the unpackers disagree"
     expect code == usual_code
     expect run_with_room(command, size).0 == usual_code
     expect run_with_room(command, each(0, size / 2, size - 1)).0 == max(usual_code, 2)
+  }
+}
+
+// Standard output and standard error in one, as a terminal shows them.
+shared type Screen { text: Text = "" }
+
+Screen is Stdout {
+  fn write(edit self, data: [u8]) { @text.add(data.utf8_lossy()) }
+
+  fn flush(edit self) -> Stdout.flush { :done }
+
+  fn write_unbuffered(edit self, data: [u8], _more_ms: Int) -> Stdout.write_unbuffered {
+    @text.add(data.utf8_lossy())
+    :done
+  }
+}
+
+Screen is Console, Log {
+  fn print(edit self, t: Str) { @text.add("{t}\n") }
+
+  fn line(edit self, l: LogLine) { @text.add("{l}\n") }
+
+  forward record, is_enabled
+}
+
+// Returns the exit code, and all that it showed.
+fn run_on_screen(command: Str) -> (u8, Text) {
+  arguments: List<Text> = command.words().map(word => "{word}")
+  with Env = FakeEnv { arguments }, Stdout, Console, Log = Screen {} { (main(), Stdout.text) }
+}
+
+// Each frame takes 1,024 bytes, and has one sample with this value.
+fn even_session(frames: Int, value: i32) -> List<u8> {
+  frame = pack(0, [RawSample { sensor: :light, delta: 1, field: value }])
+  padding = List.filled(1024 - recording.header_size - frame.payload.size, u8(0))
+  List.filled(frames, recording.encode(Frame { ..frame, payload: frame.payload + padding }))
+    .join([])
+}
+
+const changed_message = "hubbench: session: it has changed since it was read\n"
+
+test "a file that's overwritten while it's read gives a message and exit code 2"
+    with Fs, Disk, FileInfo, FileControl = FakeDisk.new() {
+  command = each("unpack", "summary", "bench")
+  io.save("session", even_session(100, 1))
+  with Disk = Meddler { offset: 10_000, change: :copy_over(even_session(100, 2)) } {
+    (code, shown) = run_on_screen("{command} session")
+    expect code == 2 and shown.ends_with(changed_message)
+
+    // A summary's one window is still open, and `bench` has no report.
+    if command == "summary" { expect shown == summary_heading + changed_message }
+    if command == "bench" { expect shown == changed_message }
   }
 }
