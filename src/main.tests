@@ -826,3 +826,59 @@ test "a file that's overwritten while it's read gives a message and exit code 2"
     if command == "bench" { expect shown == changed_message }
   }
 }
+
+// Sizes and offsets on both sides of the 4,096th byte, and of the reads that follow it.
+type Offset = Int where 0 <= it <= 30_000
+
+type Meddling =
+  | flip(Offset)
+  | cut(Offset)
+  | grow(Offset)
+  | copy_other(Offset)
+  | rename_other(Offset)
+
+// Runs a command on a session of `size` bytes, which is meddled with once `offset` has been read.
+fn expect_first_bytes_watched(command: Str, size: Size, offset: Size, meddling: Meddling) {
+  (before, other) = (copy even_session(30, 1)[..size], even_session(30, 2))
+  change: Change = match meddling {
+    :flip(at) => :write(at % size, [~before[at % size]])
+    :cut(at) => :copy_over(before.first_items(at))
+    :grow(more) => :write(size, other[..more])
+    :copy_other(other_size) => :copy_over(other[..other_size])
+    :rename_other(other_size) => :rename_over(other[..other_size])
+  }
+
+  io.save("session", before)
+  undisturbed = run_on_screen("{command} session")
+  (code, shown) = with Disk = Meddler { offset, change } { run_on_screen("{command} session") }
+  if meddling is :grow(_) | :rename_other(_) {
+    expect (code, shown) == undisturbed
+  } else if io.read("session").starts_with(before.first_items(4096)) {
+    expect not shown.contains(changed_message)
+  } else {
+    expect code == 2 and shown.ends_with(changed_message)
+    expect not shown.contains("frames accepted") and not shown.contains("\n0,light")
+  }
+}
+
+test "a file has changed just if its first 4,096 bytes have" (last: Offset, at: Offset, m: Meddling)
+    with Fs, Disk, FileInfo, FileControl = FakeDisk.new() {
+  expect_first_bytes_watched(each("unpack", "summary"), last + 1, min(4095 + at, last), m)
+}
+
+test "the 4,096th byte is watched, or the last of a shorter file, and no later one"
+    with Fs, Disk, FileInfo, FileControl = FakeDisk.new() {
+  size = each(1, 1024, 4096, 4097, 30_000)
+  meddling = each(
+    Meddling.flip(0),
+    :flip(4095),
+    :flip(4096),
+    :cut(0),
+    :cut(4095),
+    :cut(4096),
+    :grow(5000),
+    :rename_other(5000),
+  )
+
+  expect_first_bytes_watched(each("unpack", "summary"), size, min(4095, size - 1), meddling)
+}
