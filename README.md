@@ -28,6 +28,9 @@ Sessions are streamed and shared among all cores, or as many as `STET_CORES` say
 
 Each rejection is reported on standard error with its offset, and the rest of the session is still read. The exit code is 0 for a clean session, 1 if anything was rejected, 2 for a wrong command line, a file that can't be read or output that can't be written, and 3 if the unpackers disagree.
 
+## Changing files and live hubs
+If, once a file has been read, any of its first 4,096 bytes differs from what was read there, that's a failed read. A message says that the file has changed, the exit code is 2, and the rows that were printed may be a mix of two sessions. **A change that leaves the first 4,096 bytes as they were can go unnoticed.** A file that only grew, or that another was renamed over, reads as it was when it was opened.
+
 ## Summaries
 `summary SESSION --every N` cuts time into windows of N ticks, each beginning at a multiple of N. Without `--every`, the session is one window, beginning at 0. There's a row for each window and sensor that has a chosen sample, in order of window and then of tag:
 

@@ -3,6 +3,7 @@
 import cores
 import io
 import tasks
+import ./feed { Feed }
 import ./recording { Piece }
 import ./timeline { Batch, Draft, Timeline }
 import ./unpackers { Unpacker }
@@ -13,7 +14,7 @@ pub const usual_size = 32 * 1024
 
 // Calls `work` on each batch, on any core, and then `add` on each result, in the session's order.
 pub fn fold<S: Owned, R: Copy + Owned, E: Copy>(
-  take input: io.Reader,
+  take input: Feed,
   unpacker: Unpacker,
   take initial: S,
   work: concurrent fn(take Batch) -> R,
@@ -22,37 +23,41 @@ pub fn fold<S: Owned, R: Copy + Owned, E: Copy>(
 ) -> S {
   require batch_size > 0
 
-  path = copy input.name
+  path = copy input.reader.name
   with SessionClock = Relay {} {
-    (total, _) = cores.fold_stream(
+    (total, ended) = cores.fold_stream(
       Source { input },
-      (edit source) => source.next(batch_size),
+      (edit source) => source.next(batch_size) catch e {
+        source.input.finish()
+        fail e
+      },
       :in_order,
       initial,
       (take job) => work(unpack(job, unpacker) else fail io.Error { path, reason: :canceled }),
       add,
     )
 
+    ended.input.finish()
     total
   }
 }
 
-data Source { input: io.Reader, batch_count: Size = 0 }
+data Source { input: Feed, batch_count: Size = 0 }
 data Job { number: Size, pieces: List<Piece> }
 
 fn Source.next(edit self, batch_size: Size) -> Job? fails io.Error {
   require batch_size > 0
-  spec start = (old @input).position()
+  spec start = (old @input).reader.position()
 
   // A job has the next number, and every piece from where the last job ended.
   claim if succeeds and result is some(job) {
     job.number == old @batch_count
       and @batch_count == job.number + 1
-      and covers(job.pieces, start, @input.position())
+      and covers(job.pieces, start, @input.reader.position())
   }
 
   claim every contents: List<u8> {
-    if succeeds and recording.is_reading(@input, contents) {
+    if succeeds and recording.is_reading(@input.reader, contents) {
       if result is some(job) {
         every piece in job.pieces { recording.is_piece(piece, contents) }
       } else {
@@ -62,9 +67,9 @@ fn Source.next(edit self, batch_size: Size) -> Job? fails io.Error {
   }
 
   var pieces = List<Piece>()
-  end = @input.position() + batch_size
-  while @input.position() < end and recording.next_piece(edit @input) is some(piece) {
-    invariant covers(pieces, start, @input.position())
+  end = @input.reader.position() + batch_size
+  while @input.reader.position() < end and recording.next_piece(edit @input.reader) is some(piece) {
+    invariant covers(pieces, start, @input.reader.position())
 
     pieces.push(piece)
   }

@@ -32,7 +32,7 @@ fn lines_of(batch: Batch) -> Text {
 
 fn unpack_file(unpacker: Unpacker, batch_size: Size) -> Text {
   fold(
-    io.reader("session"),
+    Feed.open("session"),
     unpacker,
     "",
     (take batch) => lines_of(batch),
@@ -83,7 +83,7 @@ test "each batch knows how many losses came before it" {
   batch_size = each(1, 30)
   simulate(only: [], () => {
     total = fold(
-      io.reader("session"),
+      Feed.open("session"),
       :fast,
       0,
       (take batch) => batch,
@@ -104,7 +104,7 @@ test "a failure ends the fold, though later batches are waiting for the clock" {
   _ = save_awkward_session()
   simulate(only: [], () => {
     expect fold(
-      io.reader("session"),
+      Feed.open("session"),
       :fast,
       0,
       (take _) => 0,

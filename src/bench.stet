@@ -5,6 +5,7 @@ import extra/timing
 import ./agreement { Disagreement }
 import ./batches
 import ./counter { Time }
+import ./feed { Feed }
 import ./frame { Frame }
 import ./recording { Loss }
 import ./session { Session }
@@ -46,11 +47,7 @@ data Checked {
 
 // Fails with a Dispute at the first frame on which the unpackers differ. The table-driven one runs
 // just as it does for `unpack`. A test can make them differ by starting the plain one's clock late.
-pub fn compare(
-  take input: io.Reader,
-  report: concurrent fn(Loss),
-  plain_start: Time = 0,
-) -> Agreed {
+pub fn compare(take input: Feed, report: concurrent fn(Loss), plain_start: Time = 0) -> Agreed {
   batches.fold(
     input,
     :fast,

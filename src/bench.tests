@@ -10,7 +10,7 @@ with Fs, Disk, FileInfo, FileControl = FakeDisk.new()
 fn compare_session(frames: Int, plain_start: Time = 0) -> Agreed {
   sample = RawSample { sensor: :light, delta: 0, field: 9 }
   io.save("session", List.filled_by(frames, i => recording.encode(pack(i, [sample]))).join([]))
-  compare(io.reader("session"), _ => {}, plain_start)
+  compare(Feed.open("session"), _ => {}, plain_start)
 }
 
 test "a short session is timed whole, with each frame's own clock" {
@@ -49,7 +49,7 @@ fn compare_runs(runs: [(Kind, Int)]) -> Agreed {
   }
 
   io.save("session", bytes)
-  compare(io.reader("session"), _ => {})
+  compare(Feed.open("session"), _ => {})
 }
 
 test "only accepted frames with samples are timed, up to 1,000" (drawn: [(Kind, Repeats); 6]) {

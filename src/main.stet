@@ -4,6 +4,7 @@ import system
 import ./bench { Dispute }
 import ./choice { Choice }
 import ./counter { Time }
+import ./feed { Feed }
 import ./frame { Sensor }
 import ./printer
 import ./recording
@@ -90,7 +91,7 @@ fn bench_session(file: cli.File) -> Outcome {
   claim if bench.compare failed Dispute(_) { succeeds and result.exit_code == 3 }
 
   agreed = bench.compare(
-    io.reader(file.path()),
+    Feed.open(file.path()),
     loss => complain("{file.text()}: {loss}"),
   ) catch Dispute(dispute) {
     place = "in the frame that ends at offset {dispute.offset}"
@@ -123,7 +124,7 @@ fn bench_sessions(files: Sessions) -> Outcome {
 
 fn print_samples(file: cli.File, options: UnpackOptions) -> Outcome {
   losses = printer.print(
-    io.reader(file.path()),
+    Feed.open(file.path()),
     options.unpacker(),
     options.choice(),
     options.hz,
@@ -135,7 +136,7 @@ fn print_samples(file: cli.File, options: UnpackOptions) -> Outcome {
 
 fn print_summary(file: cli.File, options: UnpackOptions, every: Every?) -> Outcome {
   losses = summary.print(
-    io.reader(file.path()),
+    Feed.open(file.path()),
     options.unpacker(),
     options.choice(),
     every else windows.whole_session,

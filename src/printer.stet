@@ -3,6 +3,7 @@ import io
 import ./batches
 import ./choice { Choice }
 import ./csv_rows { Writer }
+import ./feed { Feed }
 import ./frame { Samples }
 import ./recording { Loss }
 import ./seconds { Rate, Scale }
@@ -17,7 +18,7 @@ type Page { rows: Writer, losses: List<(Size, Loss)> }
 
 // Times are in seconds if there's a rate. Returns how many losses it reported.
 pub fn print(
-  take input: io.Reader,
+  take input: Feed,
   unpacker: Unpacker,
   choice: Choice,
   rate: Rate?,

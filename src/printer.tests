@@ -7,7 +7,7 @@ with Fs, Disk, FileInfo, FileControl = FakeDisk.new(), Stdout = FakeStdout.new()
 // Prints each loss among the rows, as `simple.unpack_session` does.
 fn print_session() -> Int {
   print(
-    io.reader("session"),
+    Feed.open("session"),
     :fast,
     Choice(),
     none,
@@ -38,7 +38,7 @@ test "a choice keeps just its own rows, and every loss in its place, in ticks or
   _ = save_session(40)
   (from, to) = (each(0, 6000, 200_000), each(200_000, 300_001, 1 << 62))
   rate: Rate? = each(none, 32_768)
-  _ = print(io.reader("session"), :fast, Choice([:light], [from], [to]), rate, loss => {
+  _ = print(Feed.open("session"), :fast, Choice([:light], [from], [to]), rate, loss => {
     write("lost {loss.size} at {loss.offset}\n")
   })
 
@@ -55,7 +55,7 @@ test "the cores may make their pages in any order" {
 test "a read or a write that fails isn't taken for the end of the session" {
   rows = save_session(4).lines().filter(line => not line.starts_with("lost")).join("\n") + "\n"
   simulate(() => {
-    losses = print(io.reader("session"), :fast, Choice(), none, _ => {}) catch io.Error(_) {
+    losses = print(Feed.open("session"), :fast, Choice(), none, _ => {}) catch io.Error(_) {
       expect Stdout.out == rows.bytes.first_items(Stdout.out.size)
       return
     }

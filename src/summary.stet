@@ -4,6 +4,7 @@ import ./batches
 import ./choice { Choice }
 import ./csv_rows
 import ./decimals
+import ./feed { Feed }
 import ./frame { Sensor }
 import ./printer
 import ./recording { Loss }
@@ -18,7 +19,7 @@ type Page { tally: Tally, text: List<u8>, losses: List<(Size, Loss)> }
 
 // Windows' starts are in seconds if there's a rate. Returns how many losses it reported.
 pub fn print(
-  take input: io.Reader,
+  take input: Feed,
   unpacker: Unpacker,
   choice: Choice,
   length: Length,

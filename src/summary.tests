@@ -11,7 +11,7 @@ with Fs, Disk, FileInfo, FileControl = FakeDisk.new(), Stdout = FakeStdout.new()
 fn printed(choice: Choice, length: Int?, batch_size: Size, rate: Rate? = none) -> Text {
   before = Stdout.out.size
   losses = print(
-    io.reader("session"),
+    Feed.open("session"),
     :fast,
     choice,
     length else windows.whole_session,
@@ -140,7 +140,7 @@ test "a read or a write that fails leaves no row with only some of its samples" 
   lines = simple.summarize(io.read("session"), 6000, _ => true).lines()
   rows = heading + lines.filter(line => not line.starts_with("lost")).join("\n") + "\n"
   simulate(() => {
-    _ = print(io.reader("session"), :fast, Choice(), 6000, none, _ => {}, 40) catch io.Error(_) {
+    _ = print(Feed.open("session"), :fast, Choice(), 6000, none, _ => {}, 40) catch io.Error(_) {
       expect Stdout.out == rows.bytes.first_items(Stdout.out.size)
       return
     }
