@@ -7,7 +7,7 @@ import server/scenarios {
 import system { FakeDisk, FakeEnv, FakeLog }
 import ./faulty { Faulty, Slip }
 import ./frame { Frame }
-import ./mishaps { Change, Meddler }
+import ./mishaps { Change, Line, Meddler }
 import ./packer { RawSample, pack }
 import ./unpackers { Unpacker, Unpackers }
 
@@ -64,9 +64,11 @@ fn with_sessions(scene: fn()) {
   })
 }
 
-fn write_hex(path: Str, frames: [Str]) {
-  write_file(path, codec.from_hex(frames.join("")) else panic("the frames are in hex"))
+fn bytes_of_hex(frames: [Str]) -> List<u8> {
+  codec.from_hex(frames.join("")) else panic("the frames are in hex")
 }
+
+fn write_hex(path: Str, frames: [Str]) { write_file(path, bytes_of_hex(frames)) }
 
 test "unpack prints every sample, with either unpacker" with scenarios {
   with_sessions(() => {
@@ -881,4 +883,39 @@ test "the 4,096th byte is watched, or the last of a shorter file, and no later o
   )
 
   expect_first_bytes_watched(each("unpack", "summary"), size, min(4095, size - 1), meddling)
+}
+
+// Five frames, each with a sample of light, at times 1 to 5.
+const light_frames: List<Str> = [
+  "485542312b00675c05000100000c00050000",
+  "485542313c4a194b11000110000c000a" + "00".repeat(14),
+  "485542311d4a04710a000120000c000f00000000000000",
+  "485542313d39490109000130000c0014000000000000",
+  "485542311c57692906000140000c0019000000",
+]
+
+const drop_message = "hubbench: /dev/hub: the system reported an error\n"
+
+test "when a line drops, its frames and damage come out as a file's would, and then the error"
+    with Fs, Disk, FileInfo, FileControl = FakeDisk.new() {
+  // The header after the first frame declares 16 KB, and the last frame is cut short.
+  (frames, header) = (light_frames, "48554231616263640040010000")
+  Fs.files["/dev/hub"] =
+    bytes_of_hex([frames[0], header, frames[1], frames[2], frames[3].first_bytes(30)])
+  (first_loss, last_loss) = (
+    "hubbench: /dev/hub: rejected 13 bytes at offset 18: {recording.Damage.cut_off.message}\n",
+    "hubbench: /dev/hub: rejected 15 bytes at offset 84: {recording.Damage.cut_off.message}\n",
+  )
+
+  unpacked = "time,sensor,value\n1,light,10\n{first_loss}2,light,20\n3,light,30\n{last_loss}"
+  with Disk = Line { drops: false } { expect run_on_screen("unpack /dev/hub") == (1, unpacked) }
+  with Disk = Line { drops: true } {
+    expect run_on_screen("unpack /dev/hub") == (2, unpacked + drop_message)
+    expect run_on_screen("bench /dev/hub") == (2, first_loss + last_loss + drop_message)
+
+    // The window from 3 to 5 is still open.
+    ended = "0,light,2,0,10,15.000000,20,1\n"
+    expect run_on_screen("summary /dev/hub --every 3")
+      == (2, summary_heading + first_loss + ended + last_loss + drop_message)
+  }
 }

@@ -35,3 +35,18 @@ fn make(change: Change) {
     :rename_over(bytes) => io.save("session", bytes)
   }
 }
+
+// A hub on the serial line /dev/hub. Once that file's bytes have been sent, the line may drop.
+pub data Line { drops: Bool }
+
+pub Line is Disk {
+  forward open, open_like, open_to_change, open_above, save_target, draft, draft_in_turn, draft_like
+  forward create_to_replace, publish, copy_range, write_at, sync, sync_yielding, resize, reserve
+  forward truncate_and_reopen, lock, is_locked, sync_parent, unlink, keep_open, free_space, close
+  forward real_path, read_at, size, stat_file
+
+  fn read_at_yielding(self, f: OpenFile, at: Int, edit into: [u8]) -> Disk.read_at_yielding {
+    :ok(size) = Disk.read_at(f, at, edit into) else panic("the disk itself works")
+    if size == 0 and @drops { :failed(:other) } else { :ok(size) }
+  }
+}
