@@ -5,10 +5,12 @@ import server/scenarios {
   CommandResult, check_all_or_nothing, read_file_bytes, run_command, write_file,
 }
 import system { FakeDisk, FakeEnv, FakeLog }
+import ./counter { Ticks }
 import ./faulty { Faulty, Slip }
 import ./frame { Frame }
 import ./mishaps { Change, Line, Meddler }
-import ./packer { RawSample, pack }
+import ./packer { RawSample, RawSamples, pack }
+import ./simple
 import ./unpackers { Unpacker, Unpackers }
 
 // It takes 24 bytes in a session.
@@ -917,5 +919,51 @@ test "when a line drops, its frames and damage come out as a file's would, and t
     ended = "0,light,2,0,10,15.000000,20,1\n"
     expect run_on_screen("summary /dev/hub --every 3")
       == (2, summary_heading + first_loss + ended + last_loss + drop_message)
+  }
+}
+
+// A part of a session. A header that's alone declares a payload of some size, and so claims the
+// parts after it.
+type Part = good(Ticks, RawSamples) | short | junk(List<u8>) | header(u8) | start_of_frame(u8)
+
+fn bytes_of(parts: [Part]) -> List<u8> {
+  parts.flat_map(part => match part {
+    :good(reading, samples) => recording.encode(pack(reading, samples))
+    :short => recording.encode(Frame { ..good_frame(), count: 4 })
+    :junk(bytes) => bytes
+    :header(size) => concat(["HUB1abcd", [size, 0, 1, 0, 0]])
+    :start_of_frame(size) => copy recording.encode(good_frame())[..size % 24]
+  })
+}
+
+// What a command shows for a file of these bytes, less the rows of a summary's open window.
+fn shown_before_the_end(command: Str, name: Str, bytes: [u8]) -> Text {
+  io.save("whole", bytes)
+  var lines =
+    run_on_screen("{command} whole").1.replace("whole:", "{name}:").lines().map(line => "{line}\n")
+  if command.strip_prefix("summary --every ")?.to_int() is some(every) {
+    open_start = (simple.end_time(bytes) + 1) / every * every
+    lines.retain(line => not line.starts_with("{open_start},"))
+  }
+
+  lines.join("")
+}
+
+test "a line may drop after any bytes" (parts: List<Part>)
+    with Fs, Disk, FileInfo, FileControl = FakeDisk.new() {
+  (command, bytes) = (each("unpack", "summary --every 1000"), bytes_of(parts))
+  Fs.files["/dev/hub"] = bytes
+  expected = shown_before_the_end(command, "/dev/hub", bytes) + drop_message
+  with Disk = Line { drops: true } { expect run_on_screen("{command} /dev/hub") == (2, expected) }
+}
+
+test "a file may be cut short after any bytes, while it's read" (frames: u8, parts: List<Part>)
+    with Fs, Disk, FileInfo, FileControl = FakeDisk.new() {
+  command = each("unpack", "summary --every 1000")
+  kept = even_session(5 + frames % 64, 1) + bytes_of(parts)
+  io.save("session", kept + even_session(1, 1))
+  expected = shown_before_the_end(command, "session", kept) + "hubbench: session: it's busy\n"
+  with Disk = Meddler { offset: 0, change: :copy_over(kept) } {
+    expect run_on_screen("{command} session") == (2, expected)
   }
 }

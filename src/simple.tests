@@ -109,6 +109,16 @@ fn read_session(bytes: [u8]) -> List<Event> {
   events
 }
 
+// What the clock shows after the session's last accepted frame.
+pub fn end_time(bytes: [u8]) -> Int {
+  var time = 0
+  for event in read_session(bytes) {
+    if event is :accepted(_, end) { time = end }
+  }
+
+  time
+}
+
 // Unpacks a whole session in order. Each line is a sample's row, or the offset and size of a loss.
 pub fn unpack_session(bytes: [u8]) -> Text { unpack_chosen(bytes, _ => true) }
 
