@@ -19,6 +19,7 @@
 13. Memory doesn't grow with a session's length, even in a summary with `--every 1`.
 14. A time in seconds is its exact ticks divided by the rate, rounded once, so it never drifts, however long the session is.
 15. `--hz` changes only the first column. I get the same rows, in the same order.
+16. A failed read never costs me an intact frame that had arrived, apart from a summary's open window.
 
 ## Other rules
 - Each file is a session of its own, and its clock starts again. An empty file is a clean session.
@@ -30,7 +31,7 @@
 - A pipe is read about 32 KB at a time, so rows from a live hub come late, and Ctrl-C drops those that are waiting.
 - If `--from` or `--to` is repeated, a sample has to meet each one, and no `--from` may be greater than any `--to`. If `--every` or `--hz` is repeated, the last one counts, and only its value is checked.
 - Seconds have six places, unless two different times could then print the same. `unpack` has seven if `--hz` is above 1,000,000, and eight if it's above 10,000,000. `summary` has seven if a window is shorter than a microsecond, and eight if it's shorter than a tenth of one. That goes by the command line and not by the samples, so every row has as many places.
-- A summary prints a window's rows once the session's clock reaches the window's last tick, or the session ends. A rejection is reported after the rows of the windows that had ended by then, and before the rest. If a read fails, the window that was still open isn't printed.
+- A summary prints a window's rows once the session's clock reaches the window's last tick, or the session ends. A rejection is reported after the rows of the windows that had ended by then, and before the rest.
 - A summary's row counts the rejections before its last chosen sample, whether or not that one is finite.
 - With several sessions, `bench` carries on after one that fails, and exits with the highest code. It gives up on a session at its first disagreement, and reports no damage beyond it.
 - `generate` replaces its output file, whole or not at all. If it's interrupted, a hidden `.saving~` file is left beside that one, until the next `generate` to the same name.

@@ -31,6 +31,8 @@ Each rejection is reported on standard error with its offset, and the rest of th
 ## Changing files and live hubs
 If, once a file has been read, any of its first 4,096 bytes differs from what was read there, that's a failed read. A message says that the file has changed, the exit code is 2, and the rows that were printed may be a mix of two sessions. **A change that leaves the first 4,096 bytes as they were can go unnoticed.** A file that only grew, or that another was renamed over, reads as it was when it was opened.
 
+After a failed read, as when a serial line drops, you get the rows and rejections that a file of the bytes that arrived would give, and then the error and exit code 2. A summary leaves out the window that's still open, and `bench` prints no report.
+
 ## Summaries
 `summary SESSION --every N` cuts time into windows of N ticks, each beginning at a multiple of N. Without `--every`, the session is one window, beginning at 0. There's a row for each window and sensor that has a chosen sample, in order of window and then of tag:
 

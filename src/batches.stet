@@ -13,6 +13,7 @@ import ./unpackers { Unpacker }
 pub const usual_size = 32 * 1024
 
 // Calls `work` on each batch, on any core, and then `add` on each result, in the session's order.
+// If a read fails, so does this, but only once all that had arrived has been added.
 pub fn fold<S: Owned, R: Copy + Owned, E: Copy>(
   take input: Feed,
   unpacker: Unpacker,
@@ -22,15 +23,13 @@ pub fn fold<S: Owned, R: Copy + Owned, E: Copy>(
   batch_size: Size = usual_size,
 ) -> S {
   require batch_size > 0
+  claim if succeeds { Feed.finish returned _ }
 
-  path = copy input.reader.name
+  path = copy input.name()
   with SessionClock = Relay {} {
     (total, ended) = cores.fold_stream(
       Source { input },
-      (edit source) => source.next(batch_size) catch e {
-        source.input.finish()
-        fail e
-      },
+      (edit source) => source.next(batch_size),
       :in_order,
       initial,
       (take job) => work(unpack(job, unpacker) else fail io.Error { path, reason: :canceled }),
@@ -45,19 +44,19 @@ pub fn fold<S: Owned, R: Copy + Owned, E: Copy>(
 data Source { input: Feed, batch_count: Size = 0 }
 data Job { number: Size, pieces: List<Piece> }
 
-fn Source.next(edit self, batch_size: Size) -> Job? fails io.Error {
+fn Source.next(edit self, batch_size: Size) -> Job? {
   require batch_size > 0
-  spec start = (old @input).reader.position()
+  spec start = (old @input).position()
 
   // A job has the next number, and every piece from where the last job ended.
-  claim if succeeds and result is some(job) {
+  claim if result is some(job) {
     job.number == old @batch_count
       and @batch_count == job.number + 1
-      and covers(job.pieces, start, @input.reader.position())
+      and covers(job.pieces, start, @input.position())
   }
 
   claim every contents: List<u8> {
-    if succeeds and recording.is_reading(@input.reader, contents) {
+    if @input.is_reading(contents) {
       if result is some(job) {
         every piece in job.pieces { recording.is_piece(piece, contents) }
       } else {
@@ -67,9 +66,9 @@ fn Source.next(edit self, batch_size: Size) -> Job? fails io.Error {
   }
 
   var pieces = List<Piece>()
-  end = @input.reader.position() + batch_size
-  while @input.reader.position() < end and recording.next_piece(edit @input.reader) is some(piece) {
-    invariant covers(pieces, start, @input.reader.position())
+  end = @input.position() + batch_size
+  while @input.position() < end and recording.next_piece(edit @input) is some(piece) {
+    invariant covers(pieces, start, @input.position())
 
     pieces.push(piece)
   }

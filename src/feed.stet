@@ -1,24 +1,76 @@
 // A session's bytes, as they come from a file, a pipe or a serial line.
+//
+// A read that fails just ends them, so that those which arrived are used as a file's would be. The
+// failure is kept for `finish`.
 import io
+import system
 
 // A file counts as changed if any of this many bytes at its start is no longer what was read.
 const watched_size = 4096
 
 // `head` is what was read at the start of a file. A stream can't be read again, so it has none.
-pub type Feed { file: io.File, pub reader: io.Reader, head: List<u8>? }
+// `tail` is what was buffered when a read failed.
+pub type Feed {
+  file: io.File,
+  reader: io.Reader,
+  head: List<u8>? = none,
+  failure: io.Error? = none,
+  tail: ProofOnly<List<u8>> = proof_only([]),
+}
+  claim @reader.end == system.no_limit
+  claim if @failure is not none { ends_with(@tail, @reader.buffered()) }
 
 pub fn Feed.open(path: Path) -> Feed fails io.Error {
+  claim if succeeds { result.position() == 0 }
+
   file = io.open(path)
-  var reader = file.reader(), head: List<u8>? = none
-  if reader.size() is not none {
-    _ = reader.fill(watched_size)
-    head = reader.buffered().first_items(watched_size)
+  reader = file.reader()
+  var feed = Feed { file, reader }
+  if feed.reader.size() is not none {
+    _ = feed.fill(watched_size)
+    feed.head = feed.buffered().first_items(watched_size)
   }
 
-  Feed { file, reader, head }
+  feed
 }
 
-// Fails if the file has changed. It's read again by its handle, since its name may lead elsewhere.
-pub fn Feed.finish(self) fails io.Error {
-  if @head is some(head) and @file.read_exact(0, head.size) != head { fail @file.error(:changed) }
+pub fn Feed.name(self) -> Str { @reader.name }
+
+pub fn Feed.position(self) -> Int { @reader.position() }
+
+pub fn Feed.buffered(self) -> [u8] { @reader.buffered() }
+
+// Reads until at least `size` bytes are buffered or no more will come, and returns how many are.
+pub fn Feed.fill(edit self, size: Int) -> Int {
+  // A read that timed out could be tried again, but by then its frame has been taken as cut off.
+  if @failure is none {
+    _ = @reader.fill(size) catch e { (@failure, @tail) = (e, proof_only(@reader.buffered())) }
+  }
+
+  @buffered().size
 }
+
+pub fn Feed.skip(edit self, size: Int) {
+  require 0 <= size <= @buffered().size
+
+  @reader.skip(size)
+}
+
+// Fails if the file has changed, or a read failed. A change comes first, since it can be the cause.
+pub fn Feed.finish(self) fails io.Error {
+  claim if @failure is not none { fails }
+
+  // It's read again by its handle, since its name may now lead to another file.
+  if @head is some(head) and @file.read_exact(0, head.size) != head { fail @file.error(:changed) }
+  if @failure is some(e) { fail e }
+}
+
+// Whether every read has agreed with `contents`, as they do if nothing changes the file. If one
+// failed, `contents` has just the bytes that had arrived.
+pub spec fn Feed.is_reading(self, contents: [u8]) -> Bool {
+  io.holds(@name(), contents)
+    and (@failure is none
+      or (contents.size == @position() + @buffered().size and ends_with(contents, @tail)))
+}
+
+spec fn ends_with(bytes: [u8], end: [u8]) -> Bool { appears_at(bytes, end, bytes.size - end.size) }

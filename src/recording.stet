@@ -7,8 +7,7 @@
 //   12 bits  the count of samples
 //   12 bits  the counter's reading
 import crc
-import io
-import system
+import ./feed { Feed }
 import ./frame { Frame, count_bits }
 import ./layout
 
@@ -80,19 +79,19 @@ fn decode(bytes: [u8]) -> Frame fails Damage {
 }
 
 // Returns none at the end of the session.
-pub fn next_piece(edit input: io.Reader) -> Piece? fails io.Error {
+pub fn next_piece(edit input: Feed) -> Piece? {
   claim never panics
   claim never uses files except [files.read]
-  claim input.name == old input.name and input.end == old input.end
+  claim input.name() == (old input).name()
 
   // Each piece starts where the last one ended, so they cover every byte, with no overlap.
-  claim if succeeds and result is some(piece) {
+  claim if result is some(piece) {
     piece.offset == (old input).position() and input.position() == piece.offset + piece.size
   }
 
-  claim if succeeds and result is none { input.position() == (old input).position() }
+  claim if result is none { input.position() == (old input).position() }
   claim every contents: List<u8> {
-    if succeeds and is_reading(input, contents) {
+    if input.is_reading(contents) {
       if result is some(piece) {
         is_piece(piece, contents)
       } else {
@@ -119,20 +118,20 @@ pub fn next_piece(edit input: io.Reader) -> Piece? fails io.Error {
   Piece { offset, size, content: :intact(found) }
 }
 
-fn skip_to_marker(edit input: io.Reader) fails io.Error {
+fn skip_to_marker(edit input: Feed) {
   spec from = (old input).position()
-  claim input.name == old input.name and input.end == old input.end and input.position() >= from
+  claim input.name() == (old input).name() and input.position() >= from
   claim every contents: List<u8> {
-    if succeeds and is_reading(input, contents) and from <= contents.size {
+    if input.is_reading(contents) and from <= contents.size {
       layout.is_next_marker(contents, from, input.position())
     }
   }
 
   while input.fill(marker.size) >= marker.size {
-    invariant input.name == old input.name and input.end == old input.end
+    invariant input.name() == (old input).name()
     invariant input.position() >= from
     invariant every contents: List<u8> {
-      if is_reading(input, contents) and from <= contents.size {
+      if input.is_reading(contents) and from <= contents.size {
         input.position() <= contents.size
           and (every at in from..input.position() { not layout.has_marker(contents, at) })
       }
@@ -140,11 +139,11 @@ fn skip_to_marker(edit input: io.Reader) fails io.Error {
 
     // A search of the buffer finds the same markers as one of the session would.
     prove every contents: List<u8> {
-      if is_reading(input, contents) and from <= contents.size {
+      if input.is_reading(contents) and from <= contents.size {
         has_same_markers(input.buffered(), contents, input.position())
       }
     } by {
-      if is_reading(input, contents) and from <= contents.size {
+      if input.is_reading(contents) and from <= contents.size {
         part_has_same_markers(input.buffered(), contents, input.position())
       }
     }
@@ -159,11 +158,6 @@ fn skip_to_marker(edit input: io.Reader) fails io.Error {
   }
 
   input.skip(input.buffered().size)
-}
-
-// Whether every read of this input has agreed with `contents`, as they do if nothing changes it.
-pub spec fn is_reading(input: io.Reader, contents: [u8]) -> Bool {
-  input.end == system.no_limit and io.holds(input.name, contents)
 }
 
 // Whether this is what a session holds at the piece's offset.

@@ -1,10 +1,11 @@
+import io
 import system { FakeDisk }
 
 with Fs, Disk, FileInfo, FileControl = FakeDisk.new()
 
 fn pieces_of(bytes: [u8]) -> List<Piece> {
   io.save("session", bytes)
-  var input = io.reader("session"), pieces = List<Piece>()
+  var input = Feed.open("session"), pieces = List<Piece>()
   while next_piece(edit input) is some(piece) { pieces.push(piece) }
   pieces
 }

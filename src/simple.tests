@@ -2,6 +2,7 @@
 import half { F16 }
 import io
 import ./counter
+import ./feed { Feed }
 import ./frame { Frame, Rejection, Sample, Sensor }
 import ./recording
 
@@ -89,7 +90,7 @@ type Event = accepted(List<Sample>, Int) | lost(Text)
 
 fn read_session(bytes: [u8]) -> List<Event> {
   io.save("simple", bytes)
-  var input = io.reader("simple"), time = 0, events = List<Event>()
+  var input = Feed.open("simple"), time = 0, events = List<Event>()
   while recording.next_piece(edit input) is some(piece) {
     loss = Event.lost("lost {piece.size} at {piece.offset}\n")
     :intact(frame) = piece.content else {
