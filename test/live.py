@@ -1,6 +1,6 @@
 #!/usr/bin/env python3
 # Feeds the built program, $PROGRAM, as a live hub would. It runs in an empty folder.
-import array, fcntl, os, pty, subprocess, termios, time, tty
+import array, fcntl, os, pty, signal, subprocess, termios, time, tty
 
 program = os.environ["PROGRAM"]
 subprocess.run([program, "generate", "--frames", "10", "--out", "ten.hub"], check=True)
@@ -45,6 +45,29 @@ def drop_line(command, expected):
     assert open("out", "rb").read() == expected, f"{command} lost rows when the line dropped"
 
 
+def interrupt_pipe(command, expected, sent, cores):
+    with open("out", "wb") as out:
+        run = subprocess.Popen(
+            [program, *command, "/dev/stdin"],
+            stdin=subprocess.PIPE,
+            stdout=out,
+            env={**os.environ, "STET_CORES": cores},
+            preexec_fn=lambda: signal.signal(signal.SIGINT, signal.SIG_DFL),
+        )
+    run.stdin.write(sent)
+    run.stdin.flush()
+
+    # This machine may be busy, so the limit of a second is left to the tests in src/main.tests.
+    wait_until(lambda: open("out", "rb").read() == expected, f"the rows of {command}")
+    run.send_signal(signal.SIGINT)
+    assert run.wait(timeout=20) == -signal.SIGINT
+    assert open("out", "rb").read() == expected
+
+
 # The summary's last three rows are those of a window that's still open.
 for command, count in [(["unpack"], 4530), (["summary", "--every", "1000"], 2430)]:
-    drop_line(command, rows_from_file(command, count))
+    expected = rows_from_file(command, count)
+    drop_line(command, expected)
+    for cores in ["1", "4"]:
+        for more in [b"", ten_frames[:5], ten_frames[:100], b"junk, and no marker after it"]:
+            interrupt_pipe(command, expected, ten_frames + more, cores)
