@@ -745,12 +745,14 @@ FillingStdout is Console {
   fn line(edit self, l: LogLine) { @size += "{l}\n".size }
 }
 
+fn run_main(command: Str) -> u8 {
+  arguments: List<Text> = command.words().map(word => "{word}")
+  with Env = FakeEnv { arguments } { main() }
+}
+
 // Returns the exit code, and the size of all that it tried to print.
 fn run_with_room(command: Str, room: Int) -> (u8, Int) {
-  arguments: List<Text> = command.words().map(word => "{word}")
-  with Env = FakeEnv { arguments }, Stdout, Console = FillingStdout { room } {
-    (main(), Stdout.size)
-  }
+  with Stdout, Console = FillingStdout { room } { (run_main(command), Stdout.size) }
 }
 
 test "lost output gives exit code 2, unless the unpackers disagree"
@@ -803,8 +805,7 @@ Screen is Console, Log {
 
 // Returns the exit code, and all that it showed.
 fn run_on_screen(command: Str) -> (u8, Text) {
-  arguments: List<Text> = command.words().map(word => "{word}")
-  with Env = FakeEnv { arguments }, Stdout, Console, Log = Screen {} { (main(), Stdout.text) }
+  with Stdout, Console, Log = Screen {} { (run_main(command), Stdout.text) }
 }
 
 // Each frame takes 1,024 bytes, and has one sample with this value.
@@ -910,7 +911,7 @@ test "when a line drops, its frames and damage come out as a file's would, and t
   )
 
   unpacked = "time,sensor,value\n1,light,10\n{first_loss}2,light,20\n3,light,30\n{last_loss}"
-  with Disk = Line { drops: false } { expect run_on_screen("unpack /dev/hub") == (1, unpacked) }
+  with Disk = Line {} { expect run_on_screen("unpack /dev/hub") == (1, unpacked) }
   with Disk = Line { drops: true } {
     expect run_on_screen("unpack /dev/hub") == (2, unpacked + drop_message)
     expect run_on_screen("bench /dev/hub") == (2, first_loss + last_loss + drop_message)
@@ -966,4 +967,42 @@ test "a file may be cut short after any bytes, while it's read" (frames: u8, par
   with Disk = Meddler { offset: 0, change: :copy_over(kept) } {
     expect run_on_screen("{command} session") == (2, expected)
   }
+}
+
+// Leaves out the rejections and the pauses.
+fn rows_of(shown: Str) -> List<Str> { shown.lines().filter(line => not line.contains(" ")) }
+
+// The line /dev/hub has to have these bytes.
+fn expect_prompt_rows(command: Str, bytes: [u8], pauses: List<Size>) {
+  (code, shown) = with Stdout, Console, Log = Screen {}, Disk = Line { pauses } {
+    (run_main("{command} /dev/hub"), Stdout.text)
+  }
+
+  unpaused = run_on_screen("{command} /dev/hub")
+  expect code == unpaused.0
+  expect shown.lines().filter(line => not line.starts_with("paused")) == unpaused.1.lines()
+
+  for pause in pauses {
+    (early, some(_)) = shown.cut_text("paused at {pause}\n") else panic("it reads to the end")
+    due = shown_before_the_end(command, "/dev/hub", bytes[..simple.due_size(bytes, pause)])
+    expect rows_of(early) == rows_of(due)
+  }
+}
+
+test "a second into any pause, the rows so far are out" (parts: List<Part>, offsets: [u16; 3])
+    with Fs, Disk, FileInfo, FileControl = FakeDisk.new() {
+  bytes = bytes_of(parts)
+  Fs.files["/dev/hub"] = bytes
+  pauses = offsets.map(offset => Size(bytes.size - offset % (bytes.size + 1)))
+  expect_prompt_rows(each("unpack", "summary --every 1000"), bytes, pauses)
+}
+
+test "a line may pause at every byte, or at any one, among each kind of damage"
+    with Fs, Disk, FileInfo, FileControl = FakeDisk.new() {
+  good = Part.good(7, [RawSample { sensor: :light, delta: 2000, field: 9 }])
+  damage = each(Part.junk(['x']), :junk([0xff; 20]), :short, :header(30), :start_of_frame(5))
+  (command, bytes) = (each("unpack", "summary --every 1000"), bytes_of([good, damage, good, good]))
+  Fs.files["/dev/hub"] = bytes
+  expect_prompt_rows(command, bytes, List.filled_by(bytes.size + 1, at => Size(at)))
+  for pause in 0..=bytes.size { expect_prompt_rows(command, bytes, [pause]) }
 }

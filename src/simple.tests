@@ -120,6 +120,20 @@ pub fn end_time(bytes: [u8]) -> Int {
   time
 }
 
+// Where the last frame ends that shouldn't be kept waiting once `arrived` bytes have come. Those
+// behind a damaged header may wait for the size that it declares.
+pub fn due_size(bytes: [u8], arrived: Size) -> Size {
+  io.save("simple", bytes)
+  var input = Feed.open("simple"), due = 0
+  while recording.next_piece(edit input) is some(piece) and piece.offset + piece.size <= arrived {
+    rest = bytes[piece.offset..arrived]
+    if rest.starts_with("HUB1") and 13 + Int(rest.le16(8) else 0) > rest.size { break }
+    if piece.content is :intact(_) { due = piece.offset + piece.size }
+  }
+
+  due
+}
+
 // Unpacks a whole session in order. Each line is a sample's row, or the offset and size of a loss.
 pub fn unpack_session(bytes: [u8]) -> Text { unpack_chosen(bytes, _ => true) }
 
