@@ -20,6 +20,7 @@
 14. A time in seconds is its exact ticks divided by the rate, rounded once, so it never drifts, however long the session is.
 15. `--hz` changes only the first column. I get the same rows, in the same order.
 16. A failed read never costs me an intact frame that had arrived, apart from a summary's open window.
+17. However the bytes are spaced in time, I get the same rows and rejections, in the same order.
 
 ## Other rules
 - Each file is a session of its own, and its clock starts again. An empty file is a clean session.
@@ -28,7 +29,7 @@
 - Frames never share a byte. Where two would, as when a frame ends in `H` and loses just that byte, the earlier one keeps it, and what's left of the later one is reported as damage.
 - Values are printed as they were recorded, with no scaling. A 16-bit float has just enough digits to read back exactly as a 32-bit one, as in `0.099975586` or `5.9604645e-8`, and -0 prints as `-0`. One that isn't finite is a sample like any other, and prints as `NaN`, `Infinity` or `-Infinity`. A disagreement's message shows values just as the CSV does.
 - A file is read as far as the size that it had when it was opened. Its first bytes are checked once its rows have been printed, and also after a read that fails. If they differ or are gone, the message says that it changed.
-- A pipe is read about 32 KB at a time, so rows from a live hub come late, and Ctrl-C drops those that are waiting.
+- Damage is reported once the next marker has come, or the session ends, since its size isn't known until then. So Ctrl-C on a live hub drops the report of any damage after the last marker.
 - If `--from` or `--to` is repeated, a sample has to meet each one, and no `--from` may be greater than any `--to`. If `--every` or `--hz` is repeated, the last one counts, and only its value is checked.
 - Seconds have six places, unless two different times could then print the same. `unpack` has seven if `--hz` is above 1,000,000, and eight if it's above 10,000,000. `summary` has seven if a window is shorter than a microsecond, and eight if it's shorter than a tenth of one. That goes by the command line and not by the samples, so every row has as many places.
 - A summary prints a window's rows once the session's clock reaches the window's last tick, or the session ends. A rejection is reported after the rows of the windows that had ended by then, and before the rest.

@@ -33,6 +33,8 @@ If, once a file has been read, any of its first 4,096 bytes differs from what wa
 
 After a failed read, as when a serial line drops, you get the rows and rejections that a file of the bytes that arrived would give, and then the error and exit code 2. A summary leaves out the window that's still open, and `bench` prints no report.
 
+When a pipe or a serial line pauses, the rows of the whole frames so far are out within a second, even if part of the next frame has come. For a summary, those are the rows of the windows that have ended. **Frames behind a damaged header may wait until its declared size has arrived,** which is up to 65,535 bytes, and Ctrl-C drops them. However the bytes are spaced in time, the rows and rejections are the same, in the same order.
+
 ## Summaries
 `summary SESSION --every N` cuts time into windows of N ticks, each beginning at a multiple of N. Without `--every`, the session is one window, beginning at 0. There's a row for each window and sensor that has a chosen sample, in order of window and then of tag:
 

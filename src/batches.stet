@@ -8,8 +8,8 @@ import ./recording { Piece }
 import ./timeline { Batch, Draft, Timeline }
 import ./unpackers { Unpacker }
 
-// A batch covers about this many bytes of a session. Smaller ones spend more of their time being
-// handed out, and larger ones only take more memory.
+// A batch covers about this many bytes of a session, if they've come. Smaller ones spend more of
+// their time being handed out, and larger ones only take more memory.
 pub const usual_size = 32 * 1024
 
 // Calls `work` on each batch, on any core, and then `add` on each result, in the session's order.
@@ -66,11 +66,14 @@ fn Source.next(edit self, batch_size: Size) -> Job? {
   }
 
   var pieces = List<Piece>()
-  end = @input.position() + batch_size
+  (end, is_stream) = (@input.position() + batch_size, @input.is_stream())
   while @input.position() < end and recording.next_piece(edit @input) is some(piece) {
     invariant covers(pieces, start, @input.position())
 
     pieces.push(piece)
+
+    // A live hub may pause at any byte, so these pieces go on their way before it's waited for.
+    if is_stream and not recording.has_whole_piece(@input.buffered()) { break }
   }
 
   if pieces.is_empty() { return none }

@@ -26,7 +26,7 @@ pub fn Feed.open(path: Path) -> Feed fails io.Error {
   file = io.open(path)
   reader = file.reader()
   var feed = Feed { file, reader }
-  if feed.reader.size() is not none {
+  if not feed.is_stream() {
     _ = feed.fill(watched_size)
     feed.head = feed.buffered().first_items(watched_size)
   }
@@ -36,12 +36,15 @@ pub fn Feed.open(path: Path) -> Feed fails io.Error {
 
 pub fn Feed.name(self) -> Str { @reader.name }
 
+// Whether a read may have to wait for bytes that haven't been sent yet.
+pub fn Feed.is_stream(self) -> Bool { @reader.size() is none }
+
 pub fn Feed.position(self) -> Int { @reader.position() }
 
 pub fn Feed.buffered(self) -> [u8] { @reader.buffered() }
 
 // Reads until at least `size` bytes are buffered or no more will come, and returns how many are.
-pub fn Feed.fill(edit self, size: Int) -> Int {
+pub inline fn Feed.fill(edit self, size: Int) -> Int {
   // A read that timed out could be tried again, but by then its frame has been taken as cut off.
   if @failure is none {
     _ = @reader.fill(size) catch e { (@failure, @tail) = (e, proof_only(@reader.buffered())) }

@@ -78,6 +78,16 @@ fn decode(bytes: [u8]) -> Frame fails Damage {
   }
 }
 
+// Whether `next_piece` is sure to need no more than these bytes. A frame may turn out to be damage,
+// which reaches to the next marker, so one has to follow it.
+pub fn has_whole_piece(bytes: [u8]) -> Bool {
+  if bytes.size < header_size { return false }
+  from = if bytes.starts_with(marker) { frame_size(bytes) } else { 1 }
+
+  // The marker is nearly always right there, and setting up a search costs more than a small frame.
+  from <= bytes.size and (bytes[from..].starts_with(marker) or bytes[from..].contains(marker))
+}
+
 // Returns none at the end of the session.
 pub fn next_piece(edit input: Feed) -> Piece? {
   claim never panics
@@ -103,7 +113,11 @@ pub fn next_piece(edit input: Feed) -> Piece? {
   // Asking for more than this frame would have the reader move its whole buffer at every read.
   buffered = input.fill(header_size)
   if buffered == 0 { return none }
-  if buffered >= header_size { _ = input.fill(frame_size(input.buffered())) }
+
+  // Bytes with no marker declare no size, so the frames behind them aren't kept waiting.
+  if buffered >= header_size and input.buffered().starts_with(marker) {
+    _ = input.fill(frame_size(input.buffered()))
+  }
 
   offset = input.position()
   found = decode(input.buffered()) catch damage {
