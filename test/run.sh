@@ -47,6 +47,19 @@ for session in empty junk; do
   expect_text err 'the disk is full'
 done
 
+# A rejection that can't be written is lost output too, but it costs none of the rest.
+expect_exit 0 "$PROGRAM" generate --frames 10 --out ten
+{ cat ten; printf x; } > stray
+for command in unpack summary bench; do
+  expect_exit 1 "$PROGRAM" "$command" stray
+  grep -v '^plain \|^table \| spread ' out > whole_output
+  for nowhere in '2> /dev/full' '2>&-'; do
+    expect_exit 2 sh -c "\"\$PROGRAM\" $command stray $nowhere"
+    grep -v '^plain \|^table \| spread ' out | cmp - whole_output
+  done
+  expect_exit 0 sh -c '"$PROGRAM" "$0" ten 2> /dev/full' "$command"
+done
+
 { "$PROGRAM" unpack large || echo $? > code; } | head -n 1 > /dev/null
 [ "$(cat code)" = 141 ] || { echo "a closed pipe gave exit code $(cat code)"; exit 1; }
 
