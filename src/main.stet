@@ -78,6 +78,10 @@ table Outcome | exit_code: u8 {
   disagreed   | 3
 }
 
+// These don't say when a message is lost. std/cli's own only come with exit code 2.
+claim never uses Log except [cli.report]
+claim never uses io.print_error except [cli.report]
+
 fn complain(message: Str) { Log.line("hubbench: {system.unquoted_line(message)}") }
 
 fn report_failure(e: io.Error) -> Outcome {

@@ -5,6 +5,7 @@ import server/scenarios {
   CommandResult, check_all_or_nothing, read_file_bytes, run_command, write_file,
 }
 import system { FakeDisk, FakeEnv, FakeLog }
+import unix { Stderr }
 import ./counter { Ticks }
 import ./faulty { Faulty, Slip }
 import ./frame { Frame }
@@ -1005,4 +1006,43 @@ test "a line may pause at every byte, or at any one, among each kind of damage"
   Fs.files["/dev/hub"] = bytes
   expect_prompt_rows(command, bytes, List.filled_by(bytes.size + 1, at => Size(at)))
   for pause in 0..=bytes.size { expect_prompt_rows(command, bytes, [pause]) }
+}
+
+// Standard error, on which the writes with these numbers fail.
+shared type PatchyStderr { failing: List<u8>, writes: Int = 0, has_failed: Bool = false }
+
+PatchyStderr is Stderr {
+  fn write(edit self, _bytes: [u8]) -> Stderr.write {
+    @writes += 1
+    if not @failing.any(number => number % 8 == @writes - 1) { return :done }
+    @has_failed = true
+    :failed(:full)
+  }
+}
+
+test "whichever messages are lost, the exit code says so, and the rest is written" (lost: List<u8>)
+    with Fs, Disk, FileInfo, FileControl = FakeDisk.new() {
+  (command, usual_code, messages) = each(
+    ("unpack good", 0, 0),
+    ("unpack damaged", 1, 5),
+    ("summary good", 0, 0),
+    ("summary damaged --every 5000", 1, 5),
+    ("bench empty", 0, 0),
+    ("bench junk empty junk", 1, 2),
+    ("bench junk disputed", 3, 3),
+  )
+
+  io.save("good", recording.encode(good_frame()))
+  io.save("damaged", damaged_session())
+  io.save("empty", "")
+  io.save("junk", "junk")
+  io.save("disputed", disputed_session())
+  with Unpackers = Faulty { culprit: :fast, reading: 7 } {
+    whole = run_on_screen(command).1.lines().filter(line => not line.starts_with("hubbench: "))
+    with Stdout, Console = Screen {}, Stderr = PatchyStderr { failing: lost } {
+      code = run_main(command)
+      expect Stderr.writes == messages and Stdout.text.lines() == whole
+      expect code == if Stderr.has_failed { max(usual_code, 2) } else { usual_code }
+    }
+  }
 }
