@@ -10,7 +10,7 @@
 4. A frame whose bits run short, or whose padding isn't zero, gives me nothing and doesn't move the clock. Any other intact frame is accepted.
 5. Damage never crashes the tool. Bytes that aren't part of an intact frame are always reported, and never cost me an intact frame, unless it overlaps the one before.
 6. I'm never shown timings for a session on which the two unpackers disagree.
-7. Exit code 0 or 1 means that I have all of the output.
+7. Exit code 0 or 1 means that I have all of the output, with every rejection.
 8. Every frame that's timed has a sample, and the number timed is the number of accepted frames with samples, up to 1,000.
 9. Two different finite values of a sensor never print the same, and -0 differs from 0.
 10. Every chosen sample is counted in exactly one row of the summary, and each row's figures are exactly those of its samples, on any number of cores.

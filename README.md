@@ -26,7 +26,7 @@ Every frame is compared. Up to 1,000 of the accepted frames that have samples, d
 
 Sessions are streamed and shared among all cores, or as many as `STET_CORES` says. On four, gigabytes take about 10 MB of memory, or up to 80 MB for `bench` if the frames are as large as they can be. `bench` takes about a second for each GB, besides the timing. `unpack` takes about 0.7 seconds to make a GB's 7 GB of CSV, so a pipe or a disk usually sets its pace. With `--hz` it takes about 4 seconds. A summary takes about 0.7 seconds too if its windows have thousands of samples. With `--every 1` it takes about 15 seconds for each GB, and 40 MB.
 
-Each rejection is reported on standard error with its offset, and the rest of the session is still read. The exit code is 0 for a clean session, 1 if anything was rejected, 2 for a wrong command line, a file that can't be read or output that can't be written, and 3 if the unpackers disagree.
+Each rejection is reported on standard error with its offset, and the rest of the session is still read. The exit code is 0 for a clean session, 1 if anything was rejected, 2 for a wrong command line, a file that can't be read or output that can't be written, and 3 if the unpackers disagree. A rejection that can't be written gives 2 as well, though the CSV or the report is still written in full.
 
 ## Changing files and live hubs
 If, once a file has been read, any of its first 4,096 bytes differs from what was read there, that's a failed read. A message says that the file has changed, the exit code is 2, and the rows that were printed may be a mix of two sessions. **A change that leaves the first 4,096 bytes as they were can go unnoticed.** A file that only grew, or that another was renamed over, reads as it was when it was opened.
@@ -137,7 +137,7 @@ A session is read in *batches*, each about 32 KB of frames, which the cores shar
 - A session's report and timings are only printed once its comparison has passed. If the comparison ends in a disagreement, the exit code is 3, whatever the other sessions give. That every frame is checked, and that a failed check ends the comparison, are only tested.
 - A sample that's looked up for a disagreement's message has its own time, sensor and value, down to the sign of a zero.
 - Every frame that's kept for timing has a sample. While the unpackers agree, each accepted frame with samples adds one to the number kept, up to 1,000, and no other frame does.
-- The exit code is 0 or 1 only if the whole report was written to standard output. For the other commands, that's only tested. In any command, rejections that can't be written to standard error are lost, and the code is still 1.
+- The exit code is 0 or 1 only if the whole report was written to standard output. For the other commands, that's only tested.
 
 The proofs take the standard library's claims as given, and don't cover running out of memory.
 

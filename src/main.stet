@@ -1,11 +1,11 @@
 import cli
 import io
-import system
 import ./bench { Dispute }
 import ./choice { Choice }
 import ./counter { Time }
 import ./feed { Feed }
 import ./frame { Sensor }
+import ./messages { Messages, StderrMessages }
 import ./printer
 import ./recording
 import ./seconds { Rate }
@@ -78,14 +78,11 @@ table Outcome | exit_code: u8 {
   disagreed   | 3
 }
 
-// These don't say when a message is lost. std/cli's own only come with exit code 2.
-claim never uses Log except [cli.report]
-claim never uses io.print_error except [cli.report]
-
-fn complain(message: Str) { Log.line("hubbench: {system.unquoted_line(message)}") }
+// Any other way to standard error could lose a message unnoticed. std/cli's come with exit code 2.
+claim never uses Log except [StderrMessages.complain, cli.report]
 
 fn report_failure(e: io.Error) -> Outcome {
-  complain(e.unquoted())
+  Messages.complain(e.unquoted())
   :io_failed
 }
 
@@ -96,10 +93,10 @@ fn bench_session(file: cli.File) -> Outcome {
 
   agreed = bench.compare(
     Feed.open(file.path()),
-    loss => complain("{file.text()}: {loss}"),
+    loss => Messages.complain("{file.text()}: {loss}"),
   ) catch Dispute(dispute) {
     place = "in the frame that ends at offset {dispute.offset}"
-    complain("{file.text()}: the unpackers disagree {place}: {dispute.found}")
+    Messages.complain("{file.text()}: the unpackers disagree {place}: {dispute.found}")
     return :disagreed
   }
 
@@ -132,7 +129,7 @@ fn print_samples(file: cli.File, options: UnpackOptions) -> Outcome {
     options.unpacker(),
     options.choice(),
     options.hz,
-    loss => complain("{file.text()}: {loss}"),
+    loss => Messages.complain("{file.text()}: {loss}"),
   )
 
   if losses == 0 { :clean } else { :damaged }
@@ -145,7 +142,7 @@ fn print_summary(file: cli.File, options: UnpackOptions, every: Every?) -> Outco
     options.choice(),
     every else windows.whole_session,
     options.hz,
-    loss => complain("{file.text()}: {loss}"),
+    loss => Messages.complain("{file.text()}: {loss}"),
   )
 
   if losses == 0 { :clean } else { :damaged }
@@ -167,6 +164,11 @@ fn run(command: Command) -> Outcome {
     after Console.print(_) returned _ { Stdout.flush returned :done }
   }
 
+  // They also tell it that it has every rejection.
+  claim if succeeds and result.exit_code <= 1 {
+    after Messages.complain(_) returned _ { Messages.are_all_written returned true }
+  }
+
   outcome = match command {
     :bench(files) => bench_sessions(files)
     :unpack(file, options) => print_samples(file, options)
@@ -178,11 +180,15 @@ fn run(command: Command) -> Outcome {
     fail io.Error { path: "standard output", reason }
   }
 
+  if outcome is :clean | :damaged and not Messages.are_all_written() { return :io_failed }
   outcome
 }
 
 fn main() -> u8 {
   command = cli.read<Command>("hubbench") catch e { return cli.report(e) }
-  outcome = run(command) catch e { report_failure(e) }
+  outcome = with Messages = StderrMessages() {
+    run(command) catch e { report_failure(e) }
+  }
+
   outcome.exit_code
 }

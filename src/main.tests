@@ -4,8 +4,8 @@ import cursor/low_bits
 import server/scenarios {
   CommandResult, check_all_or_nothing, read_file_bytes, run_command, write_file,
 }
-import system { FakeDisk, FakeEnv, FakeLog }
-import unix { Stderr }
+import system { FakeDisk, FakeEnv }
+import unix { FakeStderr, Stderr }
 import ./counter { Ticks }
 import ./faulty { Faulty, Slip }
 import ./frame { Frame }
@@ -757,7 +757,7 @@ fn run_with_room(command: Str, room: Int) -> (u8, Int) {
 }
 
 test "lost output gives exit code 2, unless the unpackers disagree"
-    with Fs, Disk, FileInfo, FileControl = FakeDisk.new(), Log = FakeLog.new() {
+    with Fs, Disk, FileInfo, FileControl = FakeDisk.new(), Stderr = FakeStderr.new() {
   (command, usual_code) = each(
     ("unpack good", 0),
     ("unpack damaged", 1),
@@ -782,7 +782,7 @@ test "lost output gives exit code 2, unless the unpackers disagree"
   }
 }
 
-// Standard output and standard error in one, as a terminal shows them.
+// Keeps what's printed. With ScreenStderr, messages come among it as they do on a terminal.
 shared type Screen { text: Text = "" }
 
 Screen is Stdout {
@@ -796,17 +796,25 @@ Screen is Stdout {
   }
 }
 
-Screen is Console, Log {
+Screen is Console {
   fn print(edit self, t: Str) { @text.add("{t}\n") }
 
   fn line(edit self, l: LogLine) { @text.add("{l}\n") }
+}
 
-  forward record, is_enabled
+// Both ports have a `write`, so a screen can't provide this one itself.
+data ScreenStderr {}
+
+ScreenStderr is Stderr {
+  fn write(self, bytes: [u8]) -> Stderr.write {
+    Stdout.write(bytes)
+    :done
+  }
 }
 
 // Returns the exit code, and all that it showed.
 fn run_on_screen(command: Str) -> (u8, Text) {
-  with Stdout, Console, Log = Screen {} { (run_main(command), Stdout.text) }
+  with Stdout, Console = Screen {}, Stderr = ScreenStderr {} { (run_main(command), Stdout.text) }
 }
 
 // Each frame takes 1,024 bytes, and has one sample with this value.
@@ -975,7 +983,9 @@ fn rows_of(shown: Str) -> List<Str> { shown.lines().filter(line => not line.cont
 
 // The line /dev/hub has to have these bytes.
 fn expect_prompt_rows(command: Str, bytes: [u8], pauses: List<Size>) {
-  (code, shown) = with Stdout, Console, Log = Screen {}, Disk = Line { pauses } {
+  (code, shown) = with Stdout, Console = Screen {},
+      Stderr = ScreenStderr {},
+      Disk = Line { pauses } {
     (run_main("{command} /dev/hub"), Stdout.text)
   }
 
