@@ -29,5 +29,8 @@ measure summary --every 240000 > /dev/null  # A window has about 2,000 samples.
 measure summary --every 1 > /dev/null
 measure summary --every 1 --hz 32768 > /dev/null
 
+echo 'With STET_CORES=256:' >&2
+for command in bench unpack summary; do (export STET_CORES=256; measure "$command" > /dev/null); done
+
 sum=$("$PROGRAM" unpack "$session" 2> /dev/null | cksum)
 [ "$sum" = "4140447594 7008264598" ] || { echo "the CSV has changed: $sum"; exit 1; }
