@@ -24,7 +24,7 @@ Unpacks the bit-packed sessions that a sensor hub records. It has a plain bit-by
 
 Every frame is compared. Up to 1,000 of the accepted frames that have samples, drawn evenly from the whole session, are then timed for half a second with each unpacker. If there are none, the report ends at `frames timed     0`. The timings cover unpacking on one core, without reading or checksums, and the rate counts payload bytes. The plain unpacker builds each field one bit at a time, but the compiler vectorizes its loops, so it's a stiffer baseline than most bit readers.
 
-Sessions are streamed and shared among all cores, or as many as `STET_CORES` says. On four, gigabytes take about 10 MB of memory, or up to 80 MB for `bench` if the frames are as large as they can be. `bench` takes about a second for each GB, besides the timing. `unpack` takes about 0.7 seconds to make a GB's 7 GB of CSV, so a pipe or a disk usually sets its pace. With `--hz` it takes about 4 seconds. A summary takes about 0.7 seconds too if its windows have thousands of samples. With `--every 1` it takes about 15 seconds for each GB, and 40 MB.
+Sessions are streamed and shared among all cores, or as many as `STET_CORES` says, up to the number of processors that the program may use. On four, gigabytes take about 10 MB of memory, or up to 80 MB for `bench` if the frames are as large as they can be. `bench` takes about a second for each GB, besides the timing. `unpack` takes about 0.7 seconds to make a GB's 7 GB of CSV, so a pipe or a disk usually sets its pace. With `--hz` it takes about 4 seconds. A summary takes about 0.7 seconds too if its windows have thousands of samples. With `--every 1` it takes about 15 seconds for each GB, and 40 MB.
 
 Each rejection is reported on standard error with its offset, and the rest of the session is still read. The exit code is 0 for a clean session, 1 if anything was rejected, 2 for a wrong command line, a file that can't be read or output that can't be written, and 3 if the unpackers disagree. A rejection that can't be written gives 2 as well, though the CSV or the report is still written in full.
 
@@ -145,8 +145,8 @@ The proofs take the standard library's claims as given, and don't cover running 
 - The code that connects those parts (`batches.fold`, `printer.print` and `summary.print`): that a session has one timeline, that every batch is handed on once and in order, that the cores never get stuck, and that a failed read, or a failed write to standard output, is reported. Simulations vary the order of the cores, and make reads and writes fail. `bench` also checks the clock between batches on every session, against the plain unpacker's.
 - That each listed rejection is printed, and its wording.
 - Reading the options, and refusing wrong ones.
-- That `--hz` reaches each command's rows, with the right step, and that it changes only a summary's first column. Tests compare both commands with a plain model's long division, and test/seconds.sh with awk's on 1, 3 and 8 cores.
-- A summary's text, that each of its rows is printed once, and where its rejections come among them. Tests compare whole summaries with a plain model's, and test/summary.sh with awk's on 1, 3 and 8 cores.
+- That `--hz` reaches each command's rows, with the right step, and that it changes only a summary's first column. Tests compare both commands with a plain model's long division, and test/seconds.sh with awk's on 1, 3 and up to 8 cores.
+- A summary's text, that each of its rows is printed once, and where its rejections come among them. Tests compare whole summaries with a plain model's, and test/summary.sh with awk's on 1, 3 and up to 8 cores.
 - That every finite value of every sensor is summed without rounding and prints as its own min, mean and max, and that all finite 16-bit floats are ordered rightly, with -0 below 0.
 - That `bench` gives every frame to both unpackers, compares their answers and stops if they differ, that each row of its timings is for the unpacker that it names, and that `unpack` uses the one you chose. These tests make one unpacker go wrong or seem slow, since the real two never differ. They also check a disagreement's whole message and its exit code.
 - That the timed frames are drawn evenly, and that the report gives their number.

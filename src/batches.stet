@@ -99,7 +99,7 @@ fn unpack(take job: Job, unpacker: Unpacker) -> Batch? {
   Job { number, pieces } = take job
   var draft: Draft? = Draft.of(pieces, unpacker)
   spec drafted = draft
-  :ok(batch) = advanced.wait_for_item(() => {
+  :ok(batch) = turns.derive(number).wait_for_item(() => {
     invariant draft is none or identical(draft, drafted)
 
     SessionClock.advance(number, edit draft)
@@ -118,7 +118,8 @@ port SessionClock {
 
 locked type Relay { next_batch: Size = 0, timeline: Timeline = Timeline.new() }
 
-const advanced = tasks.Notify.new()
+// Each batch waits on a key of its own, or every turn would wake all the cores that are waiting.
+const turns = tasks.Notify.new()
 
 Relay is SessionClock {
   fn advance(edit self, number: Size, edit draft: Draft?) -> Batch? {
@@ -134,7 +135,7 @@ Relay is SessionClock {
 
     batch = @timeline.append(try draft.take())
     @next_batch += 1
-    advanced.wake_all()
+    turns.derive(@next_batch).wake_all()
     batch
   }
 }

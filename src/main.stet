@@ -1,5 +1,7 @@
 import cli
+import cores
 import io
+import unix { Process }
 import ./bench { Dispute }
 import ./choice { Choice }
 import ./counter { Time }
@@ -186,6 +188,9 @@ fn run(command: Command) -> Outcome {
 
 fn main() -> u8 {
   command = cli.read<Command>("hubbench") catch e { return cli.report(e) }
+
+  // Batches take turns, so a core that has no processor to run on holds up all the others.
+  cores.at_most(Process.cpu_count())
   outcome = with Messages = StderrMessages() {
     run(command) catch e { report_failure(e) }
   }

@@ -5,7 +5,7 @@ import server/scenarios {
   CommandResult, check_all_or_nothing, read_file_bytes, run_command, write_file,
 }
 import system { FakeDisk, FakeEnv }
-import unix { FakeStderr, Stderr }
+import unix { FakeProcess, FakeStderr, Process, Stderr }
 import ./counter { Ticks }
 import ./faulty { Faulty, Slip }
 import ./frame { Frame }
@@ -748,7 +748,7 @@ FillingStdout is Console {
 
 fn run_main(command: Str) -> u8 {
   arguments: List<Text> = command.words().map(word => "{word}")
-  with Env = FakeEnv { arguments } { main() }
+  with Env = FakeEnv { arguments }, Process = FakeProcess.new() { main() }
 }
 
 // Returns the exit code, and the size of all that it tried to print.
