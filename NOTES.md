@@ -1,7 +1,7 @@
 # Notes
 
 ## Open questions
-- **Are more than six places all right above 1 MHz?** The ticket for `--hz` asks for six places, and for rates up to 100,000,000. But above 1,000,000, six places can print different ticks as the same time: at 100,000,000, ticks 1 to 49 are all `0.000000`. That breaks rule 2, so for now those rates get seven or eight places (see "Other rules"). The alternatives are to refuse those rates, or to let times repeat.
+None.
 
 ## Rules that must always hold
 1. The fast unpacker gives me the same samples and timestamps as the plain one, and rejects the same frames.
@@ -24,7 +24,7 @@
 
 ## Other rules
 - Each file is a session of its own, and its clock starts again. An empty file is a clean session.
-- A frame that declares no samples is empty, whatever padding it has. It's compared and accepted like any other, but isn't timed. Its reading still moves the clock, so a hub that's quiet for a turn or more has to send empty frames, less than a turn apart, or those turns go uncounted.
+- A frame that declares no samples is empty, whatever padding it has. It's compared and accepted like any other, but isn't timed. Its reading still moves the clock.
 - After bytes that aren't an intact frame, reading resumes at the next marker, and all that was skipped counts as one rejection.
 - Frames never share a byte. Where two would, as when a frame ends in `H` and loses just that byte, the earlier one keeps it, and what's left of the later one is reported as damage.
 - Values are printed as they were recorded, with no scaling. A 16-bit float has just enough digits to read back exactly as a 32-bit one, as in `0.099975586` or `5.9604645e-8`, and -0 prints as `-0`. One that isn't finite is a sample like any other, and prints as `NaN`, `Infinity` or `-Infinity`. A disagreement's message shows values just as the CSV does.

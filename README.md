@@ -91,6 +91,8 @@ Each sample is a 3-bit tag, a 12-bit counter delta and a value. Every bit after 
 
 Times are in ticks of the counter, which wraps every 4,096. A frame begins at the first time, from the end of the frame before (or from 0), at which the counter shows its header's reading. Each sample then adds its delta, where 0 means 4,096.
 
+A hub that's quiet for a turn or more has to send empty frames, and **they must be less than a turn apart.** Otherwise those turns go uncounted, with no warning. One at each wrap of the counter isn't enough.
+
 The counter can't say how many turns went by in a frame that's rejected or missing, and hubbench doesn't guess, so **times after a lost frame may be early by a multiple of 4,096.** Frames aren't numbered, so one that's missing altogether, or repeated, isn't reported. A repeated frame is accepted again, by the usual rule for the clock, which can make later times late by whole turns.
 
 ## What's proved

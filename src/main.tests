@@ -201,6 +201,24 @@ test "a repeated frame is accepted again, a turn later" with scenarios {
   })
 }
 
+test "a quiet hub's turns count only if its empty frames are less than a turn apart"
+    with scenarios {
+  at_wrap: Text = "48554231357672450000000000"
+  mid_turn = "48554231387a4c610e00000040" + "00".repeat(14)
+  with_sessions(() => {
+    write_hex("quiet.hub", [
+      "4855423141080f244000010000250305" + "00".repeat(61),
+      at_wrap.repeat(3),
+      "4855423107722979380001000025030a" + "00".repeat(53),
+      (mid_turn + at_wrap).repeat(3),
+      "4855423137077308030001000025030f",
+    ])
+
+    stdout = "time,sensor,value\n100,battery,10\n4196,battery,20\n16484,battery,30\n"
+    expect run_command("unpack quiet.hub") == CommandResult { stdout }
+  })
+}
+
 test "where two frames would share a byte, the earlier one keeps it" with scenarios {
   with_sessions(() => {
     write_hex("shared.hub", [
@@ -545,6 +563,38 @@ test "times get more places only where six could make two of them the same" with
     write_hex("s.hub", timed_frames)
     rows = run_command("{command} s.hub --from 4100 --to 4102").stdout
     expect rows.lines()[1..].map(row => row.cut(',').0) == times
+  })
+}
+
+// Five frames, each with a sample of light, at times 1 to 5.
+const light_frames: List<Str> = [
+  "485542312b00675c05000100000c00050000",
+  "485542313c4a194b11000110000c000a" + "00".repeat(14),
+  "485542311d4a04710a000120000c000f00000000000000",
+  "485542313d39490109000130000c0014000000000000",
+  "485542311c57692906000140000c0019000000",
+]
+
+test "the places change just above 1 MHz and 10 MHz, or a window that's as short" with scenarios {
+  (hz, summary_hz, zeros, last) = each(
+    (1_000_000, 2_000_000, "0.00000", ""),
+    (1_000_001, 2_000_001, "0.00000", "0"),
+    (10_000_001, 20_000_001, "0.000000", "0"),
+  )
+
+  with_sessions(() => {
+    write_hex("s.hub", light_frames)
+    rows = [1, 2, 3, 4, 5].map(n => "{zeros}{n}{last},light,{10 * n}\n").join("")
+    expect run_command("unpack s.hub --hz {hz}")
+      == CommandResult { stdout: "time,sensor,value\n" + rows }
+
+    stdout = summary_of([
+      "{zeros}0{last},light,1,0,10,10.000000,10,0",
+      "{zeros}1{last},light,2,0,20,25.000000,30,0",
+      "{zeros}2{last},light,2,0,40,45.000000,50,0",
+    ])
+
+    expect run_command("summary s.hub --every 2 --hz {summary_hz}") == CommandResult { stdout }
   })
 }
 
@@ -896,15 +946,6 @@ test "the 4,096th byte is watched, or the last of a shorter file, and no later o
 
   expect_first_bytes_watched(each("unpack", "summary"), size, min(4095, size - 1), meddling)
 }
-
-// Five frames, each with a sample of light, at times 1 to 5.
-const light_frames: List<Str> = [
-  "485542312b00675c05000100000c00050000",
-  "485542313c4a194b11000110000c000a" + "00".repeat(14),
-  "485542311d4a04710a000120000c000f00000000000000",
-  "485542313d39490109000130000c0014000000000000",
-  "485542311c57692906000140000c0019000000",
-]
 
 const drop_message = "hubbench: /dev/hub: the system reported an error\n"
 
