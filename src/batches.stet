@@ -69,6 +69,11 @@ fn Source.next(edit self, batch_size: Size) -> Job? {
   (end, is_stream) = (@input.position() + batch_size, @input.is_stream())
   while @input.position() < end and recording.next_piece(edit @input) is some(piece) {
     invariant covers(pieces, start, @input.position())
+    invariant every contents: List<u8> {
+      if @input.is_reading(contents) {
+        every piece in pieces { recording.is_piece(piece, contents) }
+      }
+    }
 
     pieces.push(piece)
 

@@ -76,4 +76,13 @@ pub spec fn Feed.is_reading(self, contents: [u8]) -> Bool {
       or (contents.size == @position() + @buffered().size and ends_with(contents, @tail)))
 }
 
+// Whether it's the same feed, and has gained no bytes if a read had already failed.
+pub spec fn Feed.follows(self, earlier: Feed) -> Bool {
+  @name() == earlier.name()
+    and (earlier.failure is none
+      or (@failure is not none
+        and @tail == earlier.tail
+        and @position() + @buffered().size == earlier.position() + earlier.buffered().size))
+}
+
 spec fn ends_with(bytes: [u8], end: [u8]) -> Bool { appears_at(bytes, end, bytes.size - end.size) }

@@ -92,7 +92,7 @@ pub fn has_whole_piece(bytes: [u8]) -> Bool {
 pub fn next_piece(edit input: Feed) -> Piece? {
   claim never panics
   claim never uses files except [files.read]
-  claim input.name() == (old input).name()
+  claim input.follows(old input)
 
   // Each piece starts where the last one ended, so they cover every byte, with no overlap.
   claim if result is some(piece) {
@@ -134,7 +134,7 @@ pub fn next_piece(edit input: Feed) -> Piece? {
 
 fn skip_to_marker(edit input: Feed) {
   spec from = (old input).position()
-  claim input.name() == (old input).name() and input.position() >= from
+  claim input.follows(old input) and input.position() >= from
   claim every contents: List<u8> {
     if input.is_reading(contents) and from <= contents.size {
       layout.is_next_marker(contents, from, input.position())
@@ -142,7 +142,7 @@ fn skip_to_marker(edit input: Feed) {
   }
 
   while input.fill(marker.size) >= marker.size {
-    invariant input.name() == (old input).name()
+    invariant input.follows(old input)
     invariant input.position() >= from
     invariant every contents: List<u8> {
       if input.is_reading(contents) and from <= contents.size {
