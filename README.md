@@ -104,7 +104,8 @@ A session is read in *batches*, each about 32 KB of frames, which the cores shar
 - Otherwise it gives exactly the declared count of samples, with the sensors and values that its bits hold. The sensors' widths and encodings, and the decoding of 16-bit floats, are only tested.
 
 **Finding the frames,** for any file that doesn't change while it's read (src/layout.stet says what the bytes mean):
-- As long as no read fails, each batch begins where the last one ended, and is split into intact frames and damage, with no gap or overlap. Reading doesn't stop before the end of the file.
+- Each batch begins where the last one ended, and is split into intact frames and damage, with no gap or overlap. Reading doesn't stop before the end of the file. If a read fails, all of this holds for the bytes that had arrived.
+- Once a batch from a pipe or a serial line has a frame or some damage, it's handed on without waiting for more bytes. That its rows are then out within a second is only tested.
 - An intact frame has its marker, all its bytes and the right CRC-32C, and its count, reading and payload are those in the file.
 - Damage has the right reason, and reaches just to the next marker or the end, so no intact frame starts inside it. A frame that starts inside an intact one isn't looked for.
 - No bytes can crash the search for the next frame.
@@ -141,11 +142,15 @@ A session is read in *batches*, each about 32 KB of frames, which the cores shar
 - Every frame that's kept for timing has a sample. While the unpackers agree, each accepted frame with samples adds one to the number kept, up to 1,000, and no other frame does.
 - The exit code is 0 or 1 only if the whole report was written to standard output. For the other commands, that's only tested.
 
+**Messages:** rejections reach standard error in just one way, which remembers any write that fails. A command gives exit code 0 or 1 only if it has asked, after its last message, and been told that all were written. That the answer is right is only tested.
+
 The proofs take the standard library's claims as given, and don't cover running out of memory.
 
 ## What's only tested
 - The code that connects those parts (`batches.fold`, `printer.print` and `summary.print`): that a session has one timeline, that every batch is handed on once and in order, that the cores never get stuck, and that a failed read, or a failed write to standard output, is reported. Simulations vary the order of the cores, and make reads and writes fail. `bench` also checks the clock between batches on every session, against the plain unpacker's.
-- That each listed rejection is printed, and its wording.
+- That a change to a file's first 4,096 bytes is reported, and that a file that grew or was renamed over reads as before.
+- That a failed read gives a file's rows and rejections, and that pauses neither change them nor hold them up. Tests draw sessions, failures and pauses, and test/live.py uses a real pipe and pseudo-terminal.
+- That each listed rejection is printed, and its wording, and that the CSV or report is whole if one can't be.
 - Reading the options, and refusing wrong ones.
 - That `--hz` reaches each command's rows, with the right step, and that it changes only a summary's first column. Tests compare both commands with a plain model's long division, and test/seconds.sh with awk's on 1, 3 and up to 8 cores.
 - A summary's text, that each of its rows is printed once, and where its rejections come among them. Tests compare whole summaries with a plain model's, and test/summary.sh with awk's on 1, 3 and up to 8 cores.
@@ -154,6 +159,6 @@ The proofs take the standard library's claims as given, and don't cover running 
 - That the timed frames are drawn evenly, and that the report gives their number.
 - That every finite value's bits can be read back from the CSV and from a disagreement's message, so that no two values of a sensor print the same, not even `-0` and `0`. The tests try every value of every sensor.
 - The sensor table, that all 65,536 16-bit floats have their IEEE values, the reports, the other exit codes and `generate`.
-- Speed and size: the scripts in test/ try 100 MB, slow/load.sh shows the time and memory for 1 GB, and slow/gigabytes.sh tries 3 GB.
+- Speed and size: the scripts in test/ try 100 MB, slow/load.sh shows the time and memory for 1 GB, and slow/gigabytes.sh tries 3 GB. test/cores.sh tries `STET_CORES` up to 256.
 
 That a session's time stays within 2^62 ticks, which would take petabytes to pass, is checked at run time.

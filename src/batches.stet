@@ -65,10 +65,21 @@ fn Source.next(edit self, batch_size: Size) -> Job? {
     }
   }
 
+  // Once it has a piece of a stream, it takes only those that need no read.
+  claim before recording.next_piece(input) {
+    if (old @input).is_stream() and input.position() != start {
+      recording.has_whole_piece(input.buffered())
+    }
+  }
+
   var pieces = List<Piece>()
   (end, is_stream) = (@input.position() + batch_size, @input.is_stream())
   while @input.position() < end and recording.next_piece(edit @input) is some(piece) {
     invariant covers(pieces, start, @input.position())
+    invariant if is_stream and @input.position() != start {
+      recording.has_whole_piece(@input.buffered())
+    }
+
     invariant every contents: List<u8> {
       if @input.is_reading(contents) {
         every piece in pieces { recording.is_piece(piece, contents) }

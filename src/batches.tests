@@ -98,6 +98,20 @@ test "each batch knows how many losses came before it" {
   })
 }
 
+test "a stream that's busy still fills its batches" {
+  frame = encode_part(:good(0, []))
+  Fs.files["/dev/hub"] = List.filled(10_000, frame).join([])
+  sizes = fold(
+    Feed.open("/dev/hub"),
+    :fast,
+    List<Size>(),
+    (take batch) => batch.entries.size,
+    (edit all, take size) => all.push(size),
+  )
+
+  expect sizes.sum() == 10_000 and sizes.size < 10
+}
+
 data Stop {}
 
 test "a failure ends the fold, though later batches are waiting for the clock" {

@@ -81,8 +81,15 @@ fn decode(bytes: [u8]) -> Frame fails Damage {
 // Whether `next_piece` is sure to need no more than these bytes. A frame may turn out to be damage,
 // which reaches to the next marker, so one has to follow it.
 pub fn has_whole_piece(bytes: [u8]) -> Bool {
+  claim if result { bytes.size >= header_size and bytes[1..].contains(marker) }
+  claim if result and bytes.starts_with(marker) { frame_size(bytes) <= bytes.size }
+
   if bytes.size < header_size { return false }
   from = if bytes.starts_with(marker) { frame_size(bytes) } else { 1 }
+
+  prove every at in from..bytes.size {
+    appears_at(bytes[from..], marker, at - from) == appears_at(bytes[1..], marker, at - 1)
+  }
 
   // The marker is nearly always right there, and setting up a search costs more than a small frame.
   from <= bytes.size and (bytes[from..].starts_with(marker) or bytes[from..].contains(marker))
@@ -110,6 +117,11 @@ pub fn next_piece(edit input: Feed) -> Piece? {
     }
   }
 
+  // It never waits for bytes once it's been said to have enough.
+  claim before Feed.fill(feed, wanted) {
+    if has_whole_piece((old input).buffered()) { feed.buffered().size >= wanted }
+  }
+
   // Asking for more than this frame would have the reader move its whole buffer at every read.
   buffered = input.fill(header_size)
   if buffered == 0 { return none }
@@ -134,6 +146,10 @@ pub fn next_piece(edit input: Feed) -> Piece? {
 
 fn skip_to_marker(edit input: Feed) {
   spec from = (old input).position()
+  claim before Feed.fill(feed, wanted) {
+    if (old input).buffered().contains(marker) { feed.buffered().size >= wanted }
+  }
+
   claim input.follows(old input) and input.position() >= from
   claim every contents: List<u8> {
     if input.is_reading(contents) and from <= contents.size {
@@ -144,6 +160,10 @@ fn skip_to_marker(edit input: Feed) {
   while input.fill(marker.size) >= marker.size {
     invariant input.follows(old input)
     invariant input.position() >= from
+    invariant if (old input).buffered().contains(marker) {
+      input.buffered() == (old input).buffered()
+    }
+
     invariant every contents: List<u8> {
       if input.is_reading(contents) and from <= contents.size {
         input.position() <= contents.size
