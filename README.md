@@ -26,10 +26,12 @@ Every frame is compared. Up to 1,000 of the accepted frames that have samples, d
 
 Sessions are streamed and shared among all cores, or as many as `STET_CORES` says, up to the number of processors that the program may use. On four, gigabytes take about 10 MB of memory, or up to 80 MB for `bench` if the frames are as large as they can be. `bench` takes about a second for each GB, besides the timing. `unpack` takes about 0.7 seconds to make a GB's 7 GB of CSV, so a pipe or a disk usually sets its pace. With `--hz` it takes about 4 seconds. A summary takes about 0.7 seconds too if its windows have thousands of samples. With `--every 1` it takes about 15 seconds for each GB, and 40 MB.
 
-Each rejection is reported on standard error with its offset, and the rest of the session is still read. The exit code is 0 for a clean session, 1 if anything was rejected, 2 for a wrong command line, a file that can't be read or output that can't be written, and 3 if the unpackers disagree. A rejection that can't be written gives 2 as well, though the CSV or the report is still written in full.
+Each rejection is reported on standard error with its offset, and the rest of the session is still read. The exit code is 0 for a clean session, 1 if anything was rejected, 2 for a wrong command line, a file that can't be read or output that can't be written, and 3 if the unpackers disagree. A rejection that can't be written gives 2 as well, though the CSV or the report is still written in full. Closing the pipe on its standard output ends any command with 141.
+
+Values are printed as they were recorded, with no scaling. A 16-bit float has just enough digits to read back exactly as a 32-bit one, as in `0.099975586` or `5.9604645e-8`, and -0 prints as `-0`. One that isn't finite is a sample like any other, and prints as `NaN`, `Infinity` or `-Infinity`.
 
 ## Changing files and live hubs
-If, once a file has been read, any of its first 4,096 bytes differs from what was read there, that's a failed read. A message says that the file has changed, the exit code is 2, and the rows that were printed may be a mix of two sessions. **A change that leaves the first 4,096 bytes as they were can go unnoticed.** A file that only grew, or that another was renamed over, reads as it was when it was opened.
+If, once a file has been read, any of its first 4,096 bytes is gone or differs from what was read there, that's a failed read. They're checked after any other failed read too. A message says that the file has changed, the exit code is 2, and the rows that were printed may be a mix of two sessions. **A change that leaves the first 4,096 bytes as they were can go unnoticed.** A file that only grew, or that another was renamed over, reads as it was when it was opened.
 
 After a failed read, as when a serial line drops, you get the rows and rejections that a file of the bytes that arrived would give, and then the error and exit code 2. A summary leaves out the window that's still open, and `bench` prints no report.
 
@@ -66,7 +68,7 @@ Choosing never changes a time, a value or where a window begins, and the whole s
 
 Each time is its exact ticks divided by R, rounded once to six places, with halves going up. With `--hz 32768`, tick 256 is `0.007813`, and tick 65536 is `2.000000`.
 
-**Above 1 MHz there may be more places,** since six could print different times as the same. `unpack` has seven if R is above 1,000,000, and eight if it's above 10,000,000. `summary` has seven if a window is shorter than a microsecond, and eight if it's shorter than a tenth of one.
+**Above 1 MHz there may be more places,** since six could print different times as the same. `unpack` has seven if R is above 1,000,000, and eight if it's above 10,000,000. `summary` has seven if a window is shorter than a microsecond, and eight if it's shorter than a tenth of one. That goes by the command line and not by the samples, so every row has as many places.
 
 ## The format
 This is the hub's format, checksum included. A session is a file of frames, each a 13-byte header and a payload. Numbers are little-endian, and fields are packed lowest bit first.
