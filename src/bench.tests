@@ -1,7 +1,6 @@
 import clock { FakeClock }
 import system { FakeDisk }
-import ./faulty { Faulty, Slip }
-import ./frame { Rejection, Samples }
+import ./fakes { Dawdling, Faulty, Slip }
 import ./packer { RawSample, pack }
 
 with Fs, Disk, FileInfo, FileControl = FakeDisk.new()
@@ -135,16 +134,6 @@ test "a frame that's a turn late says how" {
   if edit batch[0].content is :unpacked(_, :accepted(samples)) { samples.start += 4096 }
   expect check(0, batch).dispute?.found
     == Disagreement { plain: "light 9 at time 8", fast: "light 9 at time 4104" }
-}
-
-// The fake clock moves on whenever it's read, so this makes one unpacker seem slow.
-data Dawdling { culprit: Unpacker }
-
-Dawdling is Unpackers {
-  fn unpack(self, unpacker: Unpacker, frame: Frame, earliest: Time) -> Samples fails Rejection {
-    for _ in 0..(if unpacker == @culprit { 100 } else { 10 }) { _ = Clock.monotonic() }
-    Unpackers.unpack(unpacker, frame, earliest)
-  }
 }
 
 test "each row of the timings is for the unpacker that it names" {

@@ -7,9 +7,10 @@ import server/scenarios {
 import system { FakeDisk, FakeEnv }
 import unix { FakeProcess, FakeStderr, Process, Stderr }
 import ./counter { Ticks }
-import ./faulty { Faulty, Slip }
+import ./fakes {
+  Change, Faulty, FillingStdout, Line, Meddler, PatchyStderr, Screen, ScreenStderr, Slip,
+}
 import ./frame { Frame }
-import ./mishaps { Change, Line, Meddler }
 import ./packer { RawSample, RawSamples, pack }
 import ./simple
 import ./unpackers { Unpacker, Unpackers }
@@ -774,28 +775,6 @@ test "a missing file or a wrong command line exits with 2" with scenarios {
   })
 }
 
-// Standard output on a disk that fills up. Like the real one, it only says so when it's flushed.
-shared type FillingStdout { room: Int, size: Int = 0 }
-
-FillingStdout is Stdout {
-  fn write(edit self, data: [u8]) { @size += data.size }
-
-  fn flush(edit self) -> Stdout.flush {
-    if @size > @room { :failed(:full) } else { :done }
-  }
-
-  fn write_unbuffered(edit self, data: [u8], _more_ms: Int) -> Stdout.write_unbuffered {
-    @size += data.size
-    if @size > @room { :failed(:full) } else { :done }
-  }
-}
-
-FillingStdout is Console {
-  fn print(edit self, t: Str) { @size += t.size + 1 }
-
-  fn line(edit self, l: LogLine) { @size += "{l}\n".size }
-}
-
 fn run_main(command: Str) -> u8 {
   arguments: List<Text> = command.words().map(word => "{word}")
   with Env = FakeEnv { arguments }, Process = FakeProcess.new() { main() }
@@ -829,36 +808,6 @@ test "lost output gives exit code 2, unless the unpackers disagree"
     expect code == usual_code
     expect run_with_room(command, size).0 == usual_code
     expect run_with_room(command, each(0, size / 2, size - 1)).0 == max(usual_code, 2)
-  }
-}
-
-// Keeps what's printed. With ScreenStderr, messages come among it as they do on a terminal.
-shared type Screen { text: Text = "" }
-
-Screen is Stdout {
-  fn write(edit self, data: [u8]) { @text.add(data.utf8_lossy()) }
-
-  fn flush(edit self) -> Stdout.flush { :done }
-
-  fn write_unbuffered(edit self, data: [u8], _more_ms: Int) -> Stdout.write_unbuffered {
-    @text.add(data.utf8_lossy())
-    :done
-  }
-}
-
-Screen is Console {
-  fn print(edit self, t: Str) { @text.add("{t}\n") }
-
-  fn line(edit self, l: LogLine) { @text.add("{l}\n") }
-}
-
-// Both ports have a `write`, so a screen can't provide this one itself.
-data ScreenStderr {}
-
-ScreenStderr is Stderr {
-  fn write(self, bytes: [u8]) -> Stderr.write {
-    Stdout.write(bytes)
-    :done
   }
 }
 
@@ -1057,18 +1006,6 @@ test "a line may pause at every byte, or at any one, among each kind of damage"
   Fs.files["/dev/hub"] = bytes
   expect_prompt_rows(command, bytes, List.filled_by(bytes.size + 1, at => Size(at)))
   for pause in 0..=bytes.size { expect_prompt_rows(command, bytes, [pause]) }
-}
-
-// Standard error, on which the writes with these numbers fail.
-shared type PatchyStderr { failing: List<u8>, writes: Int = 0, has_failed: Bool = false }
-
-PatchyStderr is Stderr {
-  fn write(edit self, _bytes: [u8]) -> Stderr.write {
-    @writes += 1
-    if not @failing.any(number => number % 8 == @writes - 1) { return :done }
-    @has_failed = true
-    :failed(:full)
-  }
 }
 
 test "whichever messages are lost, the exit code says so, and the rest is written" (lost: List<u8>)
