@@ -1,22 +1,10 @@
 import system { FakeDisk }
 import ./counter { Ticks }
-import ./frame { Frame }
 import ./packer { RawSample, pack }
+import ./sessions { Part, save_session }
 import ./simple
 
 with Fs, Disk, FileInfo, FileControl = FakeDisk.new()
-
-// A part of a session. A frame that's rejected has a reading, which mustn't move the clock.
-type Part = good(Ticks, List<RawSample>) | short(Ticks) | bad_padding(Ticks) | junk(List<u8>)
-
-fn encode_part(part: Part) -> List<u8> {
-  match part {
-    :good(reading, samples) => recording.encode(pack(reading, samples))
-    :short(reading) => recording.encode(Frame { count: 1, reading, payload: [] })
-    :bad_padding(reading) => recording.encode(Frame { count: 0, reading, payload: [1] })
-    :junk(bytes) => bytes
-  }
-}
 
 fn lines_of(batch: Batch) -> Text {
   var lines = ""
@@ -42,44 +30,39 @@ fn unpack_file(unpacker: Unpacker, batch_size: Size) -> Text {
 }
 
 test "any session, in batches of any size" (parts: List<Part>, unpacker: Unpacker, size: u8) {
-  bytes = parts.flat_map(part => encode_part(part))
-  io.save("session", bytes)
+  bytes = save_session(parts)
   expect unpack_file(unpacker, Int(size) + 1) == simple.unpack_session(bytes)
 }
 
 // The counter wraps between frames, stands still, and is passed over by frames that are rejected.
-fn save_awkward_session() -> List<u8> {
+fn save_session_of_wraps() -> List<u8> {
   light = RawSample { sensor: :light, delta: 0, field: 9 }
-  parts: List<Part> = [
-    :short(9),
+  save_session([
+    :short(9, []),
     :good(4095, [light]),
     :good(4095, []),
-    :bad_padding(7),
+    :bad_padding(7, []),
     :junk([1, 2, 3]),
     :good(4095, [light, light]),
     :good(0, []),
-    :short(3000),
+    :short(3000, []),
     :good(5, [light]),
     :good(4, [light]),
-  ]
-
-  bytes = parts.flat_map(part => encode_part(part))
-  io.save("session", bytes)
-  bytes
+  ])
 }
 
 test "a batch may end after any piece" {
-  bytes = save_awkward_session()
+  bytes = save_session_of_wraps()
   expect unpack_file(:fast, each(1..150)) == simple.unpack_session(bytes)
 }
 
 test "the cores may take their turns in any order" {
-  expected = simple.unpack_session(save_awkward_session())
+  expected = simple.unpack_session(save_session_of_wraps())
   simulate(only: [], () => { expect unpack_file(:fast, 1) == expected })
 }
 
 test "each batch knows how many losses came before it" {
-  _ = save_awkward_session()
+  _ = save_session_of_wraps()
   batch_size = each(1, 30)
   simulate(only: [], () => {
     total = fold(
@@ -99,7 +82,7 @@ test "each batch knows how many losses came before it" {
 }
 
 test "a stream that's busy still fills its batches" {
-  frame = encode_part(:good(0, []))
+  frame = Part.good(0, []).bytes()
   Fs.files["/dev/hub"] = List.filled(10_000, frame).join([])
   sizes = fold(
     Feed.open("/dev/hub"),
@@ -115,7 +98,7 @@ test "a stream that's busy still fills its batches" {
 data Stop {}
 
 test "a failure ends the fold, though later batches are waiting for the clock" {
-  _ = save_awkward_session()
+  _ = save_session_of_wraps()
   simulate(only: [], () => {
     expect fold(
       Feed.open("session"),

@@ -1,14 +1,17 @@
 import clock { FakeClock }
 import system { FakeDisk }
+import ./counter { Ticks }
 import ./fakes { Dawdling, Faulty, Slip }
 import ./packer { RawSample, pack }
+import ./sessions { Part, junk, save_session }
+import ./simple
 
 with Fs, Disk, FileInfo, FileControl = FakeDisk.new()
 
 // Each frame's reading is its position in the session.
 fn compare_session(frames: Int, plain_start: Time = 0) -> Agreed {
   sample = RawSample { sensor: :light, delta: 0, field: 9 }
-  io.save("session", List.filled_by(frames, i => recording.encode(pack(i, [sample]))).join([]))
+  _ = save_session(List.filled_by(frames, i => Part.good(i, [sample])))
   compare(Feed.open("session"), _ => {}, plain_start)
 }
 
@@ -26,53 +29,58 @@ test "a long session is compared whole, and timed on frames from all through it"
   }
 }
 
-type Kind = busy | empty | padded_empty | short | bad_padding | junk
 type Repeats = Int where 0 <= it <= 1200
 
-// Each run repeats one kind of frame, whose reading is the run's position. Only a busy frame is
-// accepted and has a sample.
-fn compare_runs(runs: [(Kind, Int)]) -> Agreed {
-  var bytes = List<u8>()
-  for reading, (kind, repeats) in runs {
-    busy = pack(reading, [RawSample { sensor: :light, delta: 1, field: 9 }])
-    piece = match kind {
-      :busy => recording.encode(busy)
-      :empty => recording.encode(pack(reading, []))
-      :padded_empty => recording.encode(Frame { count: 0, reading, payload: [0, 0, 0, 0] })
-      :short => recording.encode(Frame { ..busy, count: 2 })
-      :bad_padding => recording.encode(Frame { ..busy, payload: busy.payload + [1] })
-      :junk => copy "junk".bytes
-    }
-
-    for _ in 0..repeats { bytes.extend(piece) }
-  }
-
-  io.save("session", bytes)
+// Each run repeats one part.
+fn compare_runs(runs: [(Part, Int)]) -> Agreed {
+  io.save(
+    "session",
+    runs.flat_map(((part, repeats)) => List.filled(repeats, part.bytes()).join([])),
+  )
   compare(Feed.open("session"), _ => {})
 }
 
-test "only accepted frames with samples are timed, up to 1,000" (drawn: [(Kind, Repeats); 6]) {
-  runs = drawn.map(((kind, repeats)) => (kind, Int(repeats)))
-  busy = runs.sum(((kind, repeats)) => if kind is :busy { repeats } else { 0 })
-  empty = runs.sum(((kind, repeats)) => if kind is :empty | :padded_empty { repeats } else { 0 })
-  agreed = compare_runs(runs)
-  expect agreed.frames == busy + empty and agreed.timed.size == min(busy, 1000)
-  expect agreed.timed.all(call => runs[call.frame.reading].0 is :busy)
+const light = RawSample { sensor: :light, delta: 1, field: 9 }
+
+fn busy_frame(reading: Ticks) -> Part { :good(reading, [light]) }
+
+test "only accepted frames with samples are timed, up to 1,000" (drawn: [(Part, Repeats); 6]) {
+  agreed = compare_runs(drawn.map(((part, repeats)) => (part, Int(repeats))))
+  accepted = simple.accepted_frames(io.read("session"))
+  var busy = accepted.filter(frame => frame.count > 0)
+  expect agreed.frames == accepted.size and agreed.timed.size == min(busy.size, 1000)
+  busy.dedup()
+  expect agreed.timed.all(call => busy.has(call.frame))
+}
+
+test "an empty or rejected frame is never timed, and takes no other's place" {
+  (other, accepted) = each(
+    (Part.good(1, []), 1200),
+    (:padded(1, [], 4), 1200),
+    (:short(1, [light]), 0),
+    (:bad_padding(1, [light]), 0),
+    (junk, 0),
+  )
+
+  busy = each(0, 1, 999, 1000, 1001)
+  agreed = compare_runs([(other, 600), (busy_frame(0), busy), (other, 600)])
+  expect agreed.frames == busy + accepted and agreed.timed.size == min(busy, 1000)
+  expect agreed.timed.all(call => call.frame.reading == 0)
 }
 
 test "frames are drawn evenly, wherever the empty ones lie" {
-  var runs = List.filled(4, (Kind.busy, 1000))
-  runs.insert(each(0..=4), (:empty, 20_000))
+  var runs = List.filled_by(4, reading => (busy_frame(reading), 1000))
+  runs.insert(each(0..=4), (:good(4, []), 20_000))
   agreed = compare_runs(runs)
-  for reading, (kind, _) in runs {
+  for reading in 0..=4 {
     drawn = agreed.timed.count(call => call.frame.reading == reading)
-    expect if kind is :busy { 200 < drawn < 300 } else { drawn == 0 }
+    expect if reading < 4 { 200 < drawn < 300 } else { drawn == 0 }
   }
 }
 
 test "an empty frame is compared, though it isn't timed" {
   with Unpackers = Faulty { culprit: each(Unpacker.all), reading: 1, slip: :turn_late } {
-    expect compare_runs([(:busy, 1), (:empty, 1)]) fails Dispute { offset: 30, .. }
+    expect compare_runs([(busy_frame(0), 1), (:good(1, []), 1)]) fails Dispute { offset: 30, .. }
   }
 }
 
@@ -102,7 +110,7 @@ test "a disagreement leaves nothing to time" {
 
 // Holds a frame of one sample, then one that's short, and then another like the first.
 fn honest_batch() -> List<Entry> {
-  good = pack(7, [RawSample { sensor: :light, delta: 1, field: 9 }])
+  good = pack(7, [light])
   var session = Session.new(:fast), entries = List<Entry>()
   for n, frame in [good, Frame { ..good, count: 2 }, good] {
     content = timeline.Content.unpacked(frame, session.answer(frame))

@@ -6,35 +6,25 @@ import server/scenarios {
 }
 import system { FakeDisk, FakeEnv }
 import unix { FakeProcess, FakeStderr, Process, Stderr }
-import ./counter { Ticks }
 import ./fakes {
   Change, Faulty, FillingStdout, Line, Meddler, PatchyStderr, Screen, ScreenStderr, Slip,
 }
 import ./frame { Frame }
-import ./packer { RawSample, RawSamples, pack }
+import ./packer { RawSample, pack }
+import ./sessions { Part, bytes_of, encode_padded, good_frame, three_samples }
 import ./simple
 import ./unpackers { Unpacker, Unpackers }
 
-// It takes 24 bytes in a session.
-fn good_frame() -> Frame {
-  pack(4090, [
-    RawSample { sensor: :accel_x, delta: 5, field: -1 },
-    RawSample { sensor: :temperature, delta: 2, field: 0x4d60 },
-    RawSample { sensor: :battery, delta: 0, field: 100 },
-  ])
-}
-
 // Has one of each kind of damage, between two good frames and after them.
 fn damaged_session() -> List<u8> {
-  good = recording.encode(good_frame())
-  concat([
-    good,
-    "x",
-    recording.encode(Frame { ..good_frame(), count: 4 }),
-    recording.encode(Frame { ..good_frame(), count: 2 }),
-    good[..20],
-    good,
-    good[..20],
+  bytes_of([
+    good_frame,
+    :junk(['x']),
+    :short(4090, three_samples),
+    :junk(recording.encode(Frame { ..pack(4090, three_samples), count: 2 })),
+    :start_of_frame(20),
+    good_frame,
+    :start_of_frame(20),
   ])
 }
 
@@ -61,7 +51,7 @@ const two_frames_csv = """
 fn with_sessions(scene: fn()) {
   scenarios.run(main, autostart: false, () => {
     write_file("empty", "")
-    write_file("good", recording.encode(good_frame()) + recording.encode(good_frame()))
+    write_file("good", bytes_of([good_frame, good_frame]))
     write_file("damaged", damaged_session())
     write_file("disputed", disputed_session())
     scene()
@@ -702,7 +692,7 @@ test "bench starts each session afresh, and exits with the worst outcome" with s
 // Has damage on both sides of a frame whose reading is 7, which ends at offset 42.
 fn disputed_session() -> List<u8> {
   disputed = pack(7, [RawSample { sensor: :light, delta: 1, field: 9 }])
-  concat([recording.encode(good_frame()), "x", recording.encode(disputed), "x"])
+  concat([good_frame.bytes(), "x", recording.encode(disputed), "x"])
 }
 
 fn dispute_report(plain: Str, fast: Str) -> Text {
@@ -800,7 +790,7 @@ test "lost output gives exit code 2, unless the unpackers disagree"
     ("generate --frames 1 -o /dev/stdout", 0),
   )
 
-  io.save("good", recording.encode(good_frame()))
+  io.save("good", good_frame.bytes())
   io.save("damaged", damaged_session())
   io.save("disputed", disputed_session())
   with Unpackers = Faulty { culprit: :fast, reading: 7 } {
@@ -820,8 +810,7 @@ fn run_on_screen(command: Str) -> (u8, Text) {
 fn even_session(frames: Int, value: i32) -> List<u8> {
   frame = pack(0, [RawSample { sensor: :light, delta: 1, field: value }])
   padding = List.filled(1024 - recording.header_size - frame.payload.size, u8(0))
-  List.filled(frames, recording.encode(Frame { ..frame, payload: frame.payload + padding }))
-    .join([])
+  List.filled(frames, encode_padded(frame, padding)).join([])
 }
 
 const changed_message = "hubbench: session: it has changed since it was read\n"
@@ -922,20 +911,6 @@ test "when a line drops, its frames and damage come out as a file's would, and t
   }
 }
 
-// A part of a session. A header that's alone declares a payload of some size, and so claims the
-// parts after it.
-type Part = good(Ticks, RawSamples) | short | junk(List<u8>) | header(u8) | start_of_frame(u8)
-
-fn bytes_of(parts: [Part]) -> List<u8> {
-  parts.flat_map(part => match part {
-    :good(reading, samples) => recording.encode(pack(reading, samples))
-    :short => recording.encode(Frame { ..good_frame(), count: 4 })
-    :junk(bytes) => bytes
-    :header(size) => concat(["HUB1abcd", [size, 0, 1, 0, 0]])
-    :start_of_frame(size) => copy recording.encode(good_frame())[..size % 24]
-  })
-}
-
 // What a command shows for a file of these bytes, less the rows of a summary's open window.
 fn shown_before_the_end(command: Str, name: Str, bytes: [u8]) -> Text {
   io.save("whole", bytes)
@@ -1001,7 +976,8 @@ test "a second into any pause, the rows so far are out" (parts: List<Part>, offs
 test "a line may pause at every byte, or at any one, among each kind of damage"
     with Fs, Disk, FileInfo, FileControl = FakeDisk.new() {
   good = Part.good(7, [RawSample { sensor: :light, delta: 2000, field: 9 }])
-  damage = each(Part.junk(['x']), :junk([0xff; 20]), :short, :header(30), :start_of_frame(5))
+  short = Part.short(4090, three_samples)
+  damage = each(Part.junk(['x']), :junk([0xff; 20]), short, :header(30), :start_of_frame(5))
   (command, bytes) = (each("unpack", "summary --every 1000"), bytes_of([good, damage, good, good]))
   Fs.files["/dev/hub"] = bytes
   expect_prompt_rows(command, bytes, List.filled_by(bytes.size + 1, at => Size(at)))
@@ -1020,7 +996,7 @@ test "whichever messages are lost, the exit code says so, and the rest is writte
     ("bench junk disputed", 3, 3),
   )
 
-  io.save("good", recording.encode(good_frame()))
+  io.save("good", good_frame.bytes())
   io.save("damaged", damaged_session())
   io.save("empty", "")
   io.save("junk", "junk")

@@ -85,8 +85,9 @@ pub fn is_chosen(
     and to.all(time => sample.time < time)
 }
 
-// An accepted frame, with the clock after it, or a line that gives the offset and size of a loss.
-type Event = accepted(List<Sample>, Int) | lost(Text)
+// An accepted frame, with its samples and the clock after it, or a line that gives the offset and
+// size of a loss.
+type Event = accepted(Frame, List<Sample>, Int) | lost(Text)
 
 fn read_session(bytes: [u8]) -> List<Event> {
   io.save("simple", bytes)
@@ -104,17 +105,22 @@ fn read_session(bytes: [u8]) -> List<Event> {
     }
 
     time = samples.last()?.time else counter.time_of_reading(frame.reading, time)
-    events.push(:accepted(samples, time))
+    events.push(:accepted(frame, samples, time))
   }
 
   events
+}
+
+pub fn accepted_frames(bytes: [u8]) -> List<Frame> {
+  read_session(bytes)
+    .filter_map(event => if event is :accepted(frame, _, _) { frame } else { none })
 }
 
 // What the clock shows after the session's last accepted frame.
 pub fn end_time(bytes: [u8]) -> Int {
   var time = 0
   for event in read_session(bytes) {
-    if event is :accepted(_, end) { time = end }
+    if event is :accepted(_, _, end) { time = end }
   }
 
   time
@@ -141,7 +147,7 @@ pub fn unpack_chosen(bytes: [u8], is_wanted: fn(Sample) -> Bool, rate: Int? = no
   var lines = ""
   for event in read_session(bytes) {
     match event {
-      :accepted(samples, _) => lines.add(csv_rows(samples.filter(is_wanted), rate))
+      :accepted(_, samples, _) => lines.add(csv_rows(samples.filter(is_wanted), rate))
       :lost(line) => lines.add(line)
     }
   }
@@ -162,7 +168,7 @@ pub fn summarize(
   var lines = "", waiting = List<Placed>(), rejections = 0, clock = 0
   for event in read_session(bytes) {
     match event {
-      :accepted(samples, end) => {
+      :accepted(_, samples, end) => {
         clock = end
         for sample in samples.filter(is_wanted) {
           start = if length is some(n) { sample.time / n * n } else { 0 }

@@ -1,8 +1,8 @@
 import random
 import system { FakeDisk, FakeStdout }
-import ./counter { Ticks, Time }
-import ./frame { Frame }
+import ./counter { Time }
 import ./packer { RawSample, pack }
+import ./sessions { Part, junk, save_session }
 import ./simple
 
 with Fs, Disk, FileInfo, FileControl = FakeDisk.new(), Stdout = FakeStdout.new()
@@ -43,18 +43,8 @@ fn expect_simple_summary(
   expect printed(Choice(sensors, from, to), length, batch_size, rate) == heading + expected
 }
 
-type Part = good(Ticks, List<RawSample>) | short(Ticks) | junk
-
-fn save_session(parts: [Part]) {
-  io.save("session", parts.flat_map(part => match part {
-    :good(reading, samples) => recording.encode(pack(reading, samples))
-    :short(reading) => recording.encode(Frame { count: 1, reading, payload: [] })
-    :junk => concat(["junk"])
-  }))
-}
-
 test "any session, in windows and batches of any size" (parts: List<Part>, length: u16?, size: u8) {
-  save_session(parts)
+  _ = save_session(parts)
   expect_simple_summary(length.map(n => Int(n) + 1), Int(size) + 1)
 }
 
@@ -69,11 +59,11 @@ test "long sessions with any values, and any choice" (seed: Int, sensors: List<S
     })
 
     parts.push(
-      if rng.chance(0.2) { :short(rng.below(4096)) } else { :good(rng.below(4096), samples) }
+      if rng.chance(0.2) { :short(rng.below(4096), []) } else { :good(rng.below(4096), samples) }
     )
   }
 
-  save_session(parts)
+  _ = save_session(parts)
   (length, batch_size) = (1 + rng.below(1 << rng.between(0, 20)), rng.between(1, 1000))
   from = rng.below(100_000)
   expect_simple_summary(length, batch_size)
@@ -82,42 +72,42 @@ test "long sessions with any values, and any choice" (seed: Int, sensors: List<S
 
 // Frames end just before, on and after the last tick of small windows, some with losses behind
 // them.
-fn save_awkward_session() {
+fn save_session_of_window_edges() {
   light = RawSample { sensor: :light, delta: 1, field: 9 }
   nan = RawSample { sensor: :humidity, delta: 1, field: 0x7e00 }
-  save_session([
-    :junk,
+  _ = save_session([
+    junk,
     :good(0, [nan, light]),
-    :short(9),
+    :short(9, []),
     :good(2, [RawSample { ..light, field: 4 }]),
-    :junk,
+    junk,
     :good(3, [nan]),
     :good(5, []),
-    :short(0),
+    :short(0, []),
     :good(5, [light, RawSample { ..nan, field: 0x8000 }, light]),
-    :junk,
+    junk,
     :good(4095, []),
-    :short(7),
+    :short(7, []),
     :good(4095, [light]),
-    :junk,
+    junk,
   ])
 }
 
 test "a batch may end after any piece, and a window at any tick" {
-  save_awkward_session()
+  save_session_of_window_edges()
   length: Int? = each(1, 2, 3, 4, 5, 6, 7, 8, 9, 4095, 4096, 4097, 1 << 62, none)
   for batch_size in 1..200 by 6 { expect_simple_summary(length, batch_size) }
 }
 
 test "every window's start is in seconds, wherever its batch ends" (rate: Rate, size: u8) {
-  save_awkward_session()
+  save_session_of_window_edges()
   length: Int? = each(1, 7, 4096, none)
   expect_simple_summary(length, Int(size) + 1, rate: rate)
 }
 
 test "a loss follows the rows of the windows that have ended, and no others" {
   light = RawSample { sensor: :light, delta: 1, field: 9 }
-  save_session([:good(7, [light]), :junk, :good(9, []), :junk, :good(9, [light]), :junk])
+  _ = save_session([:good(7, [light]), junk, :good(9, []), junk, :good(9, [light]), junk])
   expect printed(Choice(), 10, each(1, 1000)).lines()[1..] == [
     "lost 4 at 17",
     "0,light,1,0,9,9.000000,9,0",
@@ -128,14 +118,14 @@ test "a loss follows the rows of the windows that have ended, and no others" {
 }
 
 test "the cores may make their tallies in any order" {
-  save_awkward_session()
+  save_session_of_window_edges()
   length = each(1, 4, 5000)
   expected = heading + simple.summarize(io.read("session"), length, _ => true)
   expect simulate(only: [], () => printed(Choice(), length, 1)) == expected
 }
 
 test "a read or a write that fails leaves no row with only some of its samples" {
-  save_awkward_session()
+  save_session_of_window_edges()
   io.save("session", io.read("session") + List.filled(100_000, u8(0)) + io.read("session"))
   lines = simple.summarize(io.read("session"), 6000, _ => true).lines()
   rows = heading + lines.filter(line => not line.starts_with("lost")).join("\n") + "\n"
