@@ -1,5 +1,4 @@
 // These tests run the real main on a simulated machine.
-import codec
 import cursor/low_bits
 import server/scenarios {
   CommandResult, check_all_or_nothing, read_file_bytes, run_command, write_file,
@@ -11,7 +10,10 @@ import ./fakes {
 }
 import ./frame { Frame }
 import ./packer { RawSample, pack }
-import ./sessions { Part, bytes_of, encode_padded, good_frame, three_samples }
+import ./sessions {
+  Part, bytes_of, encode_padded, frame_at, good_frame, junk, light_frames, mixed_frames,
+  three_samples, timed_frames,
+}
 import ./simple
 import ./unpackers { Unpacker, Unpackers }
 
@@ -58,11 +60,7 @@ fn with_sessions(scene: fn()) {
   })
 }
 
-fn bytes_of_hex(frames: [Str]) -> List<u8> {
-  codec.from_hex(frames.join("")) else panic("the frames are in hex")
-}
-
-fn write_hex(path: Str, frames: [Str]) { write_file(path, bytes_of_hex(frames)) }
+fn write_parts(path: Str, parts: [Part]) { write_file(path, bytes_of(parts)) }
 
 test "unpack prints every sample, with either unpacker" with scenarios {
   with_sessions(() => {
@@ -135,10 +133,10 @@ test "unpack prints a 16-bit float that isn't a finite number" with scenarios {
 
 test "unpack keeps the sign of a 16-bit float's zero, with either unpacker" with scenarios {
   with_sessions(() => {
-    write_hex("zeros.hub", [
-      "48554231163e0e5008000270080e0000400b000000",
-      "4855423102153b3f040001100a1f000040",
-      "485542315e700056040001100e27000000",
+    write_parts("zeros.hub", [
+      frame_at(135, [(136, :temperature, -0.0), (138, :temperature, 0.0)]),
+      frame_at(161, [(164, :humidity, -0.0)]),
+      frame_at(225, [(229, :humidity, 0.0)]),
     ])
 
     stdout = """
@@ -157,14 +155,14 @@ test "unpack keeps the sign of a 16-bit float's zero, with either unpacker" with
 
 test "-0 has a sign, but an integer's 0 and a NaN whose sign bit is set don't" with scenarios {
   with_sessions(() => {
-    write_hex("signs.hub", [
-      "485542310e66792504000130020e00007f",
-      "485542315600533904000170060e00007e",
-      "485542315877713304000140120e00005e",
-      "48554231640f483904000170160e000140",
-      "48554231713b020f040001501a08000000",
-      "485542317c2c171004000160200c000000",
-      "485542314228687004000120260e000040",
+    write_parts("signs.hub", [
+      :good(35, [RawSample { sensor: :temperature, delta: 1, field: 0xfe00 }]),  // a NaN
+      frame_at(103, [(104, :temperature, -F32.infinity())]),
+      frame_at(292, [(293, :temperature, -1.0)]),
+      frame_at(359, [(360, :temperature, -1.1920929e-7)]),
+      frame_at(421, [(422, :accel_x, 0.0)]),
+      frame_at(518, [(519, :light, 0.0)]),
+      frame_at(610, [(611, :temperature, -0.0)]),
     ])
 
     stdout = """
@@ -185,8 +183,8 @@ test "-0 has a sign, but an integer's 0 and a NaN whose sign bit is set don't" w
 
 test "a repeated frame is accepted again, a turn later" with scenarios {
   with_sessions(() => {
-    frame = "4855423119091515040001303f2e000040"
-    write_hex("twice.hub", [frame, frame])
+    frame = frame_at(1011, [(1016, :temperature, -0.0)])
+    write_parts("twice.hub", [frame, frame])
     expect run_command("unpack twice.hub")
       == CommandResult { stdout: "time,sensor,value\n1016,temperature,-0\n5112,temperature,-0\n" }
   })
@@ -194,15 +192,21 @@ test "a repeated frame is accepted again, a turn later" with scenarios {
 
 test "a quiet hub's turns count only if its empty frames are less than a turn apart"
     with scenarios {
-  at_wrap: Text = "48554231357672450000000000"
-  mid_turn = "48554231387a4c610e00000040" + "00".repeat(14)
+  (at_wrap, mid_turn) = (Part.good(0, []), Part.padded(1024, [], 14))
   with_sessions(() => {
-    write_hex("quiet.hub", [
-      "4855423141080f244000010000250305" + "00".repeat(61),
-      at_wrap.repeat(3),
-      "4855423107722979380001000025030a" + "00".repeat(53),
-      (mid_turn + at_wrap).repeat(3),
-      "4855423137077308030001000025030f",
+    write_parts("quiet.hub", [
+      frame_at(0, [(100, :battery, 10.0)], padding: 61),
+      at_wrap,
+      at_wrap,
+      at_wrap,
+      frame_at(4096, [(4196, :battery, 20.0)], padding: 53),
+      mid_turn,
+      at_wrap,
+      mid_turn,
+      at_wrap,
+      mid_turn,
+      at_wrap,
+      frame_at(16_384, [(16_484, :battery, 30.0)]),
     ])
 
     stdout = "time,sensor,value\n100,battery,10\n4196,battery,20\n16484,battery,30\n"
@@ -212,10 +216,11 @@ test "a quiet hub's turns count only if its empty frames are less than a turn ap
 
 test "where two frames would share a byte, the earlier one keeps it" with scenarios {
   with_sessions(() => {
-    write_hex("shared.hub", [
-      "485542316a7b5c0104000120020e0000",  // Its last byte is the next one's first.
-      "48554231182261440300011014150028",
-      "485542314228687004000120260e000040",
+    write_parts("shared.hub", [
+      // This one has lost its last byte, an H, which is also the next one's first.
+      :junk(copy frame_at(34, [(35, :temperature, -0.00048828125)]).bytes()[..16]),
+      frame_at(321, [(323, :battery, 80.0)]),
+      frame_at(610, [(611, :temperature, -0.0)]),
     ])
 
     expect run_command("unpack shared.hub") == CommandResult {
@@ -226,20 +231,11 @@ test "where two frames would share a byte, the earlier one keeps it" with scenar
   })
 }
 
-// Seven samples of three sensors, from time 2,047 to a little past 8,250.
-const mixed_frames: List<Str> = [
-  "485542315e2a0b42290003007d45016d11004b00441f" + "00".repeat(32),
-  "485542316e605f7e170001000020007f0f" + "00".repeat(19),
-  "4855423119735c471500010001050029" + "00".repeat(18),
-  "485542311d05621e040001000230000500",
-  "485542317518571c0b000100035000020000000000000000",
-]
-
-const noise = "6e6f697365"
+const noise = Part.junk(copy "noise".bytes)
 
 test "unpack prints just the chosen rows, and reports damage beyond them" with scenarios {
   with_sessions(() => {
-    write_hex("s.hub", mixed_frames + [noise])
+    write_parts("s.hub", mixed_frames + [noise])
     choice = "--sensor accel_x --sensor battery --from 2048 --to 8230"
     expect run_command("unpack s.hub {choice}{each("", " --plain")}") == CommandResult {
       exit_code: 1,
@@ -279,7 +275,7 @@ fn expect_refused(command: Str, option: Str) {
 test "a wrong choice exits with 2, names its option and prints nothing" with scenarios {
   command = each("unpack", "summary")
   with_sessions(() => {
-    write_hex("s.hub", mixed_frames)
+    write_parts("s.hub", mixed_frames)
     expect_refused("{command} s.hub --from 4097 --to 4096", "--from")
     expect_refused("{command} s.hub --from 9 --from 1 --to 5 --to 20", "--from")
     for name in ["wind", "accel-x", "Light", "4", "light,battery"] {
@@ -306,7 +302,7 @@ test "without --every, the session is one window" with scenarios {
   ])
 
   with_sessions(() => {
-    write_hex("s.hub", mixed_frames)
+    write_parts("s.hub", mixed_frames)
     expect run_command("summary s.hub") == CommandResult { stdout }
     expect run_command("summary s.hub --every 4611686018427387904") == CommandResult { stdout }
     expect run_command("summary empty") == CommandResult { stdout: summary_heading }
@@ -324,7 +320,7 @@ test "windows begin at multiples of N, wherever frames begin or the counter wrap
   ])
 
   with_sessions(() => {
-    write_hex("s.hub", mixed_frames)
+    write_parts("s.hub", mixed_frames)
     expect run_command("summary s.hub --every 2048") == CommandResult { stdout }
   })
 }
@@ -339,17 +335,17 @@ test "a summary of zeros, halves, and values that are tiny, huge or not finite" 
   ])
 
   with_sessions(() => {
-    write_hex("s.hub", [
-      "4855423123407a6b08000100011600000000000000",
-      "48554231133c0c15280001000216000040" + "00".repeat(36),
-      "4855423134364c3608000100031700003f00000000",
-      "485542310f707e6509000100041700003e0000000000",
-      "48554231564a2d3e240001003f16000050" + "00".repeat(32),
-      "48554231106f480e15000100401600007e" + "00".repeat(17),
-      "4855423165062e6d0600010041170001400000",
-      "4855423168316d5d2f0001007d1600003d" + "00".repeat(43),
-      "48554231560e541a060001007e160000100000",
-      "48554231115023280a0001007f1600007d000000000000",
+    write_parts("s.hub", [
+      frame_at(16, [(18, :temperature, 0.0)], padding: 4),
+      frame_at(32, [(34, :temperature, -0.0)], padding: 36),
+      frame_at(48, [(50, :humidity, F32.nan())], padding: 4),
+      frame_at(64, [(66, :humidity, F32.infinity())], padding: 5),
+      frame_at(1008, [(1010, :temperature, -0.0078125)], padding: 32),
+      frame_at(1024, [(1026, :temperature, -F32.infinity())], padding: 17),
+      frame_at(1040, [(1042, :humidity, -1.1920929e-7)], padding: 2),
+      frame_at(2000, [(2002, :temperature, 49152.0)], padding: 43),
+      frame_at(2016, [(2018, :temperature, 0.0078125)], padding: 2),
+      frame_at(2032, [(2034, :temperature, -49152.0)], padding: 6),
     ])
 
     expect run_command("summary s.hub --every 1000") == CommandResult { stdout }
@@ -366,8 +362,9 @@ test "each row counts the rejections before its own last sample" with scenarios 
   ])
 
   with_sessions(() => {
-    (frames, short) = (mixed_frames, "485542315541247b040002400220003200")
-    write_hex("s.hub", [
+    frames = mixed_frames
+    short = Part.short(36, [RawSample { sensor: :accel_x, delta: 4, field: 100 }])
+    write_parts("s.hub", [
       frames[0],
       frames[1],
       short,
@@ -375,7 +372,7 @@ test "each row counts the rejections before its own last sample" with scenarios 
       frames[3],
       noise,
       frames[4],
-      "48554231",
+      :start_of_frame(4),
     ])
     stderr = run_command("unpack s.hub").stderr
     expect stderr.lines().count(line => line.contains("rejected")) == 3
@@ -393,7 +390,7 @@ test "a summary covers just the chosen samples, and its windows don't move" with
   ])
 
   with_sessions(() => {
-    write_hex("s.hub", mixed_frames)
+    write_parts("s.hub", mixed_frames)
     choice = "--sensor battery --sensor accel_x --sensor battery --from 2048 --to 8250"
     expect run_command("summary s.hub --every 5000 {choice}") == CommandResult { stdout }
     expect run_command("summary s.hub --from 4096 --to 4096")
@@ -425,16 +422,6 @@ test "a wrong --every or a missing file exits with 2, and prints no summary" wit
   })
 }
 
-// Six samples, from time 5 to 10,000.
-const timed_frames: List<Str> = [
-  "485542315737642219000100002c0014" + "00".repeat(22),
-  "485542314b7e6c130e000110017d072d" + "00".repeat(11),
-  "485542315b7960070f0001001046173027" + "00".repeat(11),
-  "48554231772e7147070001503f7c601600000000",
-  "485542316c426f541200014000080006" + "00".repeat(15),
-  "48554231214450041100010071040019" + "00".repeat(14),
-]
-
 test "with --hz, unpack's times are in seconds" with scenarios {
   stdout = """
     time,sensor,value
@@ -448,7 +435,7 @@ test "with --hz, unpack's times are in seconds" with scenarios {
     """
 
   with_sessions(() => {
-    write_hex("s.hub", timed_frames)
+    write_parts("s.hub", timed_frames)
     expect run_command("unpack s.hub --hz 1000") == CommandResult { stdout }
   })
 }
@@ -472,19 +459,19 @@ test "seconds are rounded to six places, with halves going up" with scenarios {
     """
 
   with_sessions(() => {
-    write_hex("s.hub", [
-      "48554231520a412408000100000c00010000000000",
-      "48554231054a4c5225000110017c0702" + "00".repeat(34),
-      "48554231742f5d151000010010041003" + "00".repeat(13),
-      "485542311c17404a0f0001003005682c" + "00".repeat(12),
-      "485542315f5133122b00010000040002" + "00".repeat(40),
-      "48554231450352101c00010000040003" + "00".repeat(25),
-      "48554231673b69390e00010000040004" + "00".repeat(11),
-      "48554231004e232b040001000004000500",
-      "4855423141767c3e1600010000040006" + "00".repeat(19),
-      "4855423141474c4e1700010000040007" + "00".repeat(20),
-      "48554231094006620b000100000400080000000000000000",
-      "485542314d12474408000100000c00090000000000",
+    write_parts("s.hub", [
+      frame_at(0, [(1, :light, 2.0)], padding: 4),
+      frame_at(17, [(256, :light, 4.0)], padding: 33),
+      frame_at(256, [(768, :light, 6.0)], padding: 12),
+      frame_at(768, [(4096, :battery, 88.0)], padding: 12),
+      frame_at(4096, [(8192, :light, 4.0)], padding: 39),
+      frame_at(8192, [(12288, :light, 6.0)], padding: 24),
+      frame_at(12288, [(16384, :light, 8.0)], padding: 10),
+      frame_at(16384, [(20480, :light, 10.0)]),
+      frame_at(20480, [(24576, :light, 12.0)], padding: 18),
+      frame_at(24576, [(28672, :light, 14.0)], padding: 19),
+      frame_at(28672, [(32768, :light, 16.0)], padding: 7),
+      frame_at(32768, [(32769, :light, 18.0)], padding: 4),
     ])
 
     expect run_command("unpack s.hub --hz 32768") == CommandResult { stdout }
@@ -493,7 +480,7 @@ test "seconds are rounded to six places, with halves going up" with scenarios {
 
 test "the last --hz counts, and --from and --to are still in ticks" with scenarios {
   with_sessions(() => {
-    write_hex("s.hub", timed_frames)
+    write_parts("s.hub", timed_frames)
     expect run_command("unpack s.hub --hz 1000 --hz 3 --plain --sensor light --from 6 --to 10001")
       == CommandResult { stdout: "time,sensor,value\n1366.666667,light,44\n3333.333333,light,50\n" }
   })
@@ -510,7 +497,7 @@ test "with --hz, windows start in seconds, and --every is still in ticks" with s
   ])
 
   with_sessions(() => {
-    write_hex("s.hub", timed_frames)
+    write_parts("s.hub", timed_frames)
     expect run_command("summary s.hub --every 4000 --hz 32768") == CommandResult { stdout }
     expect run_command("summary s.hub --hz 1 --sensor light")
       == CommandResult { stdout: summary_of(["0.000000,light,3,0,40,44.666667,50,0"]) }
@@ -531,7 +518,7 @@ test "--hz leaves rejections and exit codes as they are" with scenarios {
 
   stderr = "hubbench: s.hub: rejected 4 bytes at offset 38: no frame starts there\n"
   with_sessions(() => {
-    write_hex("s.hub", [timed_frames[0], codec.hex("junk")] + timed_frames[1..])
+    write_parts("s.hub", [timed_frames[0], junk] + timed_frames[1..])
     expect run_command("unpack s.hub --hz 1") == CommandResult { exit_code: 1, stdout, stderr }
 
     summarized = run_command("summary s.hub --hz 1")
@@ -551,20 +538,11 @@ test "times get more places only where six could make two of them the same" with
   )
 
   with_sessions(() => {
-    write_hex("s.hub", timed_frames)
+    write_parts("s.hub", timed_frames)
     rows = run_command("{command} s.hub --from 4100 --to 4102").stdout
     expect rows.lines()[1..].map(row => row.cut(',').0) == times
   })
 }
-
-// Five frames, each with a sample of light, at times 1 to 5.
-const light_frames: List<Str> = [
-  "485542312b00675c05000100000c00050000",
-  "485542313c4a194b11000110000c000a" + "00".repeat(14),
-  "485542311d4a04710a000120000c000f00000000000000",
-  "485542313d39490109000130000c0014000000000000",
-  "485542311c57692906000140000c0019000000",
-]
 
 test "the places change just above 1 MHz and 10 MHz, or a window that's as short" with scenarios {
   (hz, summary_hz, zeros, last) = each(
@@ -574,7 +552,7 @@ test "the places change just above 1 MHz and 10 MHz, or a window that's as short
   )
 
   with_sessions(() => {
-    write_hex("s.hub", light_frames)
+    write_parts("s.hub", light_frames)
     rows = [1, 2, 3, 4, 5].map(n => "{zeros}{n}{last},light,{10 * n}\n").join("")
     expect run_command("unpack s.hub --hz {hz}")
       == CommandResult { stdout: "time,sensor,value\n" + rows }
@@ -592,7 +570,7 @@ test "the places change just above 1 MHz and 10 MHz, or a window that's as short
 test "a wrong --hz exits with 2, names its option and prints nothing" with scenarios {
   command = each("unpack", "summary")
   with_sessions(() => {
-    write_hex("s.hub", timed_frames[..1])
+    write_parts("s.hub", timed_frames[..1])
     for number in ["0", "100000001", "-1", "99999999999999999999", "1.5", "1e3", "x", ""] {
       expect_refused("{command} s.hub --hz {number}", "--hz")
     }
@@ -632,11 +610,11 @@ test "bench has nothing to time in an empty session" with scenarios {
 
 test "bench counts empty frames and their turns, but doesn't time them" with scenarios {
   with_sessions(() => {
-    write_hex("quiet.hub", [
-      "485542316e59104b000000507d",
-      "485542315b256a510000005007",
-      "485542315475560b030000605e000000",  // This one has padding.
-      "485542315c60165c0000001006",
+    write_parts("quiet.hub", [
+      frame_at(2005, []),
+      frame_at(4213, []),
+      frame_at(5606, [], padding: 3),
+      frame_at(8289, []),
     ])
 
     stdout = """
@@ -655,10 +633,10 @@ test "bench counts empty frames and their turns, but doesn't time them" with sce
 
 test "bench has nothing to time if the only frame with samples is rejected" with scenarios {
   with_sessions(() => {
-    write_hex("short.hub", [
-      "485542316e59104b000000507d",
-      "485542311936073904000250020e000000",
-      "485542315b256a510000005007",
+    write_parts("short.hub", [
+      frame_at(2005, []),
+      :short(37, [RawSample { sensor: :temperature, delta: 1, field: 0 }]),
+      frame_at(4213, []),
     ])
 
     stdout = """
@@ -890,9 +868,10 @@ const drop_message = "hubbench: /dev/hub: the system reported an error\n"
 test "when a line drops, its frames and damage come out as a file's would, and then the error"
     with Fs, Disk, FileInfo, FileControl = FakeDisk.new() {
   // The header after the first frame declares 16 KB, and the last frame is cut short.
-  (frames, header) = (light_frames, "48554231616263640040010000")
+  frames = light_frames
+  header = Part.junk(concat(["HUB1abcd", [0, 0x40, 1, 0, 0]]))
   Fs.files["/dev/hub"] =
-    bytes_of_hex([frames[0], header, frames[1], frames[2], frames[3].first_bytes(30)])
+    bytes_of([frames[0], header, frames[1], frames[2]]) + frames[3].bytes()[..15]
   (first_loss, last_loss) = (
     "hubbench: /dev/hub: rejected 13 bytes at offset 18: {recording.Damage.cut_off.message}\n",
     "hubbench: /dev/hub: rejected 15 bytes at offset 84: {recording.Damage.cut_off.message}\n",
