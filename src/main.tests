@@ -12,23 +12,10 @@ import ./frame { Frame }
 import ./packer { RawSample, pack }
 import ./sessions {
   Part, bytes_of, encode_padded, frame_at, good_frame, junk, light_frames, mixed_frames,
-  three_samples, timed_frames,
+  named_sessions, save_named_sessions, three_samples, timed_frames,
 }
 import ./simple
 import ./unpackers { Unpacker, Unpackers }
-
-// Has one of each kind of damage, between two good frames and after them.
-fn damaged_session() -> List<u8> {
-  bytes_of([
-    good_frame,
-    :junk(['x']),
-    :short(4090, three_samples),
-    :junk(recording.encode(Frame { ..pack(4090, three_samples), count: 2 })),
-    :start_of_frame(20),
-    good_frame,
-    :start_of_frame(20),
-  ])
-}
 
 const damage_report = """
   hubbench: damaged: rejected 1 byte at offset 24: no frame starts there
@@ -52,10 +39,7 @@ const two_frames_csv = """
 
 fn with_sessions(scene: fn()) {
   scenarios.run(main, autostart: false, () => {
-    write_file("empty", "")
-    write_file("good", bytes_of([good_frame, good_frame]))
-    write_file("damaged", damaged_session())
-    write_file("disputed", disputed_session())
+    for (name, bytes) in named_sessions() { write_file(name, bytes) }
     scene()
   })
 }
@@ -667,12 +651,6 @@ test "bench starts each session afresh, and exits with the worst outcome" with s
   })
 }
 
-// Has damage on both sides of a frame whose reading is 7, which ends at offset 42.
-fn disputed_session() -> List<u8> {
-  disputed = pack(7, [RawSample { sensor: :light, delta: 1, field: 9 }])
-  concat([good_frame.bytes(), "x", recording.encode(disputed), "x"])
-}
-
 fn dispute_report(plain: Str, fast: Str) -> Text {
   "hubbench: disputed: rejected 1 byte at offset 24: no frame starts there\n"
     + "hubbench: disputed: the unpackers disagree in the frame that ends at offset 42: "
@@ -768,9 +746,7 @@ test "lost output gives exit code 2, unless the unpackers disagree"
     ("generate --frames 1 -o /dev/stdout", 0),
   )
 
-  io.save("good", good_frame.bytes())
-  io.save("damaged", damaged_session())
-  io.save("disputed", disputed_session())
+  save_named_sessions()
   with Unpackers = Faulty { culprit: :fast, reading: 7 } {
     (code, size) = run_with_room(command, 1_000_000)
     expect code == usual_code
@@ -975,11 +951,7 @@ test "whichever messages are lost, the exit code says so, and the rest is writte
     ("bench junk disputed", 3, 3),
   )
 
-  io.save("good", good_frame.bytes())
-  io.save("damaged", damaged_session())
-  io.save("empty", "")
-  io.save("junk", "junk")
-  io.save("disputed", disputed_session())
+  save_named_sessions()
   with Unpackers = Faulty { culprit: :fast, reading: 7 } {
     whole = run_on_screen(command).1.lines().filter(line => not line.starts_with("hubbench: "))
     with Stdout, Console = Screen {}, Stderr = PatchyStderr { failing: lost } {

@@ -104,6 +104,39 @@ pub const light_frames: List<Part> = [
   frame_at(4, [(5, :light, 50.0)], padding: 2),
 ]
 
+// The files that the commands' tests can name.
+pub fn named_sessions() -> List<(Text, List<u8>)> {
+  [
+    ("empty", []),
+    ("junk", junk.bytes()),
+    ("good", bytes_of([good_frame, good_frame])),
+    ("damaged", damaged_session()),
+    ("disputed", disputed_session()),
+  ]
+}
+
+pub fn save_named_sessions() {
+  for (name, bytes) in named_sessions() { io.save("./{name}", bytes) }
+}
+
+// Has one of each kind of damage, between two good frames and after them.
+fn damaged_session() -> List<u8> {
+  bytes_of([
+    good_frame,
+    :junk(['x']),
+    :short(4090, three_samples),
+    :junk(recording.encode(Frame { ..pack(4090, three_samples), count: 2 })),
+    :start_of_frame(20),
+    good_frame,
+    :start_of_frame(20),
+  ])
+}
+
+// Has damage on both sides of a frame whose reading is 7, which ends at offset 42.
+fn disputed_session() -> List<u8> {
+  bytes_of([good_frame, :junk(['x']), frame_at(8199, [(8200, :light, 9.0)]), :junk(['x'])])
+}
+
 fn bytes_of_hex(frames: [Str]) -> List<u8> {
   codec.from_hex(frames.join("")) else panic("the frames are in hex")
 }
