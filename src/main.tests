@@ -3,16 +3,13 @@ import cursor/low_bits
 import server/scenarios {
   CommandResult, check_all_or_nothing, read_file_bytes, run_command, write_file,
 }
-import system { FakeDisk, FakeEnv }
-import unix { FakeProcess, FakeStderr, Process, Stderr }
-import ./fakes {
-  Change, Faulty, FillingStdout, Line, Meddler, PatchyStderr, Screen, ScreenStderr, Slip,
-}
+import system { FakeEnv }
+import unix { FakeProcess, Process, Stderr }
+import ./fakes { Faulty, Screen, ScreenStderr, Slip }
 import ./frame { Frame }
 import ./packer { RawSample, pack }
 import ./sessions {
-  Part, bytes_of, encode_padded, frame_at, good_frame, junk, light_frames, mixed_frames,
-  named_sessions, save_named_sessions, three_samples, timed_frames,
+  Part, bytes_of, frame_at, junk, light_frames, mixed_frames, named_sessions, timed_frames,
 }
 import ./simple
 import ./unpackers { Unpacker, Unpackers }
@@ -274,7 +271,7 @@ test "a wrong choice exits with 2, names its option and prints nothing" with sce
   })
 }
 
-const summary_heading = "start,sensor,count,nonfinite,min,mean,max,rejections\n"
+pub const summary_heading = "start,sensor,count,nonfinite,min,mean,max,rejections\n"
 
 fn summary_of(rows: [Str]) -> Text { summary_heading + rows.map(row => "{row}\n").join("") }
 
@@ -721,153 +718,18 @@ test "a missing file or a wrong command line exits with 2" with scenarios {
   })
 }
 
-fn run_main(command: Str) -> u8 {
+pub fn run_main(command: Str) -> u8 {
   arguments: List<Text> = command.words().map(word => "{word}")
   with Env = FakeEnv { arguments }, Process = FakeProcess.new() { main() }
 }
 
-// Returns the exit code, and the size of all that it tried to print.
-fn run_with_room(command: Str, room: Int) -> (u8, Int) {
-  with Stdout, Console = FillingStdout { room } { (run_main(command), Stdout.size) }
-}
-
-test "lost output gives exit code 2, unless the unpackers disagree"
-    with Fs, Disk, FileInfo, FileControl = FakeDisk.new(), Stderr = FakeStderr.new() {
-  (command, usual_code) = each(
-    ("unpack good", 0),
-    ("unpack damaged", 1),
-    ("summary good", 0),
-    ("summary damaged --every 5000", 1),
-    ("bench good", 0),
-    ("bench damaged", 1),
-    ("bench damaged good", 1),
-    ("bench good x", 2),
-    ("bench good disputed", 3),
-    ("generate --frames 1 -o /dev/stdout", 0),
-  )
-
-  save_named_sessions()
-  with Unpackers = Faulty { culprit: :fast, reading: 7 } {
-    (code, size) = run_with_room(command, 1_000_000)
-    expect code == usual_code
-    expect run_with_room(command, size).0 == usual_code
-    expect run_with_room(command, each(0, size / 2, size - 1)).0 == max(usual_code, 2)
-  }
-}
-
 // Returns the exit code, and all that it showed.
-fn run_on_screen(command: Str) -> (u8, Text) {
+pub fn run_on_screen(command: Str) -> (u8, Text) {
   with Stdout, Console = Screen {}, Stderr = ScreenStderr {} { (run_main(command), Stdout.text) }
 }
 
-// Each frame takes 1,024 bytes, and has one sample with this value.
-fn even_session(frames: Int, value: i32) -> List<u8> {
-  frame = pack(0, [RawSample { sensor: :light, delta: 1, field: value }])
-  padding = List.filled(1024 - recording.header_size - frame.payload.size, u8(0))
-  List.filled(frames, encode_padded(frame, padding)).join([])
-}
-
-const changed_message = "hubbench: session: it has changed since it was read\n"
-
-test "a file that's overwritten while it's read gives a message and exit code 2"
-    with Fs, Disk, FileInfo, FileControl = FakeDisk.new() {
-  command = each("unpack", "summary", "bench")
-  io.save("session", even_session(100, 1))
-  with Disk = Meddler { offset: 10_000, change: :copy_over(even_session(100, 2)) } {
-    (code, shown) = run_on_screen("{command} session")
-    expect code == 2 and shown.ends_with(changed_message)
-
-    // A summary's one window is still open, and `bench` has no report.
-    if command == "summary" { expect shown == summary_heading + changed_message }
-    if command == "bench" { expect shown == changed_message }
-  }
-}
-
-// Sizes and offsets on both sides of the 4,096th byte, and of the reads that follow it.
-type Offset = Int where 0 <= it <= 30_000
-
-type Meddling =
-  | flip(Offset)
-  | cut(Offset)
-  | grow(Offset)
-  | copy_other(Offset)
-  | rename_other(Offset)
-
-// Runs a command on a session of `size` bytes, which is meddled with once `offset` has been read.
-fn expect_first_bytes_watched(command: Str, size: Size, offset: Size, meddling: Meddling) {
-  (before, other) = (copy even_session(30, 1)[..size], even_session(30, 2))
-  change: Change = match meddling {
-    :flip(at) => :write(at % size, [~before[at % size]])
-    :cut(at) => :copy_over(before.first_items(at))
-    :grow(more) => :write(size, other[..more])
-    :copy_other(other_size) => :copy_over(other[..other_size])
-    :rename_other(other_size) => :rename_over(other[..other_size])
-  }
-
-  io.save("session", before)
-  undisturbed = run_on_screen("{command} session")
-  (code, shown) = with Disk = Meddler { offset, change } { run_on_screen("{command} session") }
-  if meddling is :grow(_) | :rename_other(_) {
-    expect (code, shown) == undisturbed
-  } else if io.read("session").starts_with(before.first_items(4096)) {
-    expect not shown.contains(changed_message)
-  } else {
-    expect code == 2 and shown.ends_with(changed_message)
-    expect not shown.contains("frames accepted") and not shown.contains("\n0,light")
-  }
-}
-
-test "a file has changed just if its first 4,096 bytes have" (last: Offset, at: Offset, m: Meddling)
-    with Fs, Disk, FileInfo, FileControl = FakeDisk.new() {
-  expect_first_bytes_watched(each("unpack", "summary"), last + 1, min(4095 + at, last), m)
-}
-
-test "the 4,096th byte is watched, or the last of a shorter file, and no later one"
-    with Fs, Disk, FileInfo, FileControl = FakeDisk.new() {
-  size = each(1, 1024, 4096, 4097, 30_000)
-  meddling = each(
-    Meddling.flip(0),
-    :flip(4095),
-    :flip(4096),
-    :cut(0),
-    :cut(4095),
-    :cut(4096),
-    :grow(5000),
-    :rename_other(5000),
-  )
-
-  expect_first_bytes_watched(each("unpack", "summary"), size, min(4095, size - 1), meddling)
-}
-
-const drop_message = "hubbench: /dev/hub: the system reported an error\n"
-
-test "when a line drops, its frames and damage come out as a file's would, and then the error"
-    with Fs, Disk, FileInfo, FileControl = FakeDisk.new() {
-  // The header after the first frame declares 16 KB, and the last frame is cut short.
-  frames = light_frames
-  header = Part.junk(concat(["HUB1abcd", [0, 0x40, 1, 0, 0]]))
-  Fs.files["/dev/hub"] =
-    bytes_of([frames[0], header, frames[1], frames[2]]) + frames[3].bytes()[..15]
-  (first_loss, last_loss) = (
-    "hubbench: /dev/hub: rejected 13 bytes at offset 18: {recording.Damage.cut_off.message}\n",
-    "hubbench: /dev/hub: rejected 15 bytes at offset 84: {recording.Damage.cut_off.message}\n",
-  )
-
-  unpacked = "time,sensor,value\n1,light,10\n{first_loss}2,light,20\n3,light,30\n{last_loss}"
-  with Disk = Line {} { expect run_on_screen("unpack /dev/hub") == (1, unpacked) }
-  with Disk = Line { drops: true } {
-    expect run_on_screen("unpack /dev/hub") == (2, unpacked + drop_message)
-    expect run_on_screen("bench /dev/hub") == (2, first_loss + last_loss + drop_message)
-
-    // The window from 3 to 5 is still open.
-    ended = "0,light,2,0,10,15.000000,20,1\n"
-    expect run_on_screen("summary /dev/hub --every 3")
-      == (2, summary_heading + first_loss + ended + last_loss + drop_message)
-  }
-}
-
 // What a command shows for a file of these bytes, less the rows of a summary's open window.
-fn shown_before_the_end(command: Str, name: Str, bytes: [u8]) -> Text {
+pub fn shown_before_the_end(command: Str, name: Str, bytes: [u8]) -> Text {
   io.save("whole", bytes)
   var lines =
     run_on_screen("{command} whole").1.replace("whole:", "{name}:").lines().map(line => "{line}\n")
@@ -877,87 +739,4 @@ fn shown_before_the_end(command: Str, name: Str, bytes: [u8]) -> Text {
   }
 
   lines.join("")
-}
-
-test "a line may drop after any bytes" (parts: List<Part>)
-    with Fs, Disk, FileInfo, FileControl = FakeDisk.new() {
-  (command, bytes) = (each("unpack", "summary --every 1000"), bytes_of(parts))
-  Fs.files["/dev/hub"] = bytes
-  expected = shown_before_the_end(command, "/dev/hub", bytes) + drop_message
-  with Disk = Line { drops: true } { expect run_on_screen("{command} /dev/hub") == (2, expected) }
-}
-
-test "a file may be cut short after any bytes, while it's read" (frames: u8, parts: List<Part>)
-    with Fs, Disk, FileInfo, FileControl = FakeDisk.new() {
-  command = each("unpack", "summary --every 1000")
-  kept = even_session(5 + frames % 64, 1) + bytes_of(parts)
-  io.save("session", kept + even_session(1, 1))
-  expected = shown_before_the_end(command, "session", kept) + "hubbench: session: it's busy\n"
-  with Disk = Meddler { offset: 0, change: :copy_over(kept) } {
-    expect run_on_screen("{command} session") == (2, expected)
-  }
-}
-
-// Leaves out the rejections and the pauses.
-fn rows_of(shown: Str) -> List<Str> { shown.lines().filter(line => not line.contains(" ")) }
-
-// The line /dev/hub has to have these bytes.
-fn expect_prompt_rows(command: Str, bytes: [u8], pauses: List<Size>) {
-  (code, shown) = with Stdout, Console = Screen {},
-      Stderr = ScreenStderr {},
-      Disk = Line { pauses } {
-    (run_main("{command} /dev/hub"), Stdout.text)
-  }
-
-  unpaused = run_on_screen("{command} /dev/hub")
-  expect code == unpaused.0
-  expect shown.lines().filter(line => not line.starts_with("paused")) == unpaused.1.lines()
-
-  for pause in pauses {
-    (early, some(_)) = shown.cut_text("paused at {pause}\n") else panic("it reads to the end")
-    due = shown_before_the_end(command, "/dev/hub", bytes[..simple.due_size(bytes, pause)])
-    expect rows_of(early) == rows_of(due)
-  }
-}
-
-test "a second into any pause, the rows so far are out" (parts: List<Part>, offsets: [u16; 3])
-    with Fs, Disk, FileInfo, FileControl = FakeDisk.new() {
-  bytes = bytes_of(parts)
-  Fs.files["/dev/hub"] = bytes
-  pauses = offsets.map(offset => Size(bytes.size - offset % (bytes.size + 1)))
-  expect_prompt_rows(each("unpack", "summary --every 1000"), bytes, pauses)
-}
-
-test "a line may pause at every byte, or at any one, among each kind of damage"
-    with Fs, Disk, FileInfo, FileControl = FakeDisk.new() {
-  good = Part.good(7, [RawSample { sensor: :light, delta: 2000, field: 9 }])
-  short = Part.short(4090, three_samples)
-  damage = each(Part.junk(['x']), :junk([0xff; 20]), short, :header(30), :start_of_frame(5))
-  (command, bytes) = (each("unpack", "summary --every 1000"), bytes_of([good, damage, good, good]))
-  Fs.files["/dev/hub"] = bytes
-  expect_prompt_rows(command, bytes, List.filled_by(bytes.size + 1, at => Size(at)))
-  for pause in 0..=bytes.size { expect_prompt_rows(command, bytes, [pause]) }
-}
-
-test "whichever messages are lost, the exit code says so, and the rest is written" (lost: List<u8>)
-    with Fs, Disk, FileInfo, FileControl = FakeDisk.new() {
-  (command, usual_code, messages) = each(
-    ("unpack good", 0, 0),
-    ("unpack damaged", 1, 5),
-    ("summary good", 0, 0),
-    ("summary damaged --every 5000", 1, 5),
-    ("bench empty", 0, 0),
-    ("bench junk empty junk", 1, 2),
-    ("bench junk disputed", 3, 3),
-  )
-
-  save_named_sessions()
-  with Unpackers = Faulty { culprit: :fast, reading: 7 } {
-    whole = run_on_screen(command).1.lines().filter(line => not line.starts_with("hubbench: "))
-    with Stdout, Console = Screen {}, Stderr = PatchyStderr { failing: lost } {
-      code = run_main(command)
-      expect Stderr.writes == messages and Stdout.text.lines() == whole
-      expect code == if Stderr.has_failed { max(usual_code, 2) } else { usual_code }
-    }
-  }
 }
