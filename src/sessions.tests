@@ -20,6 +20,7 @@ pub type Part =
 pub type FewerSamples = List<RawSample> where it.size < 4095
 
 pub const junk = Part.junk(copy "junk".bytes)
+pub const noise = Part.junk(copy "noise".bytes)
 
 // From a reading of 4,090, these are at times 4,095, 4,097 and 8,193. The temperature is 21.5.
 pub const three_samples: List<RawSample> = [
