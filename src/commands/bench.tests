@@ -93,6 +93,37 @@ test "bench starts each session afresh, and exits with the worst outcome" with s
   })
 }
 
+test "a missing session has no report, but keeps its place between the others" with scenarios {
+  quiet = [frame_at(2000, [], padding: 2), frame_at(4196, [], padding: 19)]
+  stdout = """
+    a.hub: the unpackers agree on every frame
+    frames accepted  2
+    rejections       1
+    samples          0
+    counter wraps    1
+    frames timed     0
+
+
+    b.hub: the unpackers agree on every frame
+    frames accepted  2
+    rejections       0
+    samples          0
+    counter wraps    1
+    frames timed     0
+
+    """
+
+  stderr = "hubbench: a.hub: rejected 1 byte at offset 47: no frame starts there\n"
+    + "hubbench: missing.hub: no such file or folder\n"
+
+  with_sessions(() => {
+    write_parts("a.hub", [quiet[0], quiet[1], :junk(['x'])])
+    write_parts("b.hub", quiet)
+    expect run_command("bench a.hub missing.hub b.hub")
+      == CommandResult { exit_code: 2, stdout, stderr }
+  })
+}
+
 fn dispute_report(plain: Str, fast: Str) -> Text {
   "hubbench: disputed: rejected 1 byte at offset 24: no frame starts there\n"
     + "hubbench: disputed: the unpackers disagree in the frame that ends at offset 42: "

@@ -3,7 +3,7 @@ import server/scenarios { CommandResult, run_command }
 import ../main {
   damage_report, expect_refused, summary_heading, summary_of, with_sessions, write_parts,
 }
-import ../sessions { mixed_frames, noise }
+import ../sessions { light_frames, mixed_frames, noise }
 
 test "unpack prints just the chosen rows, and reports damage beyond them" with scenarios {
   with_sessions(() => {
@@ -36,6 +36,15 @@ test "a sample has to meet every option, in any order and however often" with sc
   with_sessions(() => {
     expect run_command("unpack damaged {options}")
       == CommandResult { exit_code: 1, stdout: "time,sensor,value\n" + rows, stderr: damage_report }
+  })
+}
+
+test "the latest --from and the earliest --to count, and not the last that are given"
+    with scenarios {
+  with_sessions(() => {
+    write_parts("s.hub", light_frames)
+    expect run_command("unpack s.hub --from 2 --from 1 --to 5 --to 9")
+      == CommandResult { stdout: "time,sensor,value\n2,light,20\n3,light,30\n4,light,40\n" }
   })
 }
 

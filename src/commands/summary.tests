@@ -3,7 +3,7 @@ import server/scenarios { CommandResult, run_command }
 import ../fakes { Faulty }
 import ../main { expect_refused, summary_heading, summary_of, with_sessions, write_parts }
 import ../packer { RawSample }
-import ../sessions { Part, frame_at, mixed_frames, noise }
+import ../sessions { Part, frame_at, light_frames, mixed_frames, noise }
 import ../unpackers { Unpacker, Unpackers }
 
 test "without --every, the session is one window" with scenarios {
@@ -90,6 +90,32 @@ test "each row counts the rejections before its own last sample" with scenarios 
     expect stderr.lines().count(line => line.contains("rejected")) == 3
     expect run_command("summary s.hub --every 5000{each("", " --plain")}")
       == CommandResult { exit_code: 1, stdout, stderr }
+  })
+}
+
+test "a frame whose checksum is wrong counts only as a rejection" with scenarios {
+  var flipped = frame_at(2000, [(2001, :light, 20.0)], padding: 22).bytes()
+  flipped[15] ^= 1  // Its value now reads as 22.
+  with_sessions(() => {
+    write_parts("s.hub", [
+      frame_at(0, [(5, :light, 10.0)]),
+      :junk(flipped),
+      frame_at(6, [(7, :light, 30.0)], padding: 15),
+    ])
+
+    expect run_command("summary s.hub") == CommandResult {
+      exit_code: 1,
+      stdout: summary_of(["0,light,2,0,10,20.000000,30,1"]),
+      stderr: "hubbench: s.hub: rejected 39 bytes at offset 17: the frame's checksum is wrong\n",
+    }
+  })
+}
+
+test "the last --every counts, and only its value is checked" with scenarios {
+  stdout = summary_of(["0,light,2,0,10,15.000000,20,0", "3,light,3,0,30,40.000000,50,0"])
+  with_sessions(() => {
+    write_parts("s.hub", light_frames)
+    expect run_command("summary s.hub --every x --every 3") == CommandResult { stdout }
   })
 }
 

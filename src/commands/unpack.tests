@@ -6,7 +6,7 @@ import ../frame { Frame }
 import ../main { damage_report, with_sessions, write_parts }
 import ../packer { RawSample, pack }
 import ../recording
-import ../sessions { Part, frame_at }
+import ../sessions { Part, encode_padded, frame_at }
 import ../unpackers { Unpacker, Unpackers }
 
 const two_frames_csv = """
@@ -72,6 +72,50 @@ test "each tag has the name, width and encoding that README.md gives it" with sc
     write_file("pair", session)
     expect run_command("unpack pair")
       == CommandResult { stdout: "time,sensor,value\n1,{cells}\n2,{cells}\n" }
+  })
+}
+
+test "unpack prints signed and wide integers as they were recorded" with scenarios {
+  stdout = """
+    time,sensor,value
+    1,accel_y,-4096
+    2,accel_z,3838
+    3,accel_y,-258
+    4,pressure,458494
+    5,pressure,0
+    4101,pressure,262144
+
+    """
+
+  with_sessions(() => {
+    write_parts("s.hub", [
+      frame_at(0, [(1, :accel_y, -4096.0)], padding: 11),
+      frame_at(1, [(2, :accel_z, 3838.0)], padding: 2),
+      frame_at(2, [(3, :accel_y, -258.0)], padding: 43),
+      frame_at(3, [(4, :pressure, 458_494.0)], padding: 7),
+      frame_at(4, [(5, :pressure, 0.0)], padding: 45),
+      frame_at(5, [(4101, :pressure, 262_144.0)], padding: 48),
+    ])
+
+    expect run_command("unpack s.hub") == CommandResult { stdout }
+  })
+}
+
+test "a frame with one bit set in its padding gives no row, and doesn't move the clock"
+    with scenarios {
+  rejected = pack(2000, [RawSample { sensor: :light, delta: 1, field: 20 }])
+  with_sessions(() => {
+    write_parts("s.hub", [
+      frame_at(0, [(5, :light, 10.0)]),
+      :junk(encode_padded(rejected, [0, 1])),
+      frame_at(6, [(7, :light, 30.0)], padding: 15),
+    ])
+
+    expect run_command("unpack s.hub") == CommandResult {
+      exit_code: 1,
+      stdout: "time,sensor,value\n5,light,10\n7,light,30\n",
+      stderr: "hubbench: s.hub: rejected 19 bytes at offset 17: the frame's padding isn't zero\n",
+    }
   })
 }
 
