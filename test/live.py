@@ -57,7 +57,7 @@ def interrupt_pipe(command, expected, sent, cores):
     run.stdin.write(sent)
     run.stdin.flush()
 
-    # This machine may be busy, so the limit of a second is left to the tests in src/main.tests.
+    # This machine may be busy, so the limit of a second is left to src/commands/live_lines.tests.
     wait_until(lambda: open("out", "rb").read() == expected, f"the rows of {command}")
     run.send_signal(signal.SIGINT)
     assert run.wait(timeout=20) == -signal.SIGINT

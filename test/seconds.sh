@@ -2,15 +2,7 @@
 # Checks the times in seconds of the built program, $PROGRAM, against what awk makes of its times
 # in ticks. It runs in an empty folder.
 set -eu
-
-fail() { echo "$1"; exit 1; }
-
-# Runs the program on a session that has damage, so it has to exit with 1.
-run() {
-  code=0
-  "$PROGRAM" "$@" 2>&1 || code=$?
-  [ "$code" = 1 ] || { echo "$*: expected exit code 1, but got $code" >&2; exit 1; }
-}
+. "$(dirname "$0")/helpers.sh"
 
 # Divides each row's first column by $1, to $2 places, by long division. A double holds each of
 # these numbers exactly.
@@ -31,21 +23,19 @@ in_seconds() {
     { print }'
 }
 
-# Takes a rate, the places that it should give, and a command.
+# Takes a rate, the places that it should give, and a command on a session that has damage.
 expect_seconds() {
   rate=$1 places=$2
   shift 2
-  run "$@" > ticks
+  expect_exit 1 "$@" > ticks 2>&1
   in_seconds "$rate" "$places" < ticks > expected
   for cores in 1 3 8; do
-    STET_CORES=$cores run "$@" --hz "$rate" > out
+    on_cores "$cores" 1 "$@" --hz "$rate" > out 2>&1
     cmp out expected || fail "$* --hz $rate on $cores cores is wrong"
   done
 }
 
-# About 250,000 samples in 28 batches, with a rejection.
-"$PROGRAM" generate --frames 500 --out whole
-{ head -c 400000 whole; tail -c +400101 whole; } > cut
+generate_cut 400000
 for case in 3:6 32768:6 1000000:6 8000000:7 100000000:8; do
   expect_seconds "${case%:*}" "${case#*:}" unpack cut
   awk -F, '/^[0-9]/ { if ($1 + 0 <= last) exit 1; last = $1 + 0 }' out \
@@ -57,8 +47,8 @@ expect_seconds 32768 6 summary cut --every 4000
 expect_seconds 48000000 8 summary cut --every 1
 expect_seconds 48000000 6 summary cut --every 48
 
-# This session has about 100 MB. Only its first column changes, and its last times haven't drifted.
-"$PROGRAM" generate --frames 55000 --out large
+# Only a large session's first column changes, and its last times haven't drifted.
+generate_large
 sum=$("$PROGRAM" unpack large | cut -d, -f2- | cksum)
 [ "$("$PROGRAM" unpack large --hz 32768 | cut -d, -f2- | cksum)" = "$sum" ] \
   || fail "the other columns have changed"

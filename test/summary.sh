@@ -2,15 +2,7 @@
 # Checks the summaries and choices of the built program, $PROGRAM, against what awk makes of the
 # full CSV. It runs in an empty folder.
 set -eu
-
-fail() { echo "$1"; exit 1; }
-
-# Runs the program on a session that has damage, so it has to exit with 1.
-run() {
-  code=0
-  "$PROGRAM" "$@" || code=$?
-  [ "$code" = 1 ] || { echo "$*: expected exit code 1, but got $code" >&2; exit 1; }
-}
+. "$(dirname "$0")/helpers.sh"
 
 # Summarizes rows and rejections in windows of $1 ticks. These values are small and finite, so a
 # double holds their sum exactly, in units of 2^-24, and the mean is found by long division.
@@ -52,17 +44,17 @@ summarize() {
     END { flush() }'
 }
 
-# About 250,000 samples in 28 batches, with three rejections.
-"$PROGRAM" generate --frames 500 --out whole
-{ head -c 200000 whole; tail -c +200101 whole | head -c 400000; tail -c +600201 whole; echo; } > cut
-run unpack cut > full 2>&1
+# Two frames are cut, and a stray byte follows the last.
+generate_cut 200000 600100
+echo >> cut
+expect_exit 1 unpack cut > full 2>&1
 grep rejected full > rejections
 [ "$(wc -l < rejections)" = 3 ] || fail "expected three rejections: $(cat rejections)"
 
 choice='--sensor humidity --sensor accel_x --from 7000001 --to 25000000'
 awk -F, 'NR == 1 || /rejected/ || ($2 ~ /humidity|accel_x/ && $1 >= 7000001 && $1 < 25000000)' full > chosen
 for cores in 1 3 8; do
-  STET_CORES=$cores run unpack cut $choice > out 2>&1
+  on_cores "$cores" 1 unpack cut $choice > out 2>&1
   cmp out chosen || fail "the chosen rows on $cores cores are wrong"
 done
 
@@ -70,31 +62,29 @@ for every in 1 4096 9000000; do
   summarize "$every" < full > of_full
   summarize "$every" < chosen > of_chosen
   for cores in 1 3 8; do
-    STET_CORES=$cores run summary cut --every "$every" > out 2> err
+    on_cores "$cores" 1 summary cut --every "$every" > out 2> err
     cmp out of_full && cmp err rejections || fail "--every $every on $cores cores is wrong"
-    STET_CORES=$cores run summary cut --every "$every" $choice > out 2> err
+    on_cores "$cores" 1 summary cut --every "$every" $choice > out 2> err
     cmp out of_chosen && cmp err rejections || fail "a choice by $every on $cores cores is wrong"
   done
 done
 
 # A pipe reads like a file, and with a row for each sample, rejections come where unpack has them.
-cat cut | run summary /dev/stdin --every 1 > out 2>&1
+cat cut | expect_exit 1 summary /dev/stdin --every 1 > out 2>&1
 [ "$(grep -n rejected out | cut -d: -f1)" = "$(grep -n rejected full | cut -d: -f1)" ] \
   || fail "a rejection is out of place"
 summarize 1 < full > of_full
 grep -v rejected out | cmp - of_full
 
-# This session has about 100 MB. Its summary is the same on any number of cores, and misses nothing.
-"$PROGRAM" generate --frames 55000 --out large
+# A large session's summary is the same on any number of cores, and misses nothing.
+generate_large
 samples=$(($("$PROGRAM" unpack large | wc -l) - 1))
 STET_CORES=1 "$PROGRAM" summary large --every 1000000 > one
 STET_CORES=8 "$PROGRAM" summary large --every 1000000 | cmp - one
 [ "$(awk -F, '{ n += $3 } END { print n }' one)" = "$samples" ] || fail "the counts don't add up"
 [ "$("$PROGRAM" summary large --every 1 | wc -l)" = $((samples + 1)) ] || fail "rows are missing"
 
-code=0
-"$PROGRAM" summary large > /dev/full 2> err || code=$?
-[ "$code" = 2 ] && grep -q 'the disk is full' err || fail "a full disk gave exit code $code"
+expect_exit 2 summary large > /dev/full 2> err
+expect_text err 'the disk is full'
 
-{ "$PROGRAM" summary large --every 1 || echo $? > code; } | head -n 1 > /dev/null
-[ "$(cat code)" = 141 ] || fail "a closed pipe gave exit code $(cat code)"
+expect_closed_pipe summary large --every 1
