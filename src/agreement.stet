@@ -58,7 +58,7 @@ fn describe(answer: Answer) -> Text {
   match answer {
     :accepted(samples) =>
       "{samples.count().with_noun("sample", "samples")} from time {samples.start}"
-    :rejected(rejection) => "a rejection ({rejection.message})"
+    :rejected(error) => "a rejection ({error.message})"
   }
 }
 

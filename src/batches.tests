@@ -9,7 +9,10 @@ with Fs, Disk, FileInfo, FileControl = FakeDisk.new()
 fn lines_of(batch: Batch) -> Text {
   var lines = ""
   for entry in batch.entries {
-    if entry.loss() is some(loss) { lines.add("lost {loss.size} at {loss.offset}\n") }
+    if entry.rejection() is some(rejection) {
+      lines.add("rejected {rejection.size} at {rejection.offset}\n")
+    }
+
     if entry.content is :unpacked(_, :accepted(samples)) {
       lines.add(simple.csv_rows(samples.list()))
     }
@@ -61,7 +64,7 @@ test "the cores may take their turns in any order" {
   simulate(only: [], () => { expect unpack_file(:fast, 1) == expected })
 }
 
-test "each batch knows how many losses came before it" {
+test "each batch knows how many rejections came before it" {
   _ = save_session_of_wraps()
   batch_size = each(1, 30)
   simulate(only: [], () => {
@@ -70,9 +73,9 @@ test "each batch knows how many losses came before it" {
       :fast,
       0,
       (take batch) => batch,
-      (edit losses, take batch) => {
-        expect batch.earlier_losses == losses
-        losses += batch.entries.count(entry => entry.loss() is not none)
+      (edit rejections, take batch) => {
+        expect batch.earlier_rejections == rejections
+        rejections += batch.entries.count(entry => entry.rejection() is not none)
       },
       batch_size,
     )

@@ -7,7 +7,7 @@ import ./batches
 import ./counter { Time }
 import ./feed { Feed }
 import ./frame { Frame }
-import ./recording { Loss }
+import ./recording { Rejection }
 import ./session { Session }
 import ./timeline { Entry }
 import ./unpackers { Unpacker, Unpackers }
@@ -23,7 +23,7 @@ pub type Agreed {
   frames: Size = 0,
   frames_with_samples: Size = 0,
   samples: Size = 0,
-  losses: Size = 0,
+  rejections: Size = 0,
   end: Time,
   timed: List<Call> = [],
   rng: random.Rng,
@@ -41,13 +41,17 @@ data Checked {
   earliest: Time,
   end: Time,
   accepted: List<Call> = [],
-  losses: List<Loss> = [],
+  rejections: List<Rejection> = [],
   dispute: Dispute? = none,
 }
 
 // Fails with a Dispute at the first frame on which the unpackers differ. The table-driven one runs
 // just as it does for `unpack`. A test can make them differ by starting the plain one's clock late.
-pub fn compare(take input: Feed, report: concurrent fn(Loss), plain_start: Time = 0) -> Agreed {
+pub fn compare(
+  take input: Feed,
+  report: concurrent fn(Rejection),
+  plain_start: Time = 0,
+) -> Agreed {
   batches.fold(
     input,
     :fast,
@@ -68,24 +72,24 @@ fn check(earliest: Time, take entries: List<Entry>) -> Checked {
   var checked = Checked { first_offset, earliest, end: earliest }
   checked.accepted.reserve(entries.size)
   for entry in take entries {
-    (offset, loss) = (entry.offset + entry.size, entry.loss())
+    (offset, rejection) = (entry.offset + entry.size, entry.rejection())
     if take entry.content is :unpacked(frame, answer) {
       agreement.require_same(session.answer(frame), answer) catch found {
         checked.dispute = Dispute { offset, found }
         break
       }
 
-      if loss is none { checked.accepted.push(Call { frame, earliest: checked.end }) }
+      if rejection is none { checked.accepted.push(Call { frame, earliest: checked.end }) }
       checked.end = session.time
     }
 
-    if take loss is some(lost) { checked.losses.push(lost) }
+    if take rejection is some(rejected) { checked.rejections.push(rejected) }
   }
 
   checked
 }
 
-fn Agreed.add(edit self, take checked: Checked, report: fn(Loss)) fails Dispute {
+fn Agreed.add(edit self, take checked: Checked, report: fn(Rejection)) fails Dispute {
   // Each frame that has a sample adds one to those that are timed, until there are 1,000.
   spec offered = (old checked).accepted.count(call => call.frame.count > 0)
   claim if succeeds { @timed.size == min(old @timed.size + offered, 1000) }
@@ -97,10 +101,10 @@ fn Agreed.add(edit self, take checked: Checked, report: fn(Loss)) fails Dispute 
     fail Dispute { offset: checked.first_offset, found }
   }
 
-  for loss in checked.losses { report(loss) }
+  for rejection in checked.rejections { report(rejection) }
   if checked.dispute is some(dispute) { fail dispute }
 
-  @losses += checked.losses.size
+  @rejections += checked.rejections.size
   @end = checked.end
   for call in take checked.accepted {
     @frames += 1
@@ -119,12 +123,12 @@ fn Agreed.add(edit self, take checked: Checked, report: fn(Loss)) fails Dispute 
   }
 }
 
-pub fn Agreed.is_clean(self) -> Bool { @losses == 0 }
+pub fn Agreed.is_clean(self) -> Bool { @rejections == 0 }
 
 pub fn Agreed.summary(self) -> Text {
   """
     frames accepted  {@frames.with_commas()}
-    rejections       {@losses.with_commas()}
+    rejections       {@rejections.with_commas()}
     samples          {@samples.with_commas()}
     counter wraps    {(@end / counter.turn).with_commas()}
     frames timed     {@timed.size.with_commas()}

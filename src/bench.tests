@@ -124,11 +124,12 @@ test "a batch's check passes on what both unpackers say" {
   checked = check(0, honest_batch())
   expect checked.dispute is none and checked.end == 4104
   expect checked.accepted.map(call => call.earliest) == [0, 8]
-  expect checked.losses == [Loss { offset: 17, size: 17, reason: "the frame's bits run short" }]
+  expect checked.rejections
+    == [Rejection { offset: 17, size: 17, reason: "the frame's bits run short" }]
 }
 
 // The real unpackers never disagree, so these tests change an answer.
-test "a wrong answer for any frame is a dispute, after the losses before it" {
+test "a wrong answer for any frame is a dispute, after the rejections before it" {
   var batch = honest_batch(), agreed = Agreed { end: 0, rng: random.new(0) }, reports = 0
   n = each(0..3)
   if edit batch[n].content is :unpacked(_, answer) { answer = :rejected(:bad_padding) }

@@ -4,7 +4,7 @@ import system { OpenFile }
 import tasks
 import unix { Stderr }
 import ./counter { Ticks, Time }
-import ./frame { Frame, Rejection, Samples }
+import ./frame { Frame, PayloadError, Samples }
 import ./unpackers { Unpacker, Unpackers }
 
 pub type Slip = wrong_value | turn_late | rejects
@@ -14,14 +14,14 @@ pub type Slip = wrong_value | turn_late | rejects
 pub data Faulty { culprit: Unpacker, reading: Ticks, slip: Slip = :wrong_value }
 
 pub Faulty is Unpackers {
-  fn unpack(self, unpacker: Unpacker, frame: Frame, earliest: Time) -> Samples fails Rejection {
+  fn unpack(self, unpacker: Unpacker, frame: Frame, earliest: Time) -> Samples fails PayloadError {
     var samples = Unpackers.unpack(unpacker, frame, earliest)
     if unpacker != @culprit or frame.reading != @reading { return samples }
 
     match @slip {
       :wrong_value => samples.values[0] += 1.0
       :turn_late => samples.start += 4096
-      :rejects => fail Rejection.short
+      :rejects => fail PayloadError.short
     }
 
     samples
@@ -32,7 +32,7 @@ pub Faulty is Unpackers {
 pub data Dawdling { culprit: Unpacker }
 
 pub Dawdling is Unpackers {
-  fn unpack(self, unpacker: Unpacker, frame: Frame, earliest: Time) -> Samples fails Rejection {
+  fn unpack(self, unpacker: Unpacker, frame: Frame, earliest: Time) -> Samples fails PayloadError {
     for _ in 0..(if unpacker == @culprit { 100 } else { 10 }) { _ = Clock.monotonic() }
     Unpackers.unpack(unpacker, frame, earliest)
   }

@@ -4,7 +4,7 @@
 import half { F16 }
 import cursor/low_bits { bit_at, is_buffer_at, number_at }
 import ./counter { Time }
-import ./frame { Frame, Rejection, Samples, Sensor, Tag, by_tag, half_flags, tag_bits }
+import ./frame { Frame, PayloadError, Samples, Sensor, Tag, by_tag, half_flags, tag_bits }
 import ./model
 import ./plain
 
@@ -38,7 +38,7 @@ fn pack_extra_sizes() -> u64 {
 }
 
 // Unpacks a frame that began no earlier than `earliest`.
-pub simd fn unpack(frame: Frame, earliest: Time) -> Samples fails Rejection {
+pub simd fn unpack(frame: Frame, earliest: Time) -> Samples fails PayloadError {
   claim same as plain.unpack
 
   // The lists are filled out to whole rows, and cut back afterward.
@@ -47,8 +47,8 @@ pub simd fn unpack(frame: Frame, earliest: Time) -> Samples fails Rejection {
   end = find_samples(frame.payload, edit words[..frame.count])
 
   // A load past the end gives zeros, so one test here covers every sample.
-  if end > 8 * frame.payload.size { fail Rejection.short }
-  if not is_zero_from(frame.payload, end) { fail Rejection.bad_padding }
+  if end > 8 * frame.payload.size { fail PayloadError.short }
+  if not is_zero_from(frame.payload, end) { fail PayloadError.bad_padding }
 
   var ticks = List<u32>(), tags = List<Tag>(), values = List<F32>(), so_far = u32(0)
   ticks.reserve(words.size)

@@ -4,8 +4,8 @@ import ./packer { RawSample, RawSamples, pack }
 import ./simple
 
 // Values are compared by their bits, since a NaN doesn't equal itself and -0 equals 0.
-fn outcome(unpacker: fn() -> List<frame.Sample> fails Rejection) -> Text {
-  samples = unpacker() catch rejection { return "{rejection}" }
+fn outcome(unpacker: fn() -> List<frame.Sample> fails PayloadError) -> Text {
+  samples = unpacker() catch error { return "{error}" }
   "{samples.map(sample => (sample.time, sample.sensor, sample.value.bits()))}"
 }
 

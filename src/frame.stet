@@ -74,8 +74,8 @@ pub fn Samples.list(self) -> List<Sample> { List.filled_by(@count(), n => @at(n)
 // The time of the last sample, or of the frame's start if it has none.
 pub fn Samples.end(self) -> Int { @start + Int(@ticks.last() else 0) }
 
-// Why an unpacker rejects a frame.
-pub table Rejection | message: Str {
-  short             | "the frame's bits run short"
-  bad_padding       | "the frame's padding isn't zero"
+// Why an unpacker rejects a frame that's intact. `recording.Damage` has the other reasons.
+pub table PayloadError | message: Str {
+  short                | "the frame's bits run short"
+  bad_padding          | "the frame's padding isn't zero"
 }

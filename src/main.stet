@@ -95,7 +95,7 @@ fn bench_session(file: cli.File) -> Outcome {
 
   agreed = bench.compare(
     Feed.open(file.path()),
-    loss => Messages.complain("{file.text()}: {loss}"),
+    rejection => Messages.complain("{file.text()}: {rejection}"),
   ) catch Dispute(dispute) {
     place = "in the frame that ends at offset {dispute.offset}"
     Messages.complain("{file.text()}: the unpackers disagree {place}: {dispute.found}")
@@ -126,28 +126,28 @@ fn bench_sessions(files: Sessions) -> Outcome {
 }
 
 fn print_samples(file: cli.File, options: UnpackOptions) -> Outcome {
-  losses = printer.print(
+  rejections = printer.print(
     Feed.open(file.path()),
     options.unpacker(),
     options.choice(),
     options.hz,
-    loss => Messages.complain("{file.text()}: {loss}"),
+    rejection => Messages.complain("{file.text()}: {rejection}"),
   )
 
-  if losses == 0 { :clean } else { :damaged }
+  if rejections == 0 { :clean } else { :damaged }
 }
 
 fn print_summary(file: cli.File, options: UnpackOptions, every: Every?) -> Outcome {
-  losses = summary.print(
+  rejections = summary.print(
     Feed.open(file.path()),
     options.unpacker(),
     options.choice(),
     every else windows.whole_session,
     options.hz,
-    loss => Messages.complain("{file.text()}: {loss}"),
+    rejection => Messages.complain("{file.text()}: {rejection}"),
   )
 
-  if losses == 0 { :clean } else { :damaged }
+  if rejections == 0 { :clean } else { :damaged }
 }
 
 fn generate(options: GenerateOptions) -> Outcome {

@@ -4,7 +4,7 @@
 import half { F16 }
 import cursor/low_bits { bit_at, number_at }
 import ./counter { Time }
-import ./frame { Encoding, Frame, Rejection, Samples, Sensor, Tag, Width, by_tag, tag_bits }
+import ./frame { Encoding, Frame, PayloadError, Samples, Sensor, Tag, Width, by_tag, tag_bits }
 import ./model
 
 type Bit = u8 where it <= 1
@@ -20,7 +20,7 @@ const ranges = by_tag<Range>(sensor => i32(1 << sensor.width))
 const encodings = by_tag(sensor => u32(Int(sensor.encoding)))
 
 // Unpacks a frame that began no earlier than `earliest`.
-pub simd fn unpack(frame: Frame, earliest: Time) -> Samples fails Rejection {
+pub simd fn unpack(frame: Frame, earliest: Time) -> Samples fails PayloadError {
   claim never panics
   claim terminates
   claim if model.is_short(frame.payload, frame.count) {
@@ -54,10 +54,10 @@ pub simd fn unpack(frame: Frame, earliest: Time) -> Samples fails Rejection {
     field = read_field(bits, position + value_offset, width)
     (tags[n], ticks[n], fields[n]) = (u8(tag), u32(so_far), field)
     position += value_offset + width
-    if position > size { fail Rejection.short }
+    if position > size { fail PayloadError.short }
   }
 
-  if bits[position..size].any(bit => bit != 0) { fail Rejection.bad_padding }
+  if bits[position..size].any(bit => bit != 0) { fail PayloadError.bad_padding }
 
   values = List.filled_by(frame.count, n => decode(tags[n], fields[n]))
   Samples { start: counter.time_of_reading(frame.reading, earliest), ticks, tags, values }

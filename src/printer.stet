@@ -5,24 +5,24 @@ import ./choice { Choice }
 import ./csv_rows { Writer }
 import ./feed { Feed }
 import ./frame { Samples }
-import ./recording { Loss }
+import ./recording { Rejection }
 import ./seconds { Rate, Scale }
 import ./timeline { Batch, Entry }
 import ./unpackers { Unpacker }
 
-// A batch's rows, and its losses, each with the size of the rows that came before it.
-type Page { rows: Writer, losses: List<(Size, Loss)> }
-  claim every n in 0..@losses.size {
-    (if n == 0 { 0 } else { @losses[n - 1].0 }) <= @losses[n].0 <= @rows.size
+// A batch's rows, and its rejections, each with the size of the rows that came before it.
+type Page { rows: Writer, rejections: List<(Size, Rejection)> }
+  claim every n in 0..@rejections.size {
+    (if n == 0 { 0 } else { @rejections[n - 1].0 }) <= @rejections[n].0 <= @rows.size
   }
 
-// Times are in seconds if there's a rate. Returns how many losses it reported.
+// Times are in seconds if there's a rate. Returns how many rejections it reported.
 pub fn print(
   take input: Feed,
   unpacker: Unpacker,
   choice: Choice,
   rate: Rate?,
-  report: concurrent fn(Loss),
+  report: concurrent fn(Rejection),
 ) -> Int {
   scale = rate.map(hz => Scale(hz))
   write(csv_rows.heading)
@@ -32,9 +32,9 @@ pub fn print(
       unpacker,
       0,
       (take batch) => lay_out(batch, choice, scale),
-      (edit losses, take page) => {
-        print_with_losses(page.rows.bytes(), page.losses, report)
-        losses += page.losses.size
+      (edit rejections, take page) => {
+        print_with_rejections(page.rows.bytes(), page.rejections, report)
+        rejections += page.rejections.size
         SpareWriters.put(take page.rows)
       },
     )
@@ -44,18 +44,18 @@ pub fn print(
 fn lay_out(take batch: Batch, choice: Choice, scale: Scale?) -> Page {
   spec entries = (old batch).entries
 
-  // Each entry gives either a row for each of its chosen samples, or a loss at that place in the
-  // rows.
+  // Each entry gives either a row for each of its chosen samples, or a rejection at that place in
+  // the rows.
   claim result.rows.bytes() == rows_in(entries, choice, scale, entries.size)
-  claim places_of(result.losses) == losses_in(entries, choice, scale, entries.size)
+  claim places_of(result.rejections) == rejections_in(entries, choice, scale, entries.size)
 
-  var rows = SpareWriters.get(), losses = List<(Size, Loss)>()
+  var rows = SpareWriters.get(), rejections = List<(Size, Rejection)>()
   spec whole = batch
   for n, entry in take batch.into_entries() {
     invariant rows.bytes() == rows_in(entries, choice, scale, n)
 
     proof timeline.samples_are_plausible(whole, n)
-    if entry.loss() is some(loss) { losses.push((rows.size, loss)) }
+    if entry.rejection() is some(rejection) { rejections.push((rows.size, rejection)) }
     if take entry.content is :unpacked(_, :accepted(samples)) {
       spec all = samples
       picked = choice.pick(samples)
@@ -68,21 +68,22 @@ fn lay_out(take batch: Batch, choice: Choice, scale: Scale?) -> Page {
     }
   }
 
-  Page { rows, losses }
+  Page { rows, rejections }
 }
 
-// Reports each loss between the rows on either side of it.
-pub fn print_with_losses(rows: [u8], losses: [(Size, Loss)], report: fn(Loss)) fails io.Error {
+// Reports each rejection between the rows on either side of it.
+pub fn print_with_rejections(rows: [u8], rejections: [(Size, Rejection)], report: fn(Rejection))
+    fails io.Error {
   claim if succeeds { io.printed() == rows } except [report]
 
   var written = 0
-  for n, (position, loss) in losses {
-    invariant written == (if n == 0 { 0 } else { losses[n - 1].0 })
+  for n, (position, rejection) in rejections {
+    invariant written == (if n == 0 { 0 } else { rejections[n - 1].0 })
     invariant io.printed() == rows[..written]
 
     write(rows[written..position])
     written = position
-    report(loss)
+    report(rejection)
   }
 
   write(rows[written..])
@@ -151,22 +152,29 @@ proof fn picked_rows_are_chosen(
   }
 }
 
-// Where a loss comes in the rows, and which of the session's bytes it's about.
+// Where a rejection comes in the rows, and which of the session's bytes it's about.
 spec data Place { position: Int, offset: Int, size: Int }
 
-spec fn places_of(losses: [(Size, Loss)]) -> [Place] {
-  losses.map(((position, loss)) => Place { position, offset: loss.offset, size: loss.size })
+spec fn places_of(rejections: [(Size, Rejection)]) -> [Place] {
+  rejections.map(((position, rejection)) => Place {
+    position,
+    offset: rejection.offset,
+    size: rejection.size,
+  })
 }
 
 // The places of those of the first `n` entries that aren't accepted frames.
-spec fn losses_in(entries: [Entry], choice: Choice, scale: Scale?, n: Int) -> [Place] {
+spec fn rejections_in(entries: [Entry], choice: Choice, scale: Scale?, n: Int) -> [Place] {
   require n <= entries.size
   decreases n
 
   if n <= 0 { return [] }
   entry = entries[n - 1]
-  if entry.content is :unpacked(_, :accepted(_)) { return losses_in(entries, choice, scale, n - 1) }
+  if entry.content is :unpacked(_, :accepted(_)) {
+    return rejections_in(entries, choice, scale, n - 1)
+  }
+
   position = rows_in(entries, choice, scale, n - 1).size
-  losses_in(entries, choice, scale, n - 1)
+  rejections_in(entries, choice, scale, n - 1)
     + [Place { position, offset: entry.offset, size: entry.size }]
 }

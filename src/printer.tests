@@ -4,14 +4,14 @@ import ./simple
 
 with Fs, Disk, FileInfo, FileControl = FakeDisk.new(), Stdout = FakeStdout.new()
 
-// Prints each loss among the rows, as `simple.unpack_session` does.
+// Prints each rejection among the rows, as `simple.unpack_session` does.
 fn print_session() -> Int {
   print(
     Feed.open("session"),
     :fast,
     Choice(),
     none,
-    loss => write("lost {loss.size} at {loss.offset}\n"),
+    rejection => write("rejected {rejection.size} at {rejection.offset}\n"),
   )
 }
 
@@ -28,18 +28,18 @@ fn save_session(batch_count: Int) -> Text {
   csv_rows.heading + simple.unpack_session(bytes)
 }
 
-test "rows and losses come in the session's order, though writers are used again" {
+test "rows and rejections come in the session's order, though writers are used again" {
   expected = save_session(40)
   expect print_session() == 80
   expect Stdout.out.utf8() == expected[..]
 }
 
-test "a choice keeps just its own rows, and every loss in its place, in ticks or seconds" {
+test "a choice keeps just its own rows, and every rejection in its place, in ticks or seconds" {
   _ = save_session(40)
   (from, to) = (each(0, 6000, 200_000), each(200_000, 300_001, 1 << 62))
   rate: Rate? = each(none, 32_768)
-  _ = print(Feed.open("session"), :fast, Choice([:light], [from], [to]), rate, loss => {
-    write("lost {loss.size} at {loss.offset}\n")
+  _ = print(Feed.open("session"), :fast, Choice([:light], [from], [to]), rate, rejection => {
+    write("rejected {rejection.size} at {rejection.offset}\n")
   })
 
   expected = simple.unpack_chosen(io.read("session"), sample => from <= sample.time < to, rate)
@@ -53,13 +53,13 @@ test "the cores may make their pages in any order" {
 }
 
 test "a read or a write that fails isn't taken for the end of the session" {
-  rows = save_session(4).lines().filter(line => not line.starts_with("lost")).join("\n") + "\n"
+  rows = save_session(4).lines().filter(line => not line.starts_with("rejected")).join("\n") + "\n"
   simulate(() => {
-    losses = print(Feed.open("session"), :fast, Choice(), none, _ => {}) catch io.Error(_) {
+    rejections = print(Feed.open("session"), :fast, Choice(), none, _ => {}) catch io.Error(_) {
       expect Stdout.out == rows.bytes.first_items(Stdout.out.size)
       return
     }
 
-    expect losses == 8 and Stdout.out == rows.bytes
+    expect rejections == 8 and Stdout.out == rows.bytes
   })
 }

@@ -29,10 +29,10 @@ pub table Damage | message: Str {
 pub data Piece { offset: Size, size: Size, content: Content }
 pub type Content = intact(Frame) | damaged(Damage)
 
-// Some bytes that gave no samples.
-pub data Loss { offset: Size, size: Size, reason: Text }
+// Some bytes that gave no samples, because of Damage or a `frame.PayloadError`.
+pub data Rejection { offset: Size, size: Size, reason: Text }
 
-Loss is Shown {
+Rejection is Shown {
   fn text(self) -> Text {
     "rejected {@size.with_noun("byte", "bytes")} at offset {@offset}: {@reason}"
   }

@@ -1,10 +1,10 @@
 // Carries the time from each frame of a session to the next.
 import ./counter { Time }
-import ./frame { Frame, Rejection, Samples }
+import ./frame { Frame, PayloadError, Samples }
 import ./model
 import ./unpackers { Unpacker, Unpackers }
 
-pub type Answer = accepted(Samples) | rejected(Rejection)
+pub type Answer = accepted(Samples) | rejected(PayloadError)
 
 // `time` is the latest that the session is known to have reached.
 pub type Session { unpacker: Unpacker, pub readonly time: Time = 0 }
@@ -12,10 +12,10 @@ pub type Session { unpacker: Unpacker, pub readonly time: Time = 0 }
 pub fn Session.new(unpacker: Unpacker, time: Time = 0) -> Session { Session { unpacker, time } }
 
 pub fn Session.answer(edit self, frame: Frame) -> Answer {
-  :accepted(@unpack(frame) catch rejection { return :rejected(rejection) })
+  :accepted(@unpack(frame) catch error { return :rejected(error) })
 }
 
-pub fn Session.unpack(edit self, frame: Frame) -> Samples fails Rejection {
+pub fn Session.unpack(edit self, frame: Frame) -> Samples fails PayloadError {
   spec payload = frame.payload
 
   // A frame is rejected for these two reasons and no other, and then it leaves no trace.

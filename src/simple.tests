@@ -3,10 +3,10 @@ import half { F16 }
 import io
 import ./counter
 import ./feed { Feed }
-import ./frame { Frame, Rejection, Sample, Sensor }
+import ./frame { Frame, PayloadError, Sample, Sensor }
 import ./recording
 
-pub fn unpack(frame: Frame, earliest: counter.Time) -> List<Sample> fails Rejection {
+pub fn unpack(frame: Frame, earliest: counter.Time) -> List<Sample> fails PayloadError {
   var samples = List<Sample>(), position = 0
   var time = counter.time_of_reading(frame.reading, earliest)
   for _ in 0..frame.count {
@@ -17,14 +17,14 @@ pub fn unpack(frame: Frame, earliest: counter.Time) -> List<Sample> fails Reject
   }
 
   for at in position..8 * frame.payload.size {
-    if bit(frame.payload, at) != 0 { fail Rejection.bad_padding }
+    if bit(frame.payload, at) != 0 { fail PayloadError.bad_padding }
   }
 
   samples
 }
 
-fn read_field(payload: [u8], edit position: Int, width: Int) -> Int fails Rejection {
-  if position + width > 8 * payload.size { fail Rejection.short }
+fn read_field(payload: [u8], edit position: Int, width: Int) -> Int fails PayloadError {
+  if position + width > 8 * payload.size { fail PayloadError.short }
 
   var field = 0
   for i in reverse 0..width { field = 2 * field + bit(payload, position + i) }
@@ -86,21 +86,21 @@ pub fn is_chosen(
 }
 
 // An accepted frame, with its samples and the clock after it, or a line that gives the offset and
-// size of a loss.
-type Event = accepted(Frame, List<Sample>, Int) | lost(Text)
+// size of a rejection.
+type Event = accepted(Frame, List<Sample>, Int) | rejected(Text)
 
 fn read_session(bytes: [u8]) -> List<Event> {
   io.save("simple", bytes)
   var input = Feed.open("simple"), time = 0, events = List<Event>()
   while recording.next_piece(edit input) is some(piece) {
-    loss = Event.lost("lost {piece.size} at {piece.offset}\n")
+    rejection = Event.rejected("rejected {piece.size} at {piece.offset}\n")
     :intact(frame) = piece.content else {
-      events.push(loss)
+      events.push(rejection)
       continue
     }
 
     samples = unpack(frame, time) catch _ {
-      events.push(loss)
+      events.push(rejection)
       continue
     }
 
@@ -140,7 +140,8 @@ pub fn due_size(bytes: [u8], arrived: Size) -> Size {
   due
 }
 
-// Unpacks a whole session in order. Each line is a sample's row, or the offset and size of a loss.
+// Unpacks a whole session in order. Each line is a sample's row, or the offset and size of a
+// rejection.
 pub fn unpack_session(bytes: [u8]) -> Text { unpack_chosen(bytes, _ => true) }
 
 pub fn unpack_chosen(bytes: [u8], is_wanted: fn(Sample) -> Bool, rate: Int? = none) -> Text {
@@ -148,7 +149,7 @@ pub fn unpack_chosen(bytes: [u8], is_wanted: fn(Sample) -> Bool, rate: Int? = no
   for event in read_session(bytes) {
     match event {
       :accepted(_, samples, _) => lines.add(csv_rows(samples.filter(is_wanted), rate))
-      :lost(line) => lines.add(line)
+      :rejected(line) => lines.add(line)
     }
   }
 
@@ -158,7 +159,8 @@ pub fn unpack_chosen(bytes: [u8], is_wanted: fn(Sample) -> Bool, rate: Int? = no
 // A chosen sample, with its window's start and the number of rejections before it.
 data Placed { sample: Sample, start: Int, rejections: Int }
 
-// Each line is a summary's row, or a loss, which follows the rows of the windows that have ended.
+// Each line is a summary's row, or a rejection, which follows the rows of the windows that have
+// ended.
 pub fn summarize(
   bytes: [u8],
   length: Int?,
@@ -175,7 +177,7 @@ pub fn summarize(
           waiting.push(Placed { sample, start, rejections })
         }
       }
-      :lost(line) => {
+      :rejected(line) => {
         ended = waiting.count(placed => length is some(n) and placed.start + (n - 1) <= clock)
         lines.add(summary_rows(waiting[..ended], length, rate) + line)
         waiting.remove_range(0, ended)

@@ -7,58 +7,59 @@ import ./decimals
 import ./feed { Feed }
 import ./frame { Sensor }
 import ./printer
-import ./recording { Loss }
+import ./recording { Rejection }
 import ./seconds { Rate, Scale }
 import ./unpackers { Unpacker }
 import ./windows { Length, Row, Summary, Tally }
 
 const heading = "start,sensor,count,nonfinite,min,mean,max,rejections\n"
 
-// The text of a tally's rows, and its losses among them, each with the size of the text before it.
-type Page { tally: Tally, text: List<u8>, losses: List<(Size, Loss)> }
+// The text of a tally's rows, and its rejections among them, each with the size of the text before
+// it.
+type Page { tally: Tally, text: List<u8>, rejections: List<(Size, Rejection)> }
 
-// Windows' starts are in seconds if there's a rate. Returns how many losses it reported.
+// Windows' starts are in seconds if there's a rate. Returns how many rejections it reported.
 pub fn print(
   take input: Feed,
   unpacker: Unpacker,
   choice: Choice,
   length: Length,
   rate: Rate?,
-  report: concurrent fn(Loss),
+  report: concurrent fn(Rejection),
   batch_size: Size = batches.usual_size,
 ) -> Int {
   require batch_size > 0
 
   scale = rate.map(hz => Scale(hz, step: length))
   printer.write(heading)
-  (summary, losses) = batches.fold(
+  (summary, rejections) = batches.fold(
     input,
     unpacker,
     (Summary(length), 0),
     (take batch) => lay_out(Tally.of(batch, choice, length), scale),
     (edit state, take page) => {
-      for loss in page.tally.early_losses { report(loss) }
+      for rejection in page.tally.early_rejections { report(rejection) }
       print_rows(state.0.join(page.tally), scale)
-      printer.print_with_losses(page.text, page.losses, report)
-      state.1 += page.tally.early_losses.size + page.losses.size
+      printer.print_with_rejections(page.text, page.rejections, report)
+      state.1 += page.tally.early_rejections.size + page.rejections.size
     },
     batch_size,
   )
 
   print_rows(summary.last_rows(), scale)
-  losses
+  rejections
 }
 
 fn lay_out(take tally: Tally, scale: Scale?) -> Page {
-  var text = List<u8>(), losses = List<(Size, Loss)>(), done = 0
-  for (rows_before, loss) in tally.losses {
+  var text = List<u8>(), rejections = List<(Size, Rejection)>(), done = 0
+  for (rows_before, rejection) in tally.later_rejections {
     add_rows(edit text, tally.rows[done..rows_before], scale)
     done = rows_before
-    losses.push((text.size, loss))
+    rejections.push((text.size, rejection))
   }
 
   add_rows(edit text, tally.rows[done..], scale)
-  Page { tally, text, losses }
+  Page { tally, text, rejections }
 }
 
 fn print_rows(rows: [Row], scale: Scale?) {

@@ -7,21 +7,21 @@ import ./simple
 
 with Fs, Disk, FileInfo, FileControl = FakeDisk.new(), Stdout = FakeStdout.new()
 
-// Prints each loss among the rows, as `simple.summarize` does.
+// Prints each rejection among the rows, as `simple.summarize` does.
 fn printed(choice: Choice, length: Int?, batch_size: Size, rate: Rate? = none) -> Text {
   before = Stdout.out.size
-  losses = print(
+  rejections = print(
     Feed.open("session"),
     :fast,
     choice,
     length else windows.whole_session,
     rate,
-    loss => printer.write("lost {loss.size} at {loss.offset}\n"),
+    rejection => printer.write("rejected {rejection.size} at {rejection.offset}\n"),
     batch_size,
   )
 
   text = Stdout.out[before..].utf8_lossy()
-  expect losses == text.count("lost")
+  expect rejections == text.count("rejected")
   text
 }
 
@@ -70,7 +70,7 @@ test "long sessions with any values, and any choice" (seed: Int, sensors: List<S
   expect_simple_summary(length, batch_size, sensors, [from], [from + rng.below(500_000)])
 }
 
-// Frames end just before, on and after the last tick of small windows, some with losses behind
+// Frames end just before, on and after the last tick of small windows, some with rejections behind
 // them.
 fn save_session_of_window_edges() {
   light = RawSample { sensor: :light, delta: 1, field: 9 }
@@ -105,14 +105,14 @@ test "every window's start is in seconds, wherever its batch ends" (rate: Rate, 
   expect_simple_summary(length, Int(size) + 1, rate: rate)
 }
 
-test "a loss follows the rows of the windows that have ended, and no others" {
+test "a rejection follows the rows of the windows that have ended, and no others" {
   light = RawSample { sensor: :light, delta: 1, field: 9 }
   _ = save_session([:good(7, [light]), junk, :good(9, []), junk, :good(9, [light]), junk])
   expect printed(Choice(), 10, each(1, 1000)).lines()[1..] == [
-    "lost 4 at 17",
+    "rejected 4 at 17",
     "0,light,1,0,9,9.000000,9,0",
-    "lost 4 at 34",
-    "lost 4 at 55",
+    "rejected 4 at 34",
+    "rejected 4 at 55",
     "10,light,1,0,9,9.000000,9,2",
   ]
 }
@@ -128,7 +128,7 @@ test "a read or a write that fails leaves no row with only some of its samples" 
   save_session_of_window_edges()
   io.save("session", io.read("session") + List.filled(100_000, u8(0)) + io.read("session"))
   lines = simple.summarize(io.read("session"), 6000, _ => true).lines()
-  rows = heading + lines.filter(line => not line.starts_with("lost")).join("\n") + "\n"
+  rows = heading + lines.filter(line => not line.starts_with("rejected")).join("\n") + "\n"
   simulate(() => {
     _ = print(Feed.open("session"), :fast, Choice(), 6000, none, _ => {}, 40) catch io.Error(_) {
       expect Stdout.out == rows.bytes.first_items(Stdout.out.size)

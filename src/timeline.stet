@@ -8,27 +8,27 @@ part proofs/timeline
 import ./counter { Ticks, Time }
 import ./frame { Frame, Samples }
 import ./model
-import ./recording { Damage, Loss, Piece }
+import ./recording { Damage, Piece, Rejection }
 import ./session { Answer, Session }
 import ./unpackers { Unpacker }
 
 pub data Entry { offset: Size, size: Size, content: Content }
 pub type Content = unpacked(Frame, Answer) | damaged(Damage)
 
-pub fn Entry.is_loss(self) -> Bool { @content is not :unpacked(_, :accepted(_)) }
+pub fn Entry.is_rejected(self) -> Bool { @content is not :unpacked(_, :accepted(_)) }
 
 // Says why these bytes gave no samples, unless they're a frame that was accepted.
-pub fn Entry.loss(self) -> Loss? {
+pub fn Entry.rejection(self) -> Rejection? {
   claim (result is none) == (@content is :unpacked(_, :accepted(_)))
-  claim if result is some(loss) { loss.offset == @offset and loss.size == @size }
+  claim if result is some(rejection) { rejection.offset == @offset and rejection.size == @size }
 
   reason = match @content {
     :unpacked(_, :accepted(_)) => return none
-    :unpacked(_, :rejected(rejection)) => rejection.message
+    :unpacked(_, :rejected(error)) => error.message
     :damaged(damage) => damage.message
   }
 
-  Loss { offset: @offset, size: @size, reason }
+  Rejection { offset: @offset, size: @size, reason }
 }
 
 // `start` is when the first accepted frame began, if there is one.
@@ -62,9 +62,9 @@ pub fn Draft.of(take pieces: List<Piece>, unpacker: Unpacker) -> Draft {
 }
 
 // The session's clock showed `earliest` before the first entry, and `end` after the last.
-// `earlier_losses` counts those of all the batches before it.
+// `earlier_rejections` counts those of all the batches before it.
 pub type Batch {
-  pub readonly earlier_losses: Size,
+  pub readonly earlier_rejections: Size,
   pub readonly earliest: Time,
   pub readonly end: Time,
   pub readonly entries: List<Entry>,
@@ -81,27 +81,27 @@ pub spec fn Batch.is_from(self, draft: Draft) -> Bool {
 }
 
 // `history` has the entries of every batch so far.
-pub type Timeline { time: Time, losses: Size, pub readonly history: ProofOnly<List<Entry>> }
+pub type Timeline { time: Time, rejections: Size, pub readonly history: ProofOnly<List<Entry>> }
   // Together they're just what one clock would give, running from the session's start.
   claim is_timed(@history, 0, @time)
-  claim @losses == @history.count(entry => entry.is_loss())
+  claim @rejections == @history.count(entry => entry.is_rejected())
 
 pub fn Timeline.new() -> Timeline {
   claim result.history.size == 0
 
-  Timeline { time: 0, losses: 0, history: proof_only([]) }
+  Timeline { time: 0, rejections: 0, history: proof_only([]) }
 }
 
 pub fn Timeline.append(edit self, take draft: Draft) -> Batch {
   claim result.earliest == old @time and result.end == @time
-  claim result.earlier_losses == (old @history).count(entry => entry.is_loss())
+  claim result.earlier_rejections == (old @history).count(entry => entry.is_rejected())
   claim identical(@history, old @history + result.entries)
   claim result.is_from(draft)
 
   spec drafted = draft.entries
   Draft { entries: undelayed, start, end: last } = take draft
   var entries = undelayed
-  (earliest, earlier_losses) = (@time, @losses)
+  (earliest, earlier_rejections) = (@time, @rejections)
   delay = if start is some(first) { counter.time_of_reading(first, earliest) - first } else { 0 }
   for n in 0..entries.size {
     // Nothing changes but the samples' start.
@@ -114,8 +114,8 @@ pub fn Timeline.append(edit self, take draft: Draft) -> Batch {
   proof delay_gives_true_times(drafted, entries, earliest, delay)
   proof timed_entries_join(@history, entries, 0, earliest)
   (@time, @history) = (end, proof_only(@history + entries))
-  @losses += entries.count(entry => entry.is_loss())
-  Batch { earlier_losses, earliest, end, entries }
+  @rejections += entries.count(entry => entry.is_rejected())
+  Batch { earlier_rejections, earliest, end, entries }
 }
 
 // A session's timestamps rise strictly, wherever its batches were cut. Sample `m` of entry `i` is

@@ -2,7 +2,7 @@
 // ran, or show what happens when they differ. This is a port so that a test can make one go wrong.
 import ./counter { Time }
 import ./fast
-import ./frame { Frame, Rejection, Samples }
+import ./frame { Frame, PayloadError, Samples }
 import ./model
 import ./plain
 
@@ -14,7 +14,7 @@ pub table Unpacker | label: Str {
 
 pub port Unpackers {
   // Unpacks a frame that began no earlier than `earliest`.
-  unpack(unpacker: Unpacker, frame: Frame, earliest: Time) readonly -> Samples fails Rejection
+  unpack(unpacker: Unpacker, frame: Frame, earliest: Time) readonly -> Samples fails PayloadError
     claim fails == model.is_rejected(frame)
     claim if succeeds { model.is_unpacked(result, frame, earliest) }
 }
@@ -24,7 +24,7 @@ default Unpackers = RealUnpackers {}
 pub data RealUnpackers {}
 
 pub RealUnpackers is Unpackers {
-  fn unpack(self, unpacker: Unpacker, frame: Frame, earliest: Time) -> Samples fails Rejection {
+  fn unpack(self, unpacker: Unpacker, frame: Frame, earliest: Time) -> Samples fails PayloadError {
     // The one that's asked for runs, and the other doesn't.
     claim (plain.unpack called) == (unpacker is :plain)
     claim (fast.unpack called) == (unpacker is :fast)

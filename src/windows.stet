@@ -9,7 +9,7 @@ import ./figures { ByTag, Figures, add_samples, totals_of }
 import ./frame { Samples, Tag, tag_bits }
 import ./model
 import ./points { Point, point_at, points_of }
-import ./recording { Loss }
+import ./recording { Rejection }
 import ./timeline { Batch, Entry }
 
 // A window this long holds every time that a session can reach.
@@ -88,13 +88,13 @@ fn Window.add_rows(self, edit rows: List<Row>) {
 }
 
 // `first` is the window that was open when the batch began, if that one has ended, and
-// `early_losses` came before it did. Each of the other losses is listed with the number of `rows`
-// that came before it. `inner` has the samples that those rows are for.
+// `early_rejections` came before it did. Each of the other rejections is listed with the number of
+// `rows` that came before it. `inner` has the samples that those rows are for.
 pub type Tally {
-  pub readonly early_losses: List<Loss> = [],
+  pub readonly early_rejections: List<Rejection> = [],
   first: Window? = none,
   pub readonly rows: List<Row> = [],
-  pub readonly losses: List<(Size, Loss)> = [],
+  pub readonly later_rejections: List<(Size, Rejection)> = [],
   inner: ProofOnly<List<Point>> = proof_only([]),
   open: Window,
 }
@@ -108,15 +108,15 @@ pub type Tally {
 pub fn Tally.of(take batch: Batch, choice: Choice, length: Length) -> Tally {
   spec whole = old batch
 
-  // It takes in each chosen sample once, and lists as many losses as the batch has.
+  // It takes in each chosen sample once, and lists as many rejections as the batch has.
   claim identical(result.points(), chosen_in(whole, choice, whole.entries.size))
-  claim result.early_losses.size + result.losses.size
-    == whole.entries.count(entry => entry.is_loss())
+  claim result.early_rejections.size + result.later_rejections.size
+    == whole.entries.count(entry => entry.is_rejected())
   claim result.open.length == length
 
   // Each sample comes after the clock, so the open window is the one that has its next tick.
   var tally = Tally { open: window_at(batch.earliest + 1, length) }
-  var rejections = batch.earlier_losses
+  var rejections = batch.earlier_rejections
   for n, entry in take batch.into_entries() {
     // The tally has the chosen samples so far, and no later one can fall before its open window.
     invariant identical(tally.points(), chosen_in(whole, choice, n))
@@ -125,8 +125,8 @@ pub fn Tally.of(take batch: Batch, choice: Choice, length: Length) -> Tally {
 
     proof timeline.samples_are_plausible(whole, n)
     proof timeline.samples_follow_the_clock(whole, n)
-    if entry.loss() is some(loss) {
-      tally.add_loss(loss)
+    if entry.rejection() is some(rejection) {
+      tally.add_rejection(rejection)
       rejections += 1
     }
 
@@ -138,8 +138,12 @@ pub fn Tally.of(take batch: Batch, choice: Choice, length: Length) -> Tally {
   tally
 }
 
-fn Tally.add_loss(edit self, take loss: Loss) {
-  if @first is none { @early_losses.push(loss) } else { @losses.push((@rows.size, loss)) }
+fn Tally.add_rejection(edit self, take rejection: Rejection) {
+  if @first is none {
+    @early_rejections.push(rejection)
+  } else {
+    @later_rejections.push((@rows.size, rejection))
+  }
 }
 
 fn Tally.add_frame(edit self, take samples: Samples, choice: Choice, rejections: Size) {
@@ -148,7 +152,8 @@ fn Tally.add_frame(edit self, take samples: Samples, choice: Choice, rejections:
   proved require @open.start <= samples.start + 1 and (every tick in samples.ticks { tick > 0 })
   claim identical(@points(), (old self).points() + chosen_of(all, choice, rejections, all.count()))
   claim @open.length == old @open.length and @open.has(model.end_of(all) + 1)
-  claim @early_losses.size == old @early_losses.size and @losses.size == old @losses.size
+  claim @early_rejections.size == old @early_rejections.size
+    and @later_rejections.size == old @later_rejections.size
 
   clock = samples.end()
   picked = choice.pick(samples)

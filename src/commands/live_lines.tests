@@ -18,21 +18,22 @@ test "when a line drops, its frames and damage come out as a file's would, and t
   header = Part.junk(concat(["HUB1abcd", [0, 0x40, 1, 0, 0]]))
   Fs.files["/dev/hub"] =
     bytes_of([frames[0], header, frames[1], frames[2]]) + frames[3].bytes()[..15]
-  (first_loss, last_loss) = (
+  (first_rejection, last_rejection) = (
     "hubbench: /dev/hub: rejected 13 bytes at offset 18: {recording.Damage.cut_off.message}\n",
     "hubbench: /dev/hub: rejected 15 bytes at offset 84: {recording.Damage.cut_off.message}\n",
   )
 
-  unpacked = "time,sensor,value\n1,light,10\n{first_loss}2,light,20\n3,light,30\n{last_loss}"
+  unpacked =
+    "time,sensor,value\n1,light,10\n{first_rejection}2,light,20\n3,light,30\n{last_rejection}"
   with Disk = Line {} { expect run_on_screen("unpack /dev/hub") == (1, unpacked) }
   with Disk = Line { drops: true } {
     expect run_on_screen("unpack /dev/hub") == (2, unpacked + drop_message)
-    expect run_on_screen("bench /dev/hub") == (2, first_loss + last_loss + drop_message)
+    expect run_on_screen("bench /dev/hub") == (2, first_rejection + last_rejection + drop_message)
 
     // The window from 3 to 5 is still open.
     ended = "0,light,2,0,10,15.000000,20,1\n"
     expect run_on_screen("summary /dev/hub --every 3")
-      == (2, summary_heading + first_loss + ended + last_loss + drop_message)
+      == (2, summary_heading + first_rejection + ended + last_rejection + drop_message)
   }
 }
 

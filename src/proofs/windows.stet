@@ -56,7 +56,7 @@ pub spec fn chosen_in(batch: Batch, choice: Choice, n: Int) -> [Point] {
 spec fn rejections_before(batch: Batch, n: Int) -> Int {
   require 0 <= n <= batch.entries.size
 
-  batch.earlier_losses + batch.entries[..n].count(entry => entry.is_loss())
+  batch.earlier_rejections + batch.entries[..n].count(entry => entry.is_rejected())
 }
 
 // The chosen ones among a frame's first `n` samples.
