@@ -1,6 +1,6 @@
 // Checks that the two unpackers gave the same answer for a frame.
 import ./frame { Sample, Samples }
-import ./session { Answer }
+import ./clocked { Answer }
 
 pub data Disagreement { plain: Text, fast: Text }
 

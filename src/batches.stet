@@ -26,7 +26,7 @@ pub fn fold<S: Owned, R: Copy + Owned, E: Copy>(
   claim if succeeds { Feed.finish returned _ }
 
   path = copy input.name()
-  with SessionClock = Relay {} {
+  with SharedTimeline = Relay {} {
     (total, ended) = cores.fold_stream(
       Source { input },
       (edit source) => source.next(batch_size),
@@ -118,14 +118,14 @@ fn unpack(take job: Job, unpacker: Unpacker) -> Batch? {
   :ok(batch) = turns.derive(number).wait_for_item(() => {
     invariant draft is none or identical(draft, drafted)
 
-    SessionClock.advance(number, edit draft)
+    SharedTimeline.advance(number, edit draft)
   }) else return none
 
   batch
 }
 
-// Hands the session's clock from each batch to the next.
-port SessionClock {
+// The session's one timeline, at which the batches take turns.
+port SharedTimeline {
   // If it's this batch's turn, takes its draft and puts that on the timeline.
   advance(number: Size, edit draft: Draft?) -> Batch?
     claim if result is none { identical(draft, old draft) } else { draft is none }
@@ -137,7 +137,7 @@ locked type Relay { next_batch: Size = 0, timeline: Timeline = Timeline.new() }
 // Each batch waits on a key of its own, or every turn would wake all the cores that are waiting.
 const turns = tasks.Notify.new()
 
-Relay is SessionClock {
+Relay is SharedTimeline {
   fn advance(edit self, number: Size, edit draft: Draft?) -> Batch? {
     // Batches go on the timeline in the order of their numbers.
     claim (result is not none) == (number == old @next_batch and old draft is not none)

@@ -8,7 +8,7 @@ import ./counter { Time }
 import ./feed { Feed }
 import ./frame { Frame }
 import ./recording { Rejection }
-import ./session { Session }
+import ./clocked { ClockedUnpacker }
 import ./timeline { Entry }
 import ./unpackers { Unpacker, Unpackers }
 
@@ -31,13 +31,13 @@ pub type Agreed {
   claim every call in @timed { call.frame.count > 0 }
   claim @timed.size == min(@frames_with_samples, 1000)
 
-// A disagreement in the frame that ends at `offset`.
-pub data Dispute { offset: Size, found: Disagreement }
+// A disagreement in the frame that ends at the offset `frame_end`.
+pub data Dispute { frame_end: Size, found: Disagreement }
 
 // What the plain unpacker made of a batch, as far as any dispute. Its clock ran from `earliest` to
-// `end`, and the batch's first entry ends at `first_offset`.
+// `end`. `first_entry_end` is an offset.
 data Checked {
-  first_offset: Size,
+  first_entry_end: Size,
   earliest: Time,
   end: Time,
   accepted: List<Call> = [],
@@ -67,20 +67,20 @@ fn check(earliest: Time, take entries: List<Entry>) -> Checked {
     result.accepted.map(call => call.frame) == entries.filter_map(entry => accepted_frame(entry))
   }
 
-  first_offset = entries[0].offset + entries[0].size
-  var session = Session.new(:plain, earliest)
-  var checked = Checked { first_offset, earliest, end: earliest }
+  first_entry_end = entries[0].offset + entries[0].size
+  var unpacking = ClockedUnpacker.new(:plain, earliest)
+  var checked = Checked { first_entry_end, earliest, end: earliest }
   checked.accepted.reserve(entries.size)
   for entry in take entries {
-    (offset, rejection) = (entry.offset + entry.size, entry.rejection())
+    (frame_end, rejection) = (entry.offset + entry.size, entry.rejection())
     if take entry.content is :unpacked(frame, answer) {
-      agreement.require_same(session.answer(frame), answer) catch found {
-        checked.dispute = Dispute { offset, found }
+      agreement.require_same(unpacking.answer(frame), answer) catch found {
+        checked.dispute = Dispute { frame_end, found }
         break
       }
 
       if rejection is none { checked.accepted.push(Call { frame, earliest: checked.end }) }
-      checked.end = session.time
+      checked.end = unpacking.time
     }
 
     if take rejection is some(rejected) { checked.rejections.push(rejected) }
@@ -98,7 +98,7 @@ fn Agreed.add(edit self, take checked: Checked, report: fn(Rejection)) fails Dis
   // got to, or a slip in handing on the clock would go unnoticed.
   if checked.earliest != @end {
     found = Disagreement { plain: "a clock at {@end}", fast: "a clock at {checked.earliest}" }
-    fail Dispute { offset: checked.first_offset, found }
+    fail Dispute { frame_end: checked.first_entry_end, found }
   }
 
   for rejection in checked.rejections { report(rejection) }
@@ -125,7 +125,7 @@ fn Agreed.add(edit self, take checked: Checked, report: fn(Rejection)) fails Dis
 
 pub fn Agreed.is_clean(self) -> Bool { @rejections == 0 }
 
-pub fn Agreed.summary(self) -> Text {
+pub fn Agreed.report(self) -> Text {
   """
     frames accepted  {@frames.with_commas()}
     rejections       {@rejections.with_commas()}

@@ -80,7 +80,7 @@ test "frames are drawn evenly, wherever the empty ones lie" {
 
 test "an empty frame is compared, though it isn't timed" {
   with Unpackers = Faulty { culprit: each(Unpacker.all), reading: 1, slip: :turn_late } {
-    expect compare_runs([(busy_frame(0), 1), (:good(1, []), 1)]) fails Dispute { offset: 30, .. }
+    expect compare_runs([(busy_frame(0), 1), (:good(1, []), 1)]) fails Dispute { frame_end: 30, .. }
   }
 }
 
@@ -88,7 +88,7 @@ test "an empty frame is compared, though it isn't timed" {
 test "a slip by either unpacker is found, wherever it is in a batch" {
   reading = each(0, 1, 1927, 1928, 1999)
   with Unpackers = Faulty { culprit: each(Unpacker.all), reading, slip: each(Slip.all) } {
-    expect compare_session(2000) fails Dispute { offset, .. } and offset == 17 * (reading + 1)
+    expect compare_session(2000) fails Dispute { frame_end, .. } and frame_end == 17 * (reading + 1)
   }
 }
 
@@ -103,7 +103,7 @@ test "each unpacker gets each frame once, at the same time on its clock" {
 
 test "a disagreement leaves nothing to time" {
   expect compare_session(3, plain_start: 4095) fails Dispute {
-    offset: 17,
+    frame_end: 17,
     found: Disagreement { plain: "a clock at 4095", fast: "a clock at 0" },
   }
 }
@@ -111,9 +111,9 @@ test "a disagreement leaves nothing to time" {
 // Holds a frame of one sample, then one that's short, and then another like the first.
 fn honest_batch() -> List<Entry> {
   good = pack(7, [light])
-  var session = Session.new(:fast), entries = List<Entry>()
+  var unpacking = ClockedUnpacker.new(:fast), entries = List<Entry>()
   for n, frame in [good, Frame { ..good, count: 2 }, good] {
-    content = timeline.Content.unpacked(frame, session.answer(frame))
+    content = timeline.Content.unpacked(frame, unpacking.answer(frame))
     entries.push(Entry { offset: 17 * n, size: 17, content })
   }
 
@@ -133,7 +133,7 @@ test "a wrong answer for any frame is a dispute, after the rejections before it"
   var batch = honest_batch(), agreed = Agreed { end: 0, rng: random.new(0) }, reports = 0
   n = each(0..3)
   if edit batch[n].content is :unpacked(_, answer) { answer = :rejected(:bad_padding) }
-  expect check(0, batch).dispute?.offset == 17 * (n + 1)
+  expect check(0, batch).dispute?.frame_end == 17 * (n + 1)
   expect agreed.add(check(0, batch), _ => { reports += 1 }) fails Dispute { .. }
   expect reports == Int(n == 2)
 }

@@ -1,11 +1,11 @@
-// Prints samples as rows of CSV. A row is made of four pieces:
+// Prints samples as rows of CSV. A row is made of four fragments:
 //
 //   the time's leading digits  337
 //   its last 8 digits          01849216
 //   a head, from a table       ,pressure,101
 //   a tail, from a table       503 and a newline
 //
-// Each piece is stored at a fixed size, and the next one overwrites the excess, so no branch
+// Each fragment is stored at a fixed size, and the next one overwrites the excess, so no branch
 // depends on a sample. A 16-bit float has only its sign in the head, and all its digits in the
 // tail.
 part proofs/csv_rows
@@ -18,17 +18,17 @@ import ./seconds { Scale }
 
 pub const heading = "time,sensor,value\n"
 
-const piece_size = 16
-const row_room = 4 * piece_size
+const fragment_size = 16
+const row_room = 4 * fragment_size
 
 // Vector code prepares this many rows at a time.
 const lanes = 32
 
-type Piece = [u8; piece_size]
-type PieceSize = u8 where it <= piece_size
-data Pieces { texts: List<Piece>, sizes: List<PieceSize> } where sizes.size == texts.size
+type Fragment = [u8; fragment_size]
+type FragmentSize = u8 where it <= fragment_size
+data Fragments { texts: List<Fragment>, sizes: List<FragmentSize> } where sizes.size == texts.size
 
-const heads = pieces_of(Sensor.all.flat_map(sensor => list_heads(sensor)))
+const heads = fragments_of(Sensor.all.flat_map(sensor => list_heads(sensor)))
 
 const first_heads =
   by_tag(sensor => u32(Sensor.all[..Int(sensor)].sum(earlier => list_heads(earlier).size)))
@@ -37,7 +37,7 @@ const first_heads =
 const first_padded_tail = 1000
 const first_half_tail = 2000
 
-const tails = pieces_of(
+const tails = fragments_of(
   List.filled_by(1000, n => "{n}\n")
     + List.filled_by(1000, n => "{n.zero_pad(3)}\n")
     + List.filled_by(1 << 15, bits => "{F16.from_bits(u16(bits)).to_f32()}\n")
@@ -55,16 +55,16 @@ fn list_heads(sensor: Sensor) -> List<Text> {
   found
 }
 
-fn pieces_of(texts: [Text]) -> Pieces {
-  Pieces { texts: texts.map(text => piece_of(text)), sizes: texts.map(text => u8(text.size)) }
+fn fragments_of(texts: [Text]) -> Fragments {
+  Fragments { texts: texts.map(text => fragment_of(text)), sizes: texts.map(text => u8(text.size)) }
 }
 
-fn piece_of(text: [u8]) -> Piece {
-  claim text.size <= piece_size and result[..text.size] == text
+fn fragment_of(text: [u8]) -> Fragment {
+  claim text.size <= fragment_size and result[..text.size] == text
 
-  var piece = [u8(0); piece_size]
-  piece[..text.size].copy_from(text)
-  piece
+  var fragment = [u8(0); fragment_size]
+  fragment[..text.size].copy_from(text)
+  fragment
 }
 
 // Collects rows. The buffer is longer than they are, and is kept when they're cleared.
@@ -115,7 +115,7 @@ pub fn Writer.add_in_seconds(edit self, samples: Samples, scale: Scale) {
     invariant @buffer == (old self).bytes() + rows_for(samples, 0, n, scale)
 
     scale.add_time(edit @buffer, samples.start + Int(tick))
-    (head, tail) = choose_pieces(samples.tags[n], samples.values[n])
+    (head, tail) = choose_fragments(samples.tags[n], samples.values[n])
     @buffer.extend(heads.texts[head][..heads.sizes[head]])
     @buffer.extend(tails.texts[tail][..tails.sizes[tail]])
   }
@@ -125,7 +125,7 @@ pub fn Writer.add_in_seconds(edit self, samples: Samples, scale: Scale) {
 
 // Adds a value just as a row shows it, without the rest of the row.
 pub fn add_value(edit out: List<u8>, tag: Tag, value: F32) {
-  (head, tail) = choose_pieces(tag, value)
+  (head, tail) = choose_fragments(tag, value)
   out.extend(heads.texts[head][Sensor.all[tag].name.size + 2..heads.sizes[head]])
   out.extend(tails.texts[tail][..tails.sizes[tail] - 1])
 }
@@ -133,7 +133,7 @@ pub fn add_value(edit out: List<u8>, tag: Tag, value: F32) {
 // Some samples whose times differ only in their last `digit_count` digits. It's usually a whole
 // frame. `first_ending` is the number that those digits make in the first sample's time.
 data Run { from: Size, to: Size, leading: Text, digit_count: DigitCount, first_ending: u32 }
-  where from < to and leading.size <= piece_size
+  where from < to and leading.size <= fragment_size
 
 type DigitCount = Int where 1 <= it <= 8
 
@@ -172,7 +172,8 @@ simd fn write_run(edit out: [u8], samples: Samples, run: Run) -> Int {
   claim 0 <= result <= row_room * (run.to - run.from)
   claim out[..result] == rows_for(samples, run.from, run.to, none)
 
-  (leading, leading_size, digit_count) = (piece_of(run.leading), run.leading.size, run.digit_count)
+  (leading, leading_size, digit_count) =
+    (fragment_of(run.leading), run.leading.size, run.digit_count)
   (first_ending, first_tick) = (run.first_ending, samples.ticks[run.from])
   var at = 0
   for first in run.from..run.to by lanes {
@@ -184,7 +185,7 @@ simd fn write_run(edit out: [u8], samples: Samples, run: Run) -> Int {
     var endings = [u32(0); lanes], head_ids = [u32(0); lanes], tail_ids = [u32(0); lanes]
     for k in 0..lanes { endings[k] = first_ending + (ticks[k] - first_tick) }
     for k in 0..lanes {
-      (head_ids[k], tail_ids[k]) = choose_pieces(tags[k], values[k])
+      (head_ids[k], tail_ids[k]) = choose_fragments(tags[k], values[k])
     }
 
     digits = spell(endings)
@@ -196,7 +197,7 @@ simd fn write_run(edit out: [u8], samples: Samples, run: Run) -> Int {
       spec before = out[..at]
       spec ending = eight_digits(endings[k])[8 - digit_count..]
       out.prefetch(at + 512)
-      out[at..at + piece_size].copy_from(leading)
+      out[at..at + fragment_size].copy_from(leading)
       at += leading_size
       prove out[..at] == before + run.leading
       out.store_le64(at, digits.load_le64(8 * k + 8 - digit_count))
@@ -204,9 +205,9 @@ simd fn write_run(edit out: [u8], samples: Samples, run: Run) -> Int {
       prove out[..at] == before + run.leading + ending
       prove out[..at] == before + signed_decimal(model.time_at(samples, first + k))
       spec timed = out[..at]
-      at += heads.write(head_ids[k], edit out[at..at + piece_size])
+      at += heads.write(head_ids[k], edit out[at..at + fragment_size])
       prove out[..at] == timed + heads.text(head_ids[k])
-      at += tails.write(tail_ids[k], edit out[at..at + piece_size])
+      at += tails.write(tail_ids[k], edit out[at..at + fragment_size])
       prove out[..at] == timed + heads.text(head_ids[k]) + tails.text(tail_ids[k])
       prove out[..at] == timed + cells_for(samples.tags[first + k], samples.values[first + k])
     }
@@ -272,7 +273,7 @@ inline fn spell(numbers: [u32; lanes]) -> [u8; 8 * lanes + 8] {
 }
 
 // Returns the positions of a sample's head and tail in their tables.
-inline fn choose_pieces(tag: Tag, value: F32) -> (u32, u32) {
+inline fn choose_fragments(tag: Tag, value: F32) -> (u32, u32) {
   claim never panics
   claim if model.can_hold(Sensor.all[tag], value) {
     result.0 < heads.texts.size and result.1 < tails.texts.size
@@ -290,9 +291,9 @@ inline fn choose_pieces(tag: Tag, value: F32) -> (u32, u32) {
   (head, if is_half { half_tail } else { integer_tail })
 }
 
-// Returns how many of the bytes are the piece's own.
-inline fn Pieces.write(self, id: u32, edit out: [u8]) -> Int {
-  claim result <= piece_size and out[..result] == @text(id)
+// Returns how many of the bytes are the fragment's own.
+inline fn Fragments.write(self, id: u32, edit out: [u8]) -> Int {
+  claim result <= fragment_size and out[..result] == @text(id)
 
   out.copy_from(@texts[id])
   @sizes[id]
@@ -315,10 +316,10 @@ pub spec fn rows_for(samples: Samples, from: Int, to: Int, scale: Scale?) -> [u8
 // this tag and value, whatever is around it. A test compares that with plain formatting, on every
 // value of every sensor.
 spec fn cells_for(tag: Tag, value: F32) -> [u8] {
-  (head, tail) = choose_pieces(tag, value)
+  (head, tail) = choose_fragments(tag, value)
   heads.text(head) + tails.text(tail)
 }
 
-spec fn Pieces.text(self, id: Int) -> [u8] {
+spec fn Fragments.text(self, id: Int) -> [u8] {
   if 0 <= id < @texts.size { @texts[id][..@sizes[id]] } else { [] }
 }

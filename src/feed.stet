@@ -8,17 +8,17 @@ import system
 // A file counts as changed if any of this many bytes at its start is no longer what was read.
 const watched_size = 4096
 
-// `head` is what was read at the start of a file. A stream can't be read again, so it has none.
-// `tail` is what was buffered when a read failed.
+// `watched_bytes` are what was read at the start of a file. A stream can't be read again, so it has
+// none.
 pub type Feed {
   file: io.File,
   reader: io.Reader,
-  head: List<u8>? = none,
+  watched_bytes: List<u8>? = none,
   failure: io.Error? = none,
-  tail: ProofOnly<List<u8>> = proof_only([]),
+  buffered_at_failure: ProofOnly<List<u8>> = proof_only([]),
 }
   claim @reader.end == system.no_limit
-  claim if @failure is not none { ends_with(@tail, @reader.buffered()) }
+  claim if @failure is not none { ends_with(@buffered_at_failure, @reader.buffered()) }
 
 pub fn Feed.open(path: Path) -> Feed fails io.Error {
   claim if succeeds { result.position() == 0 }
@@ -28,7 +28,7 @@ pub fn Feed.open(path: Path) -> Feed fails io.Error {
   var feed = Feed { file, reader }
   if not feed.is_stream() {
     _ = feed.fill(watched_size)
-    feed.head = feed.buffered().first_items(watched_size)
+    feed.watched_bytes = feed.buffered().first_items(watched_size)
   }
 
   feed
@@ -47,7 +47,9 @@ pub fn Feed.buffered(self) -> [u8] { @reader.buffered() }
 pub inline fn Feed.fill(edit self, size: Int) -> Int {
   // A read that timed out could be tried again, but by then its frame has been taken as cut off.
   if @failure is none {
-    _ = @reader.fill(size) catch e { (@failure, @tail) = (e, proof_only(@reader.buffered())) }
+    _ = @reader.fill(size) catch e {
+      (@failure, @buffered_at_failure) = (e, proof_only(@reader.buffered()))
+    }
   }
 
   @buffered().size
@@ -64,7 +66,10 @@ pub fn Feed.finish(self) fails io.Error {
   claim if @failure is not none { fails }
 
   // It's read again by its handle, since its name may now lead to another file.
-  if @head is some(head) and @file.read_exact(0, head.size) != head { fail @file.error(:changed) }
+  if @watched_bytes is some(bytes) and @file.read_exact(0, bytes.size) != bytes {
+    fail @file.error(:changed)
+  }
+
   if @failure is some(e) { fail e }
 }
 
@@ -73,7 +78,8 @@ pub fn Feed.finish(self) fails io.Error {
 pub spec fn Feed.is_reading(self, contents: [u8]) -> Bool {
   io.holds(@name(), contents)
     and (@failure is none
-      or (contents.size == @position() + @buffered().size and ends_with(contents, @tail)))
+      or (contents.size == @position() + @buffered().size
+        and ends_with(contents, @buffered_at_failure)))
 }
 
 // Whether it's the same feed, and has gained no bytes if a read had already failed.
@@ -81,7 +87,7 @@ pub spec fn Feed.follows(self, earlier: Feed) -> Bool {
   @name() == earlier.name()
     and (earlier.failure is none
       or (@failure is not none
-        and @tail == earlier.tail
+        and @buffered_at_failure == earlier.buffered_at_failure
         and @position() + @buffered().size == earlier.position() + earlier.buffered().size))
 }
 

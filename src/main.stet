@@ -19,14 +19,14 @@ import ./windows
 // Unpacks a sensor hub's sessions, and benchmarks the table-driven unpacker against the plain one.
 type Command =
   | bench(sessions: Sessions)                 // check that both unpackers agree, and time them
-  | unpack(session: cli.File, UnpackOptions)  // print a session's samples as CSV
+  | unpack(session: cli.File, SampleOptions)  // print a session's samples as CSV
   // print each sensor's count, range and mean as CSV
-  | summary(session: cli.File, UnpackOptions, SummaryOptions)
+  | summary(session: cli.File, SampleOptions, SummaryOptions)
   | generate(GenerateOptions)  // write a made-up session
 
 type Sessions = List<cli.File> where it.size > 0
 
-data UnpackOptions {
+data SampleOptions {
   plain: Bool,                // use the bit-by-bit unpacker
   sensors: List<SensorName>,  // choose this sensor, spelled as in the CSV
   from: List<Time>,           // choose times of T or later
@@ -34,11 +34,11 @@ data UnpackOptions {
   hz: Rate?,                  // print times in seconds, at R ticks a second
 } where from.all(first => to.all(end => first <= end)), "--from is greater than --to"
 
-fn UnpackOptions.unpacker(self) -> Unpacker {
+fn SampleOptions.unpacker(self) -> Unpacker {
   if @plain { :plain } else { :fast }
 }
 
-fn UnpackOptions.choice(self) -> Choice { Choice(@sensors.map(name => name.sensor), @from, @to) }
+fn SampleOptions.choice(self) -> Choice { Choice(@sensors.map(name => name.sensor), @from, @to) }
 
 // For a plain Sensor, std/cli would list and accept `accel-x`, which isn't how the CSV spells it.
 data SensorName { sensor: Sensor }
@@ -65,7 +65,7 @@ data GenerateOptions {
 
 Command is cli.Cli
 
-UnpackOptions is cli.Cli {
+SampleOptions is cli.Cli {
   sensors as "--sensor NAME", from as "--from T", to as "--to T", hz as "--hz R"
 }
 
@@ -97,13 +97,13 @@ fn bench_session(file: cli.File) -> Outcome {
     Feed.open(file.path()),
     rejection => Messages.complain("{file.text()}: {rejection}"),
   ) catch Dispute(dispute) {
-    place = "in the frame that ends at offset {dispute.offset}"
+    place = "in the frame that ends at offset {dispute.frame_end}"
     Messages.complain("{file.text()}: the unpackers disagree {place}: {dispute.found}")
     return :disagreed
   }
 
   Console.print("{file.text()}: the unpackers agree on every frame")
-  Console.print(agreed.summary())
+  Console.print(agreed.report())
   if agreed.timings() is some(timings) {
     Console.print("\nEach call unpacks one frame.\n{timings}")
   }
@@ -125,7 +125,7 @@ fn bench_sessions(files: Sessions) -> Outcome {
   worst
 }
 
-fn print_samples(file: cli.File, options: UnpackOptions) -> Outcome {
+fn print_samples(file: cli.File, options: SampleOptions) -> Outcome {
   rejections = printer.print(
     Feed.open(file.path()),
     options.unpacker(),
@@ -137,7 +137,7 @@ fn print_samples(file: cli.File, options: UnpackOptions) -> Outcome {
   if rejections == 0 { :clean } else { :damaged }
 }
 
-fn print_summary(file: cli.File, options: UnpackOptions, every: Every?) -> Outcome {
+fn print_summary(file: cli.File, options: SampleOptions, every: Every?) -> Outcome {
   rejections = summary.print(
     Feed.open(file.path()),
     options.unpacker(),

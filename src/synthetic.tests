@@ -1,10 +1,10 @@
-import ./session { Session }
+import ./clocked { ClockedUnpacker }
 
 test "each frame unpacks, and carries on from the one before" (seed: Int) {
-  var hub = Hub.new(seed), session = Session.new(:fast)
+  var hub = Hub.new(seed), unpacking = ClockedUnpacker.new(:fast)
   for _ in 0..3 {
     frame = hub.next_frame()
-    expect session.unpack(frame).count() == frame.count
-    expect session.time % 4096 == hub.reading
+    expect unpacking.unpack(frame).count() == frame.count
+    expect unpacking.time % 4096 == hub.reading
   }
 }

@@ -9,7 +9,7 @@ import ./counter { Ticks, Time }
 import ./frame { Frame, Samples }
 import ./model
 import ./recording { Damage, Piece, Rejection }
-import ./session { Answer, Session }
+import ./clocked { Answer, ClockedUnpacker }
 import ./unpackers { Unpacker }
 
 pub data Entry { offset: Size, size: Size, content: Content }
@@ -38,18 +38,18 @@ pub type Draft { entries: List<Entry>, start: Ticks?, end: Time }
 pub fn Draft.of(take pieces: List<Piece>, unpacker: Unpacker) -> Draft {
   claim are_entries_for(result.entries, pieces)
 
-  var session = Session.new(unpacker), entries = List<Entry>(), start: Ticks? = none
+  var unpacking = ClockedUnpacker.new(unpacker), entries = List<Entry>(), start: Ticks? = none
   entries.reserve(pieces.size)
   spec all = pieces
   for n, piece in take pieces {
-    invariant is_timed(entries, 0, session.time) and first_start(entries) == start
+    invariant is_timed(entries, 0, unpacking.time) and first_start(entries) == start
     invariant are_entries_for(entries, all[..n])
 
     Piece { offset, size, content: found } = take piece
     content: Content = match take found {
       :damaged(damage) => :damaged(damage)
       :intact(frame) => {
-        answer = session.answer(frame)
+        answer = unpacking.answer(frame)
         if start is none and answer is :accepted(_) { start = frame.reading }
         :unpacked(frame, answer)
       }
@@ -58,7 +58,7 @@ pub fn Draft.of(take pieces: List<Piece>, unpacker: Unpacker) -> Draft {
     entries.push(Entry { offset, size, content })
   }
 
-  Draft { entries, start, end: session.time }
+  Draft { entries, start, end: unpacking.time }
 }
 
 // The session's clock showed `earliest` before the first entry, and `end` after the last.

@@ -5,7 +5,7 @@ fn frame_of(reading: Ticks, deltas: [Ticks]) -> Frame {
   pack(reading, deltas.map(delta => RawSample { sensor: :light, delta, field: 1 }))
 }
 
-fn Session.times(edit self, frame: Frame) -> List<Int> {
+fn ClockedUnpacker.times(edit self, frame: Frame) -> List<Int> {
   @unpack(frame).list().map(sample => sample.time)
 }
 
@@ -14,7 +14,7 @@ fn Session.times(edit self, frame: Frame) -> List<Int> {
 data Burst { pause: Ticks, gaps: List<Ticks> }
 
 test "the hub's true time is rebuilt from its counter" (bursts: List<Burst>, unpacker: Unpacker) {
-  var session = Session.new(unpacker), now = 0
+  var unpacking = ClockedUnpacker.new(unpacker), now = 0
   for burst in bursts {
     now += burst.pause
     reading = now % 4096
@@ -26,23 +26,23 @@ test "the hub's true time is rebuilt from its counter" (bursts: List<Burst>, unp
       true_times.push(now)
     }
 
-    expect session.times(frame_of(reading, deltas)) == true_times
+    expect unpacking.times(frame_of(reading, deltas)) == true_times
   }
 }
 
 test "the counter wraps inside a frame, between frames, and in empty frames" {
-  var session = Session.new(each(:plain, :fast))
-  expect session.times(frame_of(4094, [1, 1, 4095])) == [4095, 4096, 8191]
-  expect session.times(frame_of(4095, [0])) == [12_287]
-  expect session.times(frame_of(0, [1])) == [12_289]
-  for reading in [3000, 2000, 1000] { expect session.times(frame_of(reading, [])) == [] }
-  expect session.times(frame_of(1000, [1])) == [5 * 4096 + 1001]
+  var unpacking = ClockedUnpacker.new(each(:plain, :fast))
+  expect unpacking.times(frame_of(4094, [1, 1, 4095])) == [4095, 4096, 8191]
+  expect unpacking.times(frame_of(4095, [0])) == [12_287]
+  expect unpacking.times(frame_of(0, [1])) == [12_289]
+  for reading in [3000, 2000, 1000] { expect unpacking.times(frame_of(reading, [])) == [] }
+  expect unpacking.times(frame_of(1000, [1])) == [5 * 4096 + 1001]
 }
 
 test "a rejected frame doesn't move the clock" {
-  var session = Session.new(each(:plain, :fast))
-  expect session.times(frame_of(10, [5])) == [15]
-  expect session.unpack(Frame { ..frame_of(3, [9, 9]), count: 3 }) fails :short
-  expect session.unpack(Frame { ..frame_of(3, [9, 9]), count: 1 }) fails :bad_padding
-  expect session.times(frame_of(20, [5])) == [25]
+  var unpacking = ClockedUnpacker.new(each(:plain, :fast))
+  expect unpacking.times(frame_of(10, [5])) == [15]
+  expect unpacking.unpack(Frame { ..frame_of(3, [9, 9]), count: 3 }) fails :short
+  expect unpacking.unpack(Frame { ..frame_of(3, [9, 9]), count: 1 }) fails :bad_padding
+  expect unpacking.times(frame_of(20, [5])) == [25]
 }

@@ -1,4 +1,4 @@
-// Carries the time from each frame of a session to the next.
+// Unpacks frames one after another, and carries the time from each to the next.
 import ./counter { Time }
 import ./frame { Frame, PayloadError, Samples }
 import ./model
@@ -6,16 +6,18 @@ import ./unpackers { Unpacker, Unpackers }
 
 pub type Answer = accepted(Samples) | rejected(PayloadError)
 
-// `time` is the latest that the session is known to have reached.
-pub type Session { unpacker: Unpacker, pub readonly time: Time = 0 }
+// `time` is the latest that its frames have reached.
+pub type ClockedUnpacker { unpacker: Unpacker, pub readonly time: Time = 0 }
 
-pub fn Session.new(unpacker: Unpacker, time: Time = 0) -> Session { Session { unpacker, time } }
+pub fn ClockedUnpacker.new(unpacker: Unpacker, time: Time = 0) -> ClockedUnpacker {
+  ClockedUnpacker { unpacker, time }
+}
 
-pub fn Session.answer(edit self, frame: Frame) -> Answer {
+pub fn ClockedUnpacker.answer(edit self, frame: Frame) -> Answer {
   :accepted(@unpack(frame) catch error { return :rejected(error) })
 }
 
-pub fn Session.unpack(edit self, frame: Frame) -> Samples fails PayloadError {
+pub fn ClockedUnpacker.unpack(edit self, frame: Frame) -> Samples fails PayloadError {
   spec payload = frame.payload
 
   // A frame is rejected for these two reasons and no other, and then it leaves no trace.
