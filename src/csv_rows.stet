@@ -78,6 +78,9 @@ pub fn Writer.new(expected_rows: Size = 0) -> Writer {
   Writer { buffer, size: 0 }
 }
 
+// Holds some rows that were written elsewhere.
+pub fn Writer.of(take rows: List<u8>) -> Writer { Writer { size: rows.size, buffer: rows } }
+
 pub fn Writer.bytes(self) -> [u8] { @buffer[..@size] }
 
 pub fn Writer.clear(edit self) { @size = 0 }

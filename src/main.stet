@@ -8,7 +8,7 @@ import ./counter { Time }
 import ./feed { Feed }
 import ./frame { Sensor }
 import ./messages { Messages, StderrMessages }
-import ./printer
+import ./unpack
 import ./recording
 import ./seconds { Rate }
 import ./summary
@@ -126,7 +126,7 @@ fn bench_sessions(files: Sessions) -> Outcome {
 }
 
 fn print_samples(file: cli.File, options: SampleOptions) -> Outcome {
-  rejections = printer.print(
+  rejections = unpack.print(
     Feed.open(file.path()),
     options.unpacker(),
     options.choice(),

@@ -1,12 +1,11 @@
-// Prints a session's summary as CSV.
-import io
+// The command `summary`, which prints the figures of a session's windows as CSV.
 import ./batches
 import ./choice { Choice }
-import ./csv_rows
+import ./csv_rows { Writer }
 import ./decimals
 import ./feed { Feed }
 import ./frame { Sensor }
-import ./printer
+import ./pages { Page, PlacedRejection }
 import ./recording { Rejection }
 import ./seconds { Rate, Scale }
 import ./unpackers { Unpacker }
@@ -14,9 +13,11 @@ import ./windows { Length, Row, Summary, Tally }
 
 const heading = "start,sensor,count,nonfinite,min,mean,max,rejections\n"
 
-// The text of a tally's rows, and its rejections among them, each with the size of the text before
-// it.
-type Page { tally: Tally, text: List<u8>, rejections: List<(Size, Rejection)> }
+// A batch's tally, and the page for the tally's own rows and the rejections among them.
+data LaidOut { tally: Tally, page: Page }
+
+// What's carried from each batch to the next.
+data Progress { summary: Summary, rejections: Int = 0 }
 
 // Windows' starts are in seconds if there's a rate. Returns how many rejections it reported.
 pub fn print(
@@ -31,41 +32,41 @@ pub fn print(
   require batch_size > 0
 
   scale = rate.map(hz => Scale(hz, step: length))
-  printer.write(heading)
-  (summary, rejections) = batches.fold(
+  pages.write(heading)
+  finished = batches.fold(
     input,
     unpacker,
-    (Summary(length), 0),
+    Progress { summary: Summary(length) },
     (take batch) => lay_out(Tally.of(batch, choice, length), scale),
-    (edit state, take page) => {
-      for rejection in page.tally.early_rejections { report(rejection) }
-      print_rows(state.0.join(page.tally), scale)
-      printer.print_with_rejections(page.text, page.rejections, report)
-      state.1 += page.tally.early_rejections.size + page.rejections.size
+    (edit progress, take next) => {
+      for rejection in next.tally.early_rejections { report(rejection) }
+      print_rows(progress.summary.join(next.tally), scale)
+      next.page.print(report)
+      progress.rejections += next.tally.early_rejections.size + next.page.rejections.size
     },
     batch_size,
   )
 
-  print_rows(summary.last_rows(), scale)
-  rejections
+  print_rows(finished.summary.last_rows(), scale)
+  finished.rejections
 }
 
-fn lay_out(take tally: Tally, scale: Scale?) -> Page {
-  var text = List<u8>(), rejections = List<(Size, Rejection)>(), done = 0
-  for (rows_before, rejection) in tally.later_rejections {
-    add_rows(edit text, tally.rows[done..rows_before], scale)
-    done = rows_before
-    rejections.push((text.size, rejection))
+fn lay_out(take tally: Tally, scale: Scale?) -> LaidOut {
+  var text = List<u8>(), rejections = List<PlacedRejection>(), done = 0
+  for later in tally.later_rejections {
+    add_rows(edit text, tally.rows[done..later.rows_before], scale)
+    done = later.rows_before
+    rejections.push(PlacedRejection { bytes_before: text.size, rejection: later.rejection })
   }
 
   add_rows(edit text, tally.rows[done..], scale)
-  Page { tally, text, rejections }
+  LaidOut { tally, page: Page(Writer.of(text), rejections) }
 }
 
 fn print_rows(rows: [Row], scale: Scale?) {
   var text = List<u8>()
   add_rows(edit text, rows, scale)
-  printer.write(text)
+  pages.write(text)
 }
 
 fn add_rows(edit text: List<u8>, rows: [Row], scale: Scale?) {

@@ -1,3 +1,4 @@
+import io
 import random
 import system { FakeDisk, FakeStdout }
 import ./counter { Time }
@@ -16,7 +17,7 @@ fn printed(choice: Choice, length: Int?, batch_size: Size, rate: Rate? = none) -
     choice,
     length else windows.whole_session,
     rate,
-    rejection => printer.write("rejected {rejection.size} at {rejection.offset}\n"),
+    rejection => pages.write("rejected {rejection.size} at {rejection.offset}\n"),
     batch_size,
   )
 

@@ -87,14 +87,16 @@ fn Window.add_rows(self, edit rows: List<Row>) {
   }
 }
 
+// A rejection, and how many of its tally's rows come before it.
+pub data TalliedRejection { rows_before: Size, rejection: Rejection }
+
 // `first` is the window that was open when the batch began, if that one has ended, and
-// `early_rejections` came before it did. Each of the other rejections is listed with the number of
-// `rows` that came before it. `inner` has the samples that those rows are for.
+// `early_rejections` came before it did. `inner` has the samples that `rows` are for.
 pub type Tally {
   pub readonly early_rejections: List<Rejection> = [],
   first: Window? = none,
   pub readonly rows: List<Row> = [],
-  pub readonly later_rejections: List<(Size, Rejection)> = [],
+  pub readonly later_rejections: List<TalliedRejection> = [],
   inner: ProofOnly<List<Point>> = proof_only([]),
   open: Window,
 }
@@ -142,7 +144,7 @@ fn Tally.add_rejection(edit self, take rejection: Rejection) {
   if @first is none {
     @early_rejections.push(rejection)
   } else {
-    @later_rejections.push((@rows.size, rejection))
+    @later_rejections.push(TalliedRejection { rows_before: @rows.size, rejection })
   }
 }
 

@@ -1,3 +1,4 @@
+import io
 import system { FakeDisk, FakeStdout }
 import ./packer { RawSample, pack }
 import ./simple
@@ -11,7 +12,7 @@ fn print_session() -> Int {
     :fast,
     Choice(),
     none,
-    rejection => write("rejected {rejection.size} at {rejection.offset}\n"),
+    rejection => pages.write("rejected {rejection.size} at {rejection.offset}\n"),
   )
 }
 
@@ -39,7 +40,7 @@ test "a choice keeps just its own rows, and every rejection in its place, in tic
   (from, to) = (each(0, 6000, 200_000), each(200_000, 300_001, 1 << 62))
   rate: Rate? = each(none, 32_768)
   _ = print(Feed.open("session"), :fast, Choice([:light], [from], [to]), rate, rejection => {
-    write("rejected {rejection.size} at {rejection.offset}\n")
+    pages.write("rejected {rejection.size} at {rejection.offset}\n")
   })
 
   expected = simple.unpack_chosen(io.read("session"), sample => from <= sample.time < to, rate)

@@ -1,20 +1,14 @@
-// Prints a session's chosen samples as CSV. All cores make rows, and take turns to write them out.
-import io
+// The command `unpack`, which prints a session's chosen samples as CSV, a page for each batch.
 import ./batches
 import ./choice { Choice }
 import ./csv_rows { Writer }
 import ./feed { Feed }
 import ./frame { Samples }
+import ./pages { Page, PlacedRejection }
 import ./recording { Rejection }
 import ./seconds { Rate, Scale }
 import ./timeline { Batch, Entry }
 import ./unpackers { Unpacker }
-
-// A batch's rows, and its rejections, each with the size of the rows that came before it.
-type Page { rows: Writer, rejections: List<(Size, Rejection)> }
-  claim every n in 0..@rejections.size {
-    (if n == 0 { 0 } else { @rejections[n - 1].0 }) <= @rejections[n].0 <= @rows.size
-  }
 
 // Times are in seconds if there's a rate. Returns how many rejections it reported.
 pub fn print(
@@ -25,7 +19,7 @@ pub fn print(
   report: concurrent fn(Rejection),
 ) -> Int {
   scale = rate.map(hz => Scale(hz))
-  write(csv_rows.heading)
+  pages.write(csv_rows.heading)
   with SpareWriters = WriterPool {} {
     batches.fold(
       input,
@@ -33,9 +27,9 @@ pub fn print(
       0,
       (take batch) => lay_out(batch, choice, scale),
       (edit rejections, take page) => {
-        print_with_rejections(page.rows.bytes(), page.rejections, report)
+        page.print(report)
         rejections += page.rejections.size
-        SpareWriters.put(take page.rows)
+        SpareWriters.put(page.into_rows())
       },
     )
   }
@@ -49,13 +43,16 @@ fn lay_out(take batch: Batch, choice: Choice, scale: Scale?) -> Page {
   claim result.rows.bytes() == rows_in(entries, choice, scale, entries.size)
   claim places_of(result.rejections) == rejections_in(entries, choice, scale, entries.size)
 
-  var rows = SpareWriters.get(), rejections = List<(Size, Rejection)>()
+  var rows = SpareWriters.get(), rejections = List<PlacedRejection>()
   spec whole = batch
   for n, entry in take batch.into_entries() {
     invariant rows.bytes() == rows_in(entries, choice, scale, n)
 
     proof timeline.samples_are_plausible(whole, n)
-    if entry.rejection() is some(rejection) { rejections.push((rows.size, rejection)) }
+    if entry.rejection() is some(rejection) {
+      rejections.push(PlacedRejection { bytes_before: rows.size, rejection })
+    }
+
     if take entry.content is :unpacked(_, :accepted(samples)) {
       spec all = samples
       picked = choice.pick(samples)
@@ -68,28 +65,8 @@ fn lay_out(take batch: Batch, choice: Choice, scale: Scale?) -> Page {
     }
   }
 
-  Page { rows, rejections }
+  Page(rows, rejections)
 }
-
-// Reports each rejection between the rows on either side of it.
-pub fn print_with_rejections(rows: [u8], rejections: [(Size, Rejection)], report: fn(Rejection))
-    fails io.Error {
-  claim if succeeds { io.printed() == rows } except [report]
-
-  var written = 0
-  for n, (position, rejection) in rejections {
-    invariant written == (if n == 0 { 0 } else { rejections[n - 1].0 })
-    invariant io.printed() == rows[..written]
-
-    write(rows[written..position])
-    written = position
-    report(rejection)
-  }
-
-  write(rows[written..])
-}
-
-pub fn write(bytes: [u8]) { io.with_stdout(add => add(bytes)) }
 
 // A new writer would have to clear its buffer, which takes longer than printing to an old one.
 port SpareWriters {
@@ -155,11 +132,11 @@ proof fn picked_rows_are_chosen(
 // Where a rejection comes in the rows, and which of the session's bytes it's about.
 spec data Place { position: Int, offset: Int, size: Int }
 
-spec fn places_of(rejections: [(Size, Rejection)]) -> [Place] {
-  rejections.map(((position, rejection)) => Place {
-    position,
-    offset: rejection.offset,
-    size: rejection.size,
+spec fn places_of(rejections: [PlacedRejection]) -> [Place] {
+  rejections.map(placed => Place {
+    position: placed.bytes_before,
+    offset: placed.rejection.offset,
+    size: placed.rejection.size,
   })
 }
 
