@@ -8,13 +8,13 @@ import ./counter { Time }
 import ./feed { Feed }
 import ./frame { Sensor }
 import ./messages { Messages, StderrMessages }
-import ./unpack
-import ./recording
+import ./recording { Rejection }
 import ./seconds { Rate }
 import ./summary
 import ./synthetic
+import ./unpack
 import ./unpackers { Unpacker }
-import ./windows
+import ./windows { Length }
 
 // Unpacks a sensor hub's sessions, and benchmarks the table-driven unpacker against the plain one.
 type Command =
@@ -55,6 +55,8 @@ data SummaryOptions {
   every: Every?,  // cut time into windows of N ticks
 }
 
+fn SummaryOptions.length(self) -> Length { @every else windows.whole_session }
+
 type Every = Int where 1 <= it <= 1 << 62
 
 data GenerateOptions {
@@ -88,6 +90,10 @@ fn report_failure(e: io.Error) -> Outcome {
   :io_failed
 }
 
+fn report_rejection(file: cli.File, rejection: Rejection) {
+  Messages.complain("{file.text()}: {rejection}")
+}
+
 fn bench_session(file: cli.File) -> Outcome {
   // Nothing is printed about a session until the unpackers have agreed on all of it.
   claim before Console.print(_) { bench.compare returned _ }
@@ -95,7 +101,7 @@ fn bench_session(file: cli.File) -> Outcome {
 
   agreed = bench.compare(
     Feed.open(file.path()),
-    rejection => Messages.complain("{file.text()}: {rejection}"),
+    found => report_rejection(file, found),
   ) catch Dispute(dispute) {
     place = "in the frame that ends at offset {dispute.frame_end}"
     Messages.complain("{file.text()}: the unpackers disagree {place}: {dispute.found}")
@@ -125,27 +131,23 @@ fn bench_sessions(files: Sessions) -> Outcome {
   worst
 }
 
-fn print_samples(file: cli.File, options: SampleOptions) -> Outcome {
-  rejections = unpack.print(
-    Feed.open(file.path()),
-    options.unpacker(),
-    options.choice(),
-    options.hz,
-    rejection => Messages.complain("{file.text()}: {rejection}"),
-  )
+// What a CSV has a row for: each sample, or each window and sensor.
+type Rows = samples | windows(Length)
 
-  if rejections == 0 { :clean } else { :damaged }
-}
-
-fn print_summary(file: cli.File, options: SampleOptions, every: Every?) -> Outcome {
-  rejections = summary.print(
-    Feed.open(file.path()),
-    options.unpacker(),
-    options.choice(),
-    every else windows.whole_session,
-    options.hz,
-    rejection => Messages.complain("{file.text()}: {rejection}"),
-  )
+fn print_csv(file: cli.File, options: SampleOptions, rows: Rows) -> Outcome {
+  (input, unpacker, choice) = (Feed.open(file.path()), options.unpacker(), options.choice())
+  rejections = match rows {
+    :samples =>
+      unpack.print(input, unpacker, choice, options.hz, found => report_rejection(file, found))
+    :windows(length) => summary.print(
+      input,
+      unpacker,
+      choice,
+      length,
+      options.hz,
+      found => report_rejection(file, found),
+    )
+  }
 
   if rejections == 0 { :clean } else { :damaged }
 }
@@ -173,8 +175,8 @@ fn run(command: Command) -> Outcome {
 
   outcome = match command {
     :bench(files) => bench_sessions(files)
-    :unpack(file, options) => print_samples(file, options)
-    :summary(file, options, cut) => print_summary(file, options, cut.every)
+    :unpack(file, options) => print_csv(file, options, :samples)
+    :summary(file, options, cut) => print_csv(file, options, :windows(cut.length()))
     :generate(options) => generate(options)
   }
 
