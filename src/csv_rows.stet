@@ -1,73 +1,36 @@
-// Prints samples as rows of CSV. A row is made of four fragments:
+// Writes samples as rows of CSV, with their times in ticks or in seconds. cells.stet spells the
+// rest of a row.
+//
+// A row in ticks is made of four fragments:
 //
 //   the time's leading digits  337
 //   its last 8 digits          01849216
-//   a head, from a table       ,pressure,101
-//   a tail, from a table       503 and a newline
+//   the cells' head            ,pressure,101
+//   the cells' tail            503 and a newline
 //
-// Each fragment is stored at a fixed size, and the next one overwrites the excess, so no branch
-// depends on a sample. A 16-bit float has only its sign in the head, and all its digits in the
-// tail.
+// Each is stored at a fixed size, and the next one overwrites the excess, so no branch depends on a
+// sample.
+//
+// A row in seconds isn't tuned like that. Its time and its cells are appended at their own sizes,
+// which takes branches, and is several times slower.
 part proofs/csv_rows
 
-import half { F16 }
+import ./cells { fragment_size, heads, tails }
 import ./decimals { last_digits, long_decimal }
-import ./frame { Samples, Sensor, Tag, by_tag, half_flags }
+import ./frame { Samples }
 import ./model
 import ./seconds { Scale }
 
 pub const heading = "time,sensor,value\n"
 
-const fragment_size = 16
 const row_room = 4 * fragment_size
 
 // Vector code prepares this many rows at a time.
 const lanes = 32
 
-type Fragment = [u8; fragment_size]
-type FragmentSize = u8 where it <= fragment_size
-data Fragments { texts: List<Fragment>, sizes: List<FragmentSize> } where sizes.size == texts.size
-
-const heads = fragments_of(Sensor.all.flat_map(sensor => list_heads(sensor)))
-
-const first_heads =
-  by_tag(sensor => u32(Sensor.all[..Int(sensor)].sum(earlier => list_heads(earlier).size)))
-
-// These are the numbers below 1,000, the same with leading zeros, and the unsigned 16-bit floats.
-const first_padded_tail = 1000
-const first_half_tail = 2000
-
-const tails = fragments_of(
-  List.filled_by(1000, n => "{n}\n")
-    + List.filled_by(1000, n => "{n.zero_pad(3)}\n")
-    + List.filled_by(1 << 15, bits => "{F16.from_bits(u16(bits)).to_f32()}\n")
-)
-
-// Lists a positive head and a negative one for each number of thousands that the sensor can reach.
-fn list_heads(sensor: Sensor) -> List<Text> {
-  limit = if sensor.encoding is :half_float { 0 } else { 1 << sensor.width }
-  var found = List<Text>()
-  for thousands in 0..=limit / 1000 {
-    digits = if thousands == 0 { "" } else { "{thousands}" }
-    found.extend([",{sensor.name},{digits}", ",{sensor.name},-{digits}"])
-  }
-
-  found
-}
-
-fn fragments_of(texts: [Text]) -> Fragments {
-  Fragments { texts: texts.map(text => fragment_of(text)), sizes: texts.map(text => u8(text.size)) }
-}
-
-fn fragment_of(text: [u8]) -> Fragment {
-  claim text.size <= fragment_size and result[..text.size] == text
-
-  var fragment = [u8(0); fragment_size]
-  fragment[..text.size].copy_from(text)
-  fragment
-}
-
-// Collects rows. The buffer is longer than they are, and is kept when they're cleared.
+// Collects rows, which are the first `size` bytes of the buffer. Rows in ticks overwrite the spare
+// bytes after those, which outlast `clear` so that they needn't be zeroed again. Rows in seconds
+// are appended, so `add_in_seconds` drops any spare bytes first. Neither frees the buffer's memory.
 pub type Writer { buffer: List<u8>, pub readonly size: Size } where size <= buffer.size
 
 // Room that isn't used takes no memory, while a buffer that outgrew its room would leave some
@@ -85,7 +48,7 @@ pub fn Writer.bytes(self) -> [u8] { @buffer[..@size] }
 
 pub fn Writer.clear(edit self) { @size = 0 }
 
-// Adds a row for each sample.
+// Adds a row for each sample, with its time in ticks.
 pub fn Writer.add(edit self, samples: Samples) {
   proved require model.are_plausible(samples)
   claim never panics
@@ -118,19 +81,12 @@ pub fn Writer.add_in_seconds(edit self, samples: Samples, scale: Scale) {
     invariant @buffer == (old self).bytes() + rows_for(samples, 0, n, scale)
 
     scale.add_time(edit @buffer, samples.start + Int(tick))
-    (head, tail) = choose_fragments(samples.tags[n], samples.values[n])
+    (head, tail) = cells.choose_fragments(samples.tags[n], samples.values[n])
     @buffer.extend(heads.texts[head][..heads.sizes[head]])
     @buffer.extend(tails.texts[tail][..tails.sizes[tail]])
   }
 
   @size = @buffer.size
-}
-
-// Adds a value just as a row shows it, without the rest of the row.
-pub fn add_value(edit out: List<u8>, tag: Tag, value: F32) {
-  (head, tail) = choose_fragments(tag, value)
-  out.extend(heads.texts[head][Sensor.all[tag].name.size + 2..heads.sizes[head]])
-  out.extend(tails.texts[tail][..tails.sizes[tail] - 1])
 }
 
 // Some samples whose times differ only in their last `digit_count` digits. It's usually a whole
@@ -176,7 +132,7 @@ simd fn write_run(edit out: [u8], samples: Samples, run: Run) -> Int {
   claim out[..result] == rows_for(samples, run.from, run.to, none)
 
   (leading, leading_size, digit_count) =
-    (fragment_of(run.leading), run.leading.size, run.digit_count)
+    (cells.fragment_of(run.leading), run.leading.size, run.digit_count)
   (first_ending, first_tick) = (run.first_ending, samples.ticks[run.from])
   var at = 0
   for first in run.from..run.to by lanes {
@@ -188,7 +144,7 @@ simd fn write_run(edit out: [u8], samples: Samples, run: Run) -> Int {
     var endings = [u32(0); lanes], head_ids = [u32(0); lanes], tail_ids = [u32(0); lanes]
     for k in 0..lanes { endings[k] = first_ending + (ticks[k] - first_tick) }
     for k in 0..lanes {
-      (head_ids[k], tail_ids[k]) = choose_fragments(tags[k], values[k])
+      (head_ids[k], tail_ids[k]) = cells.choose_fragments(tags[k], values[k])
     }
 
     digits = spell(endings)
@@ -212,7 +168,7 @@ simd fn write_run(edit out: [u8], samples: Samples, run: Run) -> Int {
       prove out[..at] == timed + heads.text(head_ids[k])
       at += tails.write(tail_ids[k], edit out[at..at + fragment_size])
       prove out[..at] == timed + heads.text(head_ids[k]) + tails.text(tail_ids[k])
-      prove out[..at] == timed + cells_for(samples.tags[first + k], samples.values[first + k])
+      prove out[..at] == timed + cells.cells_for(samples.tags[first + k], samples.values[first + k])
     }
   }
 
@@ -275,33 +231,6 @@ inline fn spell(numbers: [u32; lanes]) -> [u8; 8 * lanes + 8] {
   digits
 }
 
-// Returns the positions of a sample's head and tail in their tables.
-inline fn choose_fragments(tag: Tag, value: F32) -> (u32, u32) {
-  claim never panics
-  claim if model.can_hold(Sensor.all[tag], value) {
-    result.0 < heads.texts.size and result.1 < tails.texts.size
-  }
-
-  // A vector works out both kinds of value. The clamp only changes a float, whose result is unused.
-  is_half = half_flags[tag] != 0
-  magnitude = u32(value.abs().to_int_clamped(0, 1 << 24))
-  thousands = if is_half { 0 } else { magnitude / 1000 }
-  integer_tail = magnitude % 1000 + (if thousands == 0 { 0 } else { first_padded_tail })
-  half_tail = first_half_tail + u32(F16.from_f32(value).bits() & 0x7fff)
-
-  // The sign bit is set for -0. It's clear for every NaN, since `bits` gives them all one pattern.
-  head = first_heads[tag] + 2 * thousands + (value.bits() >> 31)
-  (head, if is_half { half_tail } else { integer_tail })
-}
-
-// Returns how many of the bytes are the fragment's own.
-inline fn Fragments.write(self, id: u32, edit out: [u8]) -> Int {
-  claim result <= fragment_size and out[..result] == @text(id)
-
-  out.copy_from(@texts[id])
-  @sizes[id]
-}
-
 // The rows for some of the samples. Each is the time, in ticks or else in seconds, and then the
 // other cells.
 pub spec fn rows_for(samples: Samples, from: Int, to: Int, scale: Scale?) -> [u8] {
@@ -312,17 +241,5 @@ pub spec fn rows_for(samples: Samples, from: Int, to: Int, scale: Scale?) -> [u8
   time = model.time_at(samples, to - 1)
   rows_for(samples, from, to - 1, scale)
     + (if scale is some(in_seconds) { in_seconds.text_for(time) } else { signed_decimal(time) })
-    + cells_for(samples.tags[to - 1], samples.values[to - 1])
-}
-
-// The rest of a row, with its commas and newline. This only says that it's the tables' text for
-// this tag and value, whatever is around it. A test compares that with plain formatting, on every
-// value of every sensor.
-spec fn cells_for(tag: Tag, value: F32) -> [u8] {
-  (head, tail) = choose_fragments(tag, value)
-  heads.text(head) + tails.text(tail)
-}
-
-spec fn Fragments.text(self, id: Int) -> [u8] {
-  if 0 <= id < @texts.size { @texts[id][..@sizes[id]] } else { [] }
+    + cells.cells_for(samples.tags[to - 1], samples.values[to - 1])
 }

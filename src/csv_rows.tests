@@ -1,5 +1,6 @@
 import ./counter { Ticks, Time }
 import ./fast
+import ./frame { Sensor, Tag }
 import ./packer { RawSample, RawSamples, pack }
 import ./seconds { Rate }
 import ./simple

@@ -1,5 +1,6 @@
 // The command `summary`, which prints the figures of a session's windows as CSV.
 import ./batches
+import ./cells
 import ./choice { Choice }
 import ./csv_rows { Writer }
 import ./decimals
@@ -83,11 +84,11 @@ fn add_rows(edit text: List<u8>, rows: [Row], scale: Scale?) {
     add_number(edit text, row.figures.count, ',')
     add_number(edit text, row.figures.nonfinite, ',')
     if row.figures.spread() is some(spread) {
-      csv_rows.add_value(edit text, row.tag, spread.min)
+      cells.add_value(edit text, row.tag, spread.min)
       text.push(',')
       add_millionths(edit text, spread.mean_millionths)
       text.push(',')
-      csv_rows.add_value(edit text, row.tag, spread.max)
+      cells.add_value(edit text, row.tag, spread.max)
       text.push(',')
     } else {
       text.extend(",,,")
