@@ -106,11 +106,9 @@ fn run_from(samples: Samples, from: Size) -> Run {
   (leading, ending) = (time / 100_000_000, time % 100_000_000)
   digit_count = if leading > 0 { 8 } else { max(time, 1).ilog10() + 1 }
   limit = Int(samples.ticks[from]) + 10.pow(digit_count) - ending
-  later = samples.ticks[from + 1..]
-  is_whole = Int(later.last() else 0) < limit
   run = Run {
     from,
-    to: from + 1 + (if is_whole { later.size } else { later.partition_point(t => Int(t) < limit) }),
+    to: samples.first_reaching(limit, from),
     leading: if leading > 0 { "{leading}" } else { "" },
     digit_count,
     first_ending: u32(ending),

@@ -74,6 +74,17 @@ pub fn Samples.list(self) -> List<Sample> { List.filled_by(@count(), n => @at(n)
 // The time of the last sample, or of the frame's start if it has none.
 pub fn Samples.end(self) -> Int { @start + Int(@ticks.last() else 0) }
 
+// Returns the position of the first sample after `from` that's `limit` ticks or more from `start`,
+// or the count if there's none.
+pub inline fn Samples.first_reaching(self, limit: Int, from: Size) -> Size {
+  require from < @count()
+
+  // The whole frame usually comes before the limit, and its last sample shows that with no search.
+  later = @ticks[from + 1..]
+  if Int(later.last() else 0) < limit { return @count() }
+  from + 1 + later.partition_point(tick => Int(tick) < limit)
+}
+
 // Why an unpacker rejects a frame that's intact. `recording.Damage` has the other reasons.
 pub table PayloadError | message: Str {
   short                | "the frame's bits run short"

@@ -47,10 +47,7 @@ fn Window.add_run(edit self, samples: Samples, from: Size, rejections: Size) -> 
   claim from < result <= samples.count() and @start == old @start and @length == old @length
   claim identical(@points, old @points + points_of(samples, rejections, from, result))
 
-  limit = @length - (samples.start - @start)
-  later = samples.ticks[from + 1..]
-  is_whole = Int(later.last() else 0) < limit
-  to = from + 1 + (if is_whole { later.size } else { later.partition_point(t => Int(t) < limit) })
+  to = samples.first_reaching(@length - (samples.start - @start), from)
   add_samples(edit @figures, samples, from, to, rejections)
 
   spec run = points_of(samples, rejections, from, to)
