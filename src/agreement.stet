@@ -62,6 +62,8 @@ fn describe(answer: Answer) -> Text {
   }
 }
 
+// This spells a value as the CSV does, but can't use `cells.add_value`. That has only the values
+// that a sensor can hold, and an unpacker that has gone wrong may give any other.
 fn describe_sample(sample: Sample) -> Text {
   // Interpolation would print -0 as 0.
   value = if sample.value.bits() == 0x8000_0000 { "-0" } else { "{sample.value}" }

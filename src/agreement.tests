@@ -53,3 +53,11 @@ test "a disagreement tells -0 from 0" {
     fast: "temperature 0 at time 136",
   }
 }
+
+test "a disagreement shows a value that its sensor can't hold" {
+  (value, shown) = each((F32(9.5), "9.5"), (F32(5_000_000), "5000000"), (F32.nan(), "NaN"))
+  expect require_same(accepted([light]), accepted([Sample { ..light, value }])) fails Disagreement {
+    fast,
+    ..,
+  } and fast == "light {shown} at time 5"
+}
