@@ -1,5 +1,6 @@
 import system { FakeDisk }
 import ./counter { Ticks }
+import ./frame { list_of }
 import ./packer { RawSample, pack }
 import ./sessions { Part, save_session }
 import ./simple
@@ -14,7 +15,7 @@ fn lines_of(batch: Batch) -> Text {
     }
 
     if entry.content is :unpacked(_, :accepted(samples)) {
-      lines.add(simple.csv_rows(samples.list()))
+      lines.add(simple.csv_rows(list_of(samples)))
     }
   }
 

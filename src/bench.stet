@@ -46,16 +46,12 @@ data Checked {
 }
 
 // Fails with a Dispute at the first frame on which the unpackers differ. The table-driven one runs
-// just as it does for `unpack`. A test can make them differ by starting the plain one's clock late.
-pub fn compare(
-  take input: Feed,
-  report: concurrent fn(Rejection),
-  plain_start: Time = 0,
-) -> Agreed {
+// just as it does for `unpack`.
+pub fn compare(take input: Feed, report: concurrent fn(Rejection)) -> Agreed {
   batches.fold(
     input,
     :fast,
-    Agreed { end: plain_start, rng: random.new(0) },
+    Agreed { end: 0, rng: random.new(0) },
     (take batch) => check(batch.earliest, batch.into_entries()),
     (edit agreed, take checked) => agreed.add(checked, report),
   )

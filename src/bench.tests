@@ -9,10 +9,10 @@ import ./simple
 with Fs, Disk, FileInfo, FileControl = FakeDisk.new()
 
 // Each frame's reading is its position in the session.
-fn compare_session(frames: Int, plain_start: Time = 0) -> Agreed {
+fn compare_session(frames: Int) -> Agreed {
   sample = RawSample { sensor: :light, delta: 0, field: 9 }
   _ = save_session(List.filled_by(frames, i => Part.good(i, [sample])))
-  compare(Feed.open("session"), _ => {}, plain_start)
+  compare(Feed.open("session"), _ => {})
 }
 
 test "a short session is timed whole, with each frame's own clock" {
@@ -101,13 +101,6 @@ test "each unpacker gets each frame once, at the same time on its clock" {
   }
 }
 
-test "a disagreement leaves nothing to time" {
-  expect compare_session(3, plain_start: 4095) fails Dispute {
-    frame_end: 17,
-    found: Disagreement { plain: "a clock at 4095", fast: "a clock at 0" },
-  }
-}
-
 // Holds a frame of one sample, then one that's short, and then another like the first.
 fn honest_batch() -> List<Entry> {
   good = pack(7, [light])
@@ -126,6 +119,16 @@ test "a batch's check passes on what both unpackers say" {
   expect checked.accepted.map(call => call.earliest) == [0, 8]
   expect checked.rejections
     == [Rejection { offset: 17, size: 17, reason: "the frame's bits run short" }]
+}
+
+test "a batch that doesn't begin where the plain unpacker's clock had got to is a dispute" {
+  var agreed = Agreed { end: 4095, rng: random.new(0) }
+  expect agreed.add(check(0, honest_batch()), _ => {}) fails Dispute {
+    frame_end: 17,
+    found: Disagreement { plain: "a clock at 4095", fast: "a clock at 0" },
+  }
+
+  expect agreed.timings() is none
 }
 
 // The real unpackers never disagree, so these tests change an answer.

@@ -1,12 +1,13 @@
 import ./counter { Ticks }
 import ./fast
+import ./frame { list_of }
 import ./packer { RawSample, RawSamples, pack }
 import ./simple
 
 fn expect_simple_pick(samples: Samples, sensors: [Sensor], from: [Time], to: [Time]) {
-  wanted = samples.list().filter(sample => simple.is_chosen(sample, sensors, from, to))
+  wanted = list_of(samples).filter(sample => simple.is_chosen(sample, sensors, from, to))
   picked = Choice(sensors, from, to).pick(samples)
-  expect simple.csv_rows(picked.list()) == simple.csv_rows(wanted)
+  expect simple.csv_rows(list_of(picked)) == simple.csv_rows(wanted)
 }
 
 test "any choice from any frame" (

@@ -1,4 +1,5 @@
 import ./counter { Ticks }
+import ./frame { list_of }
 import ./packer { RawSample, pack }
 
 fn frame_of(reading: Ticks, deltas: [Ticks]) -> Frame {
@@ -6,7 +7,7 @@ fn frame_of(reading: Ticks, deltas: [Ticks]) -> Frame {
 }
 
 fn ClockedUnpacker.times(edit self, frame: Frame) -> List<Int> {
-  @unpack(frame).list().map(sample => sample.time)
+  list_of(@unpack(frame)).map(sample => sample.time)
 }
 
 // A frame begins `pause` ticks after the one before it ends, and each gap is one more than is

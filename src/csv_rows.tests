@@ -1,6 +1,6 @@
 import ./counter { Ticks, Time }
 import ./fast
-import ./frame { Sensor, Tag }
+import ./frame { Sensor, Tag, list_of }
 import ./packer { RawSample, RawSamples, pack }
 import ./seconds { Rate }
 import ./simple
@@ -8,11 +8,11 @@ import ./simple
 fn expect_simple_rows(samples: Samples, rate: Rate = 32_768) {
   var writer = Writer.new()
   writer.add(samples)
-  expect writer.bytes().utf8() == simple.csv_rows(samples.list())[..]
+  expect writer.bytes().utf8() == simple.csv_rows(list_of(samples))[..]
 
   writer.clear()
   writer.add_in_seconds(samples, Scale(rate))
-  expect writer.bytes().utf8() == simple.csv_rows(samples.list(), rate)[..]
+  expect writer.bytes().utf8() == simple.csv_rows(list_of(samples), rate)[..]
 }
 
 fn expect_fields(sensor: Sensor, fields: [Int]) {

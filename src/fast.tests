@@ -1,5 +1,6 @@
 import random
 import ./counter { Ticks }
+import ./frame { list_of }
 import ./packer { RawSample, RawSamples, pack }
 import ./simple
 
@@ -11,8 +12,8 @@ fn outcome(unpacker: fn() -> List<frame.Sample> fails PayloadError) -> Text {
 
 fn expect_agreement(frame: Frame, earliest: Time = 0) {
   expected = outcome(() => simple.unpack(frame, earliest))
-  expect outcome(() => unpack(frame, earliest).list()) == expected
-  expect outcome(() => plain.unpack(frame, earliest).list()) == expected
+  expect outcome(() => list_of(unpack(frame, earliest))) == expected
+  expect outcome(() => list_of(plain.unpack(frame, earliest))) == expected
 }
 
 test "agrees on any bytes" (frame: Frame, earliest: Time) { expect_agreement(frame, earliest) }

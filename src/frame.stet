@@ -69,8 +69,6 @@ pub proof fn at_gives_its_own_sample(samples: Samples, n: Int) {
   claim identical(samples.at(n).value, samples.values[n])  // `==` would let 0 pass for -0.
 }
 
-pub fn Samples.list(self) -> List<Sample> { List.filled_by(@count(), n => @at(n)) }
-
 // The time of the last sample, or of the frame's start if it has none.
 pub fn Samples.end(self) -> Int { @start + Int(@ticks.last() else 0) }
 

@@ -1,3 +1,4 @@
+import ./frame { list_of }
 import ./plain
 
 test "the frame that plain.tests works by hand" {
@@ -35,7 +36,7 @@ fn expected_value(sample: RawSample) -> F32 {
 }
 
 fn expect_round_trip(reading: Ticks, packed: RawSamples) {
-  unpacked = plain.unpack(pack(reading, packed), 0).list()
+  unpacked = list_of(plain.unpack(pack(reading, packed), 0))
   expect unpacked.size == packed.size
 
   var time = Int(reading)

@@ -1,4 +1,4 @@
-import ./frame { Sample, Sensor }
+import ./frame { Sample, Sensor, list_of }
 
 // Three samples take 81 bits, which leaves 7 of padding. Their tags, deltas and values are
 // (0, 5, 0x1fff), (6, 2, 0x4d60) and (5, 0, 100).
@@ -11,7 +11,7 @@ fn worked_frame() -> Frame {
 }
 
 test "a frame worked by hand, in which the counter wraps twice" {
-  expect unpack(worked_frame(), 0).list() == [
+  expect list_of(unpack(worked_frame(), 0)) == [
     Sample { time: 4095, sensor: :accel_x, value: -1.0 },
     Sample { time: 4097, sensor: :temperature, value: 21.5 },
     Sample { time: 8193, sensor: :battery, value: 100.0 },
@@ -25,7 +25,7 @@ test "a header's reading that's behind the clock is in the next turn" {
 
 test "a sample has its own time, sensor and value, down to the sign of a zero" {
   samples = unpack(Frame { count: 2, reading: 135, payload: [14, 0, 0, 0x40, 11, 0, 0, 0] }, 0)
-  expect samples.list().map(sample => (sample.time, sample.sensor, sample.value.bits()))
+  expect list_of(samples).map(sample => (sample.time, sample.sensor, sample.value.bits()))
     == [(136, :temperature, 0x8000_0000), (138, :temperature, 0)]
 }
 
@@ -50,7 +50,7 @@ test "padding can be of any length, but each bit has to be zero" {
   expect unpack(padded, 0) fails :bad_padding
 }
 
-expect unpack(Frame { count: 0, reading: 0, payload: [] }, 0).list() == []
+expect list_of(unpack(Frame { count: 0, reading: 0, payload: [] }, 0)) == []
 
 fn value_of(sensor: Sensor, field: Int) -> F32 { decode(u8(Int(sensor)), u32(field)) }
 
