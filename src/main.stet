@@ -134,21 +134,22 @@ fn bench_sessions(files: Sessions) -> Outcome {
 // What a CSV has a row for: each sample, or each window and sensor.
 type Rows = samples | windows(Length)
 
-fn print_csv(file: cli.File, options: SampleOptions, rows: Rows) -> Outcome {
-  (input, unpacker, choice) = (Feed.open(file.path()), options.unpacker(), options.choice())
-  rejections = match rows {
-    :samples =>
-      unpack.print(input, unpacker, choice, options.hz, found => report_rejection(file, found))
-    :windows(length) => summary.print(
-      input,
-      unpacker,
-      choice,
-      length,
-      options.hz,
-      found => report_rejection(file, found),
-    )
+// Returns how many rejections it reported.
+fn Rows.print(
+  self,
+  take input: Feed,
+  options: SampleOptions,
+  report: concurrent fn(Rejection),
+) -> Int {
+  (unpacker, choice) = (options.unpacker(), options.choice())
+  match self {
+    :samples => unpack.print(input, unpacker, choice, options.hz, report)
+    :windows(length) => summary.print(input, unpacker, choice, length, options.hz, report)
   }
+}
 
+fn print_csv(file: cli.File, options: SampleOptions, rows: Rows) -> Outcome {
+  rejections = rows.print(Feed.open(file.path()), options, found => report_rejection(file, found))
   if rejections == 0 { :clean } else { :damaged }
 }
 
