@@ -1,6 +1,6 @@
 // Checks that the two unpackers gave the same answer for a frame.
-import ./frame { Sample, Samples }
 import ./clocked { Answer }
+import ./frame { Sample, Samples }
 
 pub data Disagreement { plain: Text, fast: Text }
 

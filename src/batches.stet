@@ -1,5 +1,7 @@
 // Unpacks a session on all cores, a batch of frames at a time. Only reading a batch and putting it
 // on the session's timeline have to wait for the batch before.
+part proofs/batches
+
 import cores
 import io
 import tasks
@@ -95,17 +97,6 @@ fn Source.next(edit self, batch_size: Size) -> Job? {
   if pieces.is_empty() { return none }
   @batch_count += 1
   Job { number: @batch_count - 1, pieces }
-}
-
-// Whether the pieces follow one another from `start` to `end`, with no gap or overlap.
-spec fn covers(pieces: [Piece], start: Int, end: Int) -> Bool {
-  if pieces.size == 0 { return start == end }
-  last = pieces[pieces.size - 1]
-  pieces[0].offset == start
-    and last.offset + last.size == end
-    and (every n in 1..pieces.size {
-      pieces[n].offset == pieces[n - 1].offset + pieces[n - 1].size
-    })
 }
 
 // Returns none if it's canceled while it waits for the clock, as it is once the fold has failed.

@@ -1,14 +1,16 @@
 // Compares the unpackers on every frame of a session, and only then times them.
+part proofs/bench
+
 import io
 import random
 import extra/timing
 import ./agreement { Disagreement }
 import ./batches
+import ./clocked { ClockedUnpacker }
 import ./counter { Time }
 import ./feed { Feed }
 import ./frame { Frame }
 import ./recording { Rejection }
-import ./clocked { ClockedUnpacker }
 import ./timeline { Entry }
 import ./unpackers { Unpacker, Unpackers }
 
@@ -149,8 +151,4 @@ pub fn Agreed.timings(self) -> Text? {
   }
 
   report.comparison_text(Unpacker.plain.label)
-}
-
-spec fn accepted_frame(entry: Entry) -> Frame? {
-  if entry.content is :unpacked(frame, :accepted(_)) { frame } else { none }
 }

@@ -6,9 +6,11 @@
 //
 // A 16-bit float has only its sign in the head, and all its digits in the tail. The tables have
 // just the values that each sensor can hold.
+part proofs/cells
+
 import half { F16 }
 import ./frame { Sensor, Tag, by_tag, half_flags }
-import ./model
+import ./proofs/model
 
 pub const fragment_size = 16
 
@@ -95,16 +97,4 @@ pub inline fn Fragments.write(self, id: u32, edit out: [u8]) -> Int {
 
   out.copy_from(@texts[id])
   @sizes[id]
-}
-
-// The rest of a row, with its commas and newline. This only says that it's the tables' text for
-// this tag and value, whatever is around it. A test compares that with plain formatting, on every
-// value of every sensor.
-pub spec fn cells_for(tag: Tag, value: F32) -> [u8] {
-  (head, tail) = choose_fragments(tag, value)
-  heads.text(head) + tails.text(tail)
-}
-
-pub spec fn Fragments.text(self, id: Int) -> [u8] {
-  if 0 <= id < @texts.size { @texts[id][..@sizes[id]] } else { [] }
 }

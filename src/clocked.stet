@@ -1,7 +1,7 @@
 // Unpacks frames one after another, and carries the time from each to the next.
 import ./counter { Time }
 import ./frame { Frame, PayloadError, Samples }
-import ./model
+import ./proofs/model
 import ./unpackers { Unpacker, Unpackers }
 
 pub type Answer = accepted(Samples) | rejected(PayloadError)

@@ -18,7 +18,7 @@ part proofs/csv_rows
 import ./cells { fragment_size, heads, tails }
 import ./decimals { last_digits, long_decimal }
 import ./frame { Samples }
-import ./model
+import ./proofs/model
 import ./seconds { Scale }
 
 pub const heading = "time,sensor,value\n"
@@ -227,17 +227,4 @@ inline fn spell(numbers: [u32; lanes]) -> [u8; 8 * lanes + 8] {
   }
 
   digits
-}
-
-// The rows for some of the samples. Each is the time, in ticks or else in seconds, and then the
-// other cells.
-pub spec fn rows_for(samples: Samples, from: Int, to: Int, scale: Scale?) -> [u8] {
-  require from >= 0, to <= samples.count()
-  decreases to - from
-
-  if to <= from { return [] }
-  time = model.time_at(samples, to - 1)
-  rows_for(samples, from, to - 1, scale)
-    + (if scale is some(in_seconds) { in_seconds.text_for(time) } else { signed_decimal(time) })
-    + cells.cells_for(samples.tags[to - 1], samples.values[to - 1])
 }

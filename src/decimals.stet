@@ -1,4 +1,5 @@
-// Writes decimal places, and says what a number's digits are, for claims.
+// Writes decimal places.
+part proofs/decimals
 
 // The last decimal place cuts a whole into this many `parts`.
 pub table Precision | places: Int | parts: Int {
@@ -17,20 +18,4 @@ pub inline fn add_fraction(edit text: List<u8>, fraction: Int, precision: Precis
   proof long_decimal(1, fraction, precision.places)
   text.extend_number(precision.parts + fraction, 10)
   text[point] = '.'
-}
-
-pub spec fn last_digits(n: Int, count: Int) -> [u8] {
-  decreases count
-  claim result.size == max(count, 0)
-
-  if count <= 0 { [] } else { last_digits(n / 10, count - 1) + [u8(48 + n.floor_mod(10))] }
-}
-
-pub proof fn long_decimal(leading: Int, ending: Int, count: Int) {
-  require leading > 0, 0 <= count <= 8, 0 <= ending < 10.power(count)
-  decreases count
-  claim signed_decimal(leading * 10.power(count) + ending)
-    == signed_decimal(leading) + last_digits(ending, count)
-
-  if count > 0 { long_decimal(leading, ending / 10, count - 1) }
 }

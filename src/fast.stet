@@ -7,8 +7,8 @@ import half { F16 }
 import cursor/low_bits { bit_at, is_buffer_at, number_at }
 import ./counter { Time }
 import ./frame { Frame, PayloadError, Samples, Sensor, Tag, by_tag, half_flags, tag_bits }
-import ./model
 import ./plain
+import ./proofs/model
 
 const tag_mask = (1 << tag_bits) - 1
 const value_offset = tag_bits + counter.bits

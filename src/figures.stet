@@ -3,7 +3,7 @@
 part proofs/figures
 
 import ./frame { Samples, Tag, tag_bits }
-import ./points { Point, point_at, points_of }
+import ./proofs/points { Point, point_at, points_of }
 
 // The smallest 16-bit float is 2^-24, so any finite value is a whole number of these units.
 const units_in_one = 1 << 24

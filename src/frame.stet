@@ -6,6 +6,8 @@
 //   3 bits        the tag, which is the sensor's row in the table below
 //   12 bits       the counter's delta since the sample before, or since the header's reading
 //   7 to 19 bits  the value, in that sensor's width and encoding
+part proofs/frame
+
 import ./counter { Ticks }
 
 pub const tag_bits = 3
@@ -58,15 +60,6 @@ pub fn Samples.at(self, n: Int) -> Sample {
   require 0 <= n < @ticks.size
 
   Sample { time: @start + Int(@ticks[n]), sensor: Sensor.all[@tags[n]], value: @values[n] }
-}
-
-// The unpackers' claims are about the lists, and this carries them over to what `at` returns. As
-// claims on `at` itself, these would make the proofs that call it assume that it can't overflow.
-pub proof fn at_gives_its_own_sample(samples: Samples, n: Int) {
-  require 0 <= n < samples.count(), samples.start + samples.ticks[n] <= Int.max_value()
-  claim samples.at(n).time == samples.start + samples.ticks[n]
-  claim samples.at(n).sensor == Sensor.all[samples.tags[n]]
-  claim identical(samples.at(n).value, samples.values[n])  // `==` would let 0 pass for -0.
 }
 
 // The time of the last sample, or of the frame's start if it has none.

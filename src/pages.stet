@@ -1,5 +1,7 @@
 // Prints rows of CSV, with the rejections that came among them. Any core can lay out a page, and
 // they take turns to print them.
+part proofs/pages
+
 import io
 import ./csv_rows { Writer }
 import ./recording { Rejection }
@@ -38,10 +40,3 @@ pub fn Page.print(self, report: fn(Rejection)) fails io.Error {
 
 // Prints some text that has no rejections among it.
 pub fn write(bytes: [u8]) { io.with_stdout(add => add(bytes)) }
-
-// Whether each comes no earlier than the one before, and within `size` bytes of rows.
-pub spec fn are_in_order(rejections: [PlacedRejection], size: Int) -> Bool {
-  every n in 0..rejections.size {
-    (if n == 0 { 0 } else { rejections[n - 1].bytes_before }) <= rejections[n].bytes_before <= size
-  }
-}

@@ -7,7 +7,7 @@ import half { F16 }
 import cursor/low_bits { bit_at, number_at }
 import ./counter { Time }
 import ./frame { Encoding, Frame, PayloadError, Samples, Sensor, Tag, Width, by_tag, tag_bits }
-import ./model
+import ./proofs/model
 
 type Bit = u8 where it <= 1
 type Field = u32 where it < 1 << 24

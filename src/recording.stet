@@ -11,7 +11,7 @@ part proofs/recording
 import crc
 import ./feed { Feed }
 import ./frame { Frame, count_bits }
-import ./layout
+import ./proofs/layout
 
 const marker: [u8] = "HUB1"
 const checksum_at = 4

@@ -1,4 +1,6 @@
 // Shows a time in seconds. Each is worked out from its own ticks, in whole numbers, so none drifts.
+part proofs/seconds
+
 import ./decimals { Precision }
 
 // How many ticks the counter makes in a second.
@@ -35,26 +37,4 @@ pub fn Scale.add_time(self, edit text: List<u8>, ticks: Int) {
   prove @rounded(ticks) / parts == whole + Int(carries)
   text.extend_number(whole + Int(carries), 10)
   decimals.add_fraction(edit text, if carries { 0 } else { fraction }, @precision)
-}
-
-// The whole seconds, a point, and then every decimal place.
-pub spec fn Scale.text_for(self, ticks: Int) -> [u8] {
-  (number, parts) = (@rounded(ticks), @precision.parts)
-  signed_decimal(number / parts) + ['.'] + decimals.last_digits(number % parts, @precision.places)
-}
-
-// The number that's shown, without its point.
-spec fn Scale.rounded(self, ticks: Int) -> Int {
-  // It's the nearest to the exact time, or the later of two that are equally near.
-  claim if ticks >= 0 {
-    -@rate < 2 * (result * @rate - ticks * 10.power(@precision.places)) <= @rate
-  }
-
-  (2 * ticks * @precision.parts + @rate) / (2 * @rate)
-}
-
-// Rounding never makes a later time look the same as an earlier one, or come before it.
-pub proof fn times_still_rise(rate: Rate, step: Int, earlier: Int, later: Int) {
-  require step >= 1, earlier >= 0, later >= earlier + step
-  claim Scale(rate, step).rounded(earlier) < Scale(rate, step).rounded(later)
 }

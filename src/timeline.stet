@@ -5,11 +5,11 @@
 // delays it to its true time. There's no other way to get a Batch.
 part proofs/timeline
 
+import ./clocked { Answer, ClockedUnpacker }
 import ./counter { Ticks, Time }
 import ./frame { Frame, Samples }
-import ./model
+import ./proofs/model
 import ./recording { Damage, Piece, Rejection }
-import ./clocked { Answer, ClockedUnpacker }
 import ./unpackers { Unpacker }
 
 pub data Entry { offset: Size, size: Size, content: Content }

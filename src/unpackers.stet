@@ -3,8 +3,8 @@
 import ./counter { Time }
 import ./fast
 import ./frame { Frame, PayloadError, Samples }
-import ./model
 import ./plain
+import ./proofs/model
 
 // `label` names its row in a table of timings.
 pub table Unpacker | label: Str {

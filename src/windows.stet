@@ -7,8 +7,8 @@ part proofs/windows
 import ./choice { Choice }
 import ./figures { ByTag, Figures, add_samples, totals_of }
 import ./frame { Samples, Tag, tag_bits }
-import ./model
-import ./points { Point, point_at, points_of }
+import ./proofs/model
+import ./proofs/points { Point, point_at, points_of }
 import ./recording { Rejection }
 import ./timeline { Batch, Entry }
 

@@ -1,5 +1,18 @@
 part of csv_rows
 
+// The rows for some of the samples. Each is the time, in ticks or else in seconds, and then the
+// other cells.
+pub spec fn rows_for(samples: Samples, from: Int, to: Int, scale: Scale?) -> [u8] {
+  require from >= 0, to <= samples.count()
+  decreases to - from
+
+  if to <= from { return [] }
+  time = model.time_at(samples, to - 1)
+  rows_for(samples, from, to - 1, scale)
+    + (if scale is some(in_seconds) { in_seconds.text_for(time) } else { signed_decimal(time) })
+    + cells.cells_for(samples.tags[to - 1], samples.values[to - 1])
+}
+
 spec fn is_run(run: Run, samples: Samples) -> Bool {
   run.to <= samples.count() and (every n in run.from..run.to { is_in_run(run, samples, n) })
 }

@@ -1,7 +1,7 @@
 // What a session's bytes mean, in terms that only claims use. It follows the header's table in
 // README.md, and shares no constant with the code.
 import crc
-import ./frame { Frame }
+import ../frame { Frame }
 
 pub spec fn has_marker(bytes: [u8], at: Int) -> Bool { appears_at(bytes, "HUB1", at) }
 

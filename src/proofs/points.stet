@@ -1,5 +1,5 @@
 // What a summary's figures mean, in terms that only claims use.
-import ./frame { Samples, Tag }
+import ../frame { Samples, Tag }
 import ./model
 
 // A sample, with the number of rejections before it.

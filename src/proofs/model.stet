@@ -1,7 +1,7 @@
 // What a payload means, in terms that only claims use. Bits past its end count as zeros.
 import half { F16 }
 import cursor/low_bits { bit_at, number_at }
-import ./frame { Frame, Samples, Sensor }
+import ../frame { Frame, Samples, Sensor }
 
 pub spec fn sensor_at(payload: [u8], position: Int) -> Sensor {
   Sensor.all[number_at(payload, position, 3)]
